@@ -1,0 +1,74 @@
+// The fields of a date and a time, and the ways to say which of them are wanted.
+
+// From the largest to the smallest.
+pub type Unit = year | month | day | half_day | hour | minute | second
+
+pub fn Unit.is_larger_than(self, other: Unit) -> Bool { Int(self) < Int(other) }
+
+// A field's unit is how often it changes.
+pub table Field | unit: Unit {
+  year          | :year
+  month         | :month
+  day           | :day
+  weekday       | :day
+  hour          | :hour
+  minute        | :minute
+  second        | :second
+  am_pm         | :half_day
+}
+
+pub fn Field.is_time(self) -> Bool { Unit.day.is_larger_than(@unit) }
+
+// For March, these are 3, 03, M, Mar and March.
+pub type Width = numeric | two_digit | narrow | short | long
+
+pub fn Width.is_name(self) -> Bool { self is :narrow | :short | :long }
+
+pub type NumberWidth = Width where it is :numeric | :two_digit
+pub type NameWidth = Width where it is :narrow | :short | :long
+pub type HourCycle = h12 | h24
+
+// The fields that a caller wants, and how wide each should be.
+pub data Fields {
+  year: NumberWidth? = none,
+  month: Width? = none,
+  day: NumberWidth? = none,
+  weekday: NameWidth? = none,
+  hour: NumberWidth? = none,
+  minute: NumberWidth? = none,
+  second: NumberWidth? = none,
+  // If this is none, the locale decides. Hours on a 12-hour clock always come with AM or PM.
+  hour_cycle: HourCycle? = none,
+}
+
+// A set of fields with their widths, in no order. It has `am_pm` if its hour is on a 12-hour clock.
+pub type Skeleton { widths: [Width?; 8] = [none; 8] }
+
+pub fn Skeleton.empty() -> Skeleton { Skeleton {} }
+
+pub fn Skeleton.of(fields: Fields, hour_cycle: HourCycle) -> Skeleton {
+  var skeleton = Skeleton.empty()
+  skeleton.set(:year, fields.year)
+  skeleton.set(:month, fields.month)
+  skeleton.set(:day, fields.day)
+  skeleton.set(:weekday, fields.weekday)
+  if fields.hour is some(width) { skeleton.set_hour(width, hour_cycle) }
+  skeleton.set(:minute, fields.minute)
+  skeleton.set(:second, fields.second)
+  skeleton
+}
+
+pub fn Skeleton.width(self, field: Field) -> Width? { @widths[Int(field)] }
+
+pub fn Skeleton.has(self, field: Field) -> Bool { @width(field) is not none }
+
+pub fn Skeleton.is_empty(self) -> Bool { not Field.all.any(field => @has(field)) }
+
+pub fn Skeleton.has_time(self) -> Bool { Field.all.any(field => field.is_time() and @has(field)) }
+
+pub fn Skeleton.set(edit self, field: Field, width: Width?) { @widths[Int(field)] = width }
+
+pub fn Skeleton.set_hour(edit self, width: Width, hour_cycle: HourCycle) {
+  @set(:hour, width)
+  if hour_cycle == :h12 { @set(:am_pm, :short) }
+}
