@@ -1,0 +1,35 @@
+// A pattern after it's been read: literal text, and slots that a date's fields will fill.
+
+import ./fields { Field, Width }
+
+// The letters of Unicode's date patterns (UTS #35) that this package knows.
+pub table Symbol     | letter: Char | field: Field | max_count: Int {
+  year               | 'y'          | :year        | 4
+  month              | 'M'          | :month       | 5
+  standalone_month   | 'L'          | :month       | 5
+  day                | 'd'          | :day         | 2
+  weekday            | 'E'          | :weekday     | 5
+  standalone_weekday | 'c'          | :weekday     | 5
+  hour_1_to_12       | 'h'          | :hour        | 2
+  hour_0_to_11       | 'K'          | :hour        | 2
+  hour_0_to_23       | 'H'          | :hour        | 2
+  hour_1_to_24       | 'k'          | :hour        | 2
+  minute             | 'm'          | :minute      | 2
+  second             | 's'          | :second      | 2
+  am_pm              | 'a'          | :am_pm       | 3
+}
+
+pub fn Symbol.needs_am_pm(self) -> Bool { self is :hour_1_to_12 | :hour_0_to_11 }
+
+// A single date counts as a start.
+pub type Side = start | end
+
+pub data Slot { symbol: Symbol, width: Width, side: Side = :start }
+
+pub type Piece = literal(Text) | slot(Slot)
+
+pub data Phrase { pieces: List<Piece> }
+
+pub fn Phrase.writes(self, field: Field, side: Side) -> Bool {
+  @pieces.any(piece => piece is :slot(slot) and slot.symbol.field == field and slot.side == side)
+}

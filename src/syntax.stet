@@ -1,0 +1,103 @@
+// Reads patterns such as "MMM d, y" and skeletons such as "yMMMd", in the notation of UTS #35.
+
+import ./fields { Field, Skeleton, Width }
+import ./phrase { Phrase, Piece, Side, Slot, Symbol }
+
+// What's wrong with a pattern or with its skeleton.
+pub type Problem = unclosed_quote | unsupported(symbol: Text) | bad_skeleton | repeated(Field)
+
+Problem is Shown {
+  fn text(self) -> Text {
+    match self {
+      :unclosed_quote => "a quote isn't closed"
+      :unsupported(symbol) => "{symbol} isn't supported (put literal letters in single quotes)"
+      :bad_skeleton => "a skeleton must name at least one field, each once, and nothing else"
+      :repeated(field) => "it has the {field.name} too many times"
+    }
+  }
+}
+
+// Reads a pattern. Where a field comes twice, the second is for the end of a range.
+pub fn read_pattern(pattern: Str) -> Phrase {
+  var phrase = Phrase { pieces: [] }
+  for run in split_quotes(pattern) {
+    if run.is_quoted {
+      add_literal(edit phrase, run.text)
+      continue
+    }
+
+    for group in run.text.char_list().chunks_by(char => char) {
+      text = "{group[0]}".repeat(group.size)
+      if group[0] is not 'a'..='z' | 'A'..='Z' {
+        add_literal(edit phrase, text)
+        continue
+      }
+
+      slot = slot_for(group[0], group.size) else fail Problem.unsupported(text)
+      field = slot.symbol.field
+      if phrase.writes(field, :end) { fail Problem.repeated(field) }
+      side: Side = if phrase.writes(field, :start) { :end } else { :start }
+      phrase.pieces.push(:slot(Slot { ..slot, side }))
+    }
+  }
+
+  phrase
+}
+
+pub fn read_skeleton(text: Str) -> Skeleton {
+  var skeleton = Skeleton.empty(), is_12_hour = false
+  for piece in read_pattern(text).pieces {
+    :slot(slot) = piece else fail Problem.bad_skeleton
+    if slot.side == :end { fail Problem.bad_skeleton }
+    skeleton.set(slot.symbol.field, slot.width)
+    if slot.symbol.needs_am_pm() { is_12_hour = true }
+  }
+
+  // The hour's letter says whether there's an AM or PM, so the "a" of "ha" is optional.
+  if skeleton.is_empty() or (skeleton.has(:am_pm) and not is_12_hour) { fail Problem.bad_skeleton }
+  if is_12_hour { skeleton.set(:am_pm, :short) }
+  skeleton
+}
+
+fn slot_for(letter: Char, count: Int) -> Slot? {
+  symbol = try Symbol.all.first_where(symbol => symbol.letter == letter)
+  if count > symbol.max_count { return none }
+  Slot { symbol, width: try width_for(symbol, count) }
+}
+
+table width_for(symbol: Symbol, count: Int) -> Width? {
+  :year               | 2     => :two_digit
+  :year               | _     => :numeric
+  :standalone_weekday | 1..=2 => none  // This is the weekday's number, which depends on the region.
+  :weekday or :am_pm  | 1..=2 => :short
+  _                   | 1     => :numeric
+  _                   | 2     => :two_digit
+  _                   | 3     => :short
+  _                   | 4     => :long
+  _                   | _     => :narrow
+}
+
+fn add_literal(edit phrase: Phrase, text: Str) {
+  if edit phrase.pieces.last() is some(:literal(last)) {
+    last.add(text)
+  } else if not text.is_empty() {
+    phrase.pieces.push(:literal(text))
+  }
+}
+
+data Run { text: Text, is_quoted: Bool }
+
+// Two quotes in a row stand for an apostrophe, both inside and outside quoted text.
+fn split_quotes(pattern: Str) -> List<Run> {
+  var runs = List<Run>(), is_quoted = false
+  for at, part in pattern.split_text("''") {
+    if at > 0 { runs.push(Run { text: "'", is_quoted: true }) }
+    for quotes_before, text in part.split_text("'") {
+      if quotes_before > 0 { is_quoted = not is_quoted }
+      runs.push(Run { text, is_quoted })
+    }
+  }
+
+  if is_quoted { fail Problem.unclosed_quote }
+  runs
+}

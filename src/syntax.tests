@@ -1,0 +1,50 @@
+fn slot(symbol: Symbol, width: Width, side: Side = :start) -> Piece {
+  :slot(Slot { symbol, width, side })
+}
+
+test "a run of one letter is a slot, and its length is the width" {
+  expect read_pattern("EEEE, MMM dd").pieces == [
+    slot(:weekday, :long),
+    :literal(", "),
+    slot(:month, :short),
+    :literal(" "),
+    slot(:day, :two_digit),
+  ]
+
+  expect read_pattern("yy年LLLLL").pieces
+    == [slot(:year, :two_digit), :literal("年"), slot(:standalone_month, :narrow)]
+
+  expect read_pattern(each("y", "yyyy")).pieces == [slot(:year, :numeric)]
+}
+
+test "quoted letters are literal, and two quotes are an apostrophe" {
+  expect read_pattern("d 'de' M").pieces
+    == [slot(:day, :numeric), :literal(" de "), slot(:month, :numeric)]
+
+  expect read_pattern("''yy").pieces == [:literal("'"), slot(:year, :two_digit)]
+  expect read_pattern("'o''clock'").pieces == [:literal("o'clock")]
+  expect read_pattern("'d'''").pieces == [:literal("d'")]
+  expect read_pattern("''''").pieces == [:literal("''")]
+  expect read_pattern("d 'de M") fails :unclosed_quote
+}
+
+test "a field's second slot is for the end, and it can't have a third" {
+  expect read_pattern("L–M").pieces
+    == [slot(:standalone_month, :numeric), :literal("–"), slot(:month, :numeric, :end)]
+
+  expect read_pattern("d d d") fails :repeated(:day)
+}
+
+test "a symbol that isn't supported is refused, and not written as it is" {
+  symbol = each("G", "Y", "QQQ", "B", "z", "ddd", "MMMMMM", "EEEEEE", "c")
+  expect read_pattern("y {symbol}") fails :unsupported(named) and named == symbol
+}
+
+test "a skeleton names its fields in any order" {
+  skeleton = read_skeleton(each("yMMMd", "dLLLy"))
+  expect Field.all.filter(field => skeleton.has(field)) == [:year, :month, :day]
+  expect skeleton.width(:month) == :short
+  expect read_skeleton(each("hm", "hma", "Km")).has(:am_pm)
+  expect not read_skeleton(each("Hm", "km")).has(:am_pm)
+  expect read_skeleton(each("", "y M", "yMy", "Ha", "a")) fails :bad_skeleton
+}
