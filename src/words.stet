@@ -1,0 +1,75 @@
+// A locale's names and digits, which turn a phrase into text.
+
+import zone { LocalTime }
+import ./fields { Width }
+import ./phrase { Phrase, Slot }
+
+// The names of the months from January, or of the weekdays from Monday. If a list is left empty,
+// the next wider one stands in for it.
+pub data Names { long: List<Text>, short: List<Text> = [], narrow: List<Text> = [] }
+
+pub fn Names.is_complete(self, count: Int) -> Bool {
+  is_full(@long, count)
+    and (@short.is_empty() or is_full(@short, count))
+    and (@narrow.is_empty() or is_full(@narrow, count))
+}
+
+// A blank name would drop its field from the text.
+pub fn is_full(names: [Text], count: Int) -> Bool {
+  names.size == count and not names.any(name => name.is_blank())
+}
+
+fn Names.at(self, index: Int, width: Width) -> Str {
+  if width == :narrow and not @narrow.is_empty() { return @narrow[index] }
+  if width != :long and not @short.is_empty() { return @short[index] }
+  @long[index]
+}
+
+pub data Words {
+  months: Names,
+  standalone_months: Names,
+  weekdays: Names,
+  standalone_weekdays: Names,
+  am_pm: List<Text>,
+  digits: List<Char>,
+}
+
+pub fn Words.fill(self, phrase: Phrase, start: LocalTime, end: LocalTime) -> Text {
+  var text = ""
+  for piece in phrase.pieces {
+    match piece {
+      :literal(literal) => text.add(literal)
+      :slot(slot) => @add_field(edit text, slot, if slot.side == :start { start } else { end })
+    }
+  }
+
+  text
+}
+
+fn Words.add_field(self, edit text: Text, slot: Slot, when: LocalTime) {
+  LocalTime { date, time } = when
+  width = slot.width
+  match slot.symbol {
+    :year =>
+      @add_number(edit text, if width == :two_digit { date.year % 100 } else { date.year }, width)
+    :month | :standalone_month if not width.is_name() => @add_number(edit text, date.month, width)
+    :month => text.add(@months.at(date.month - 1, width))
+    :standalone_month => text.add(@standalone_months.at(date.month - 1, width))
+    :day => @add_number(edit text, date.day, width)
+    :weekday => text.add(@weekdays.at(date.weekday() - 1, width))
+    :standalone_weekday => text.add(@standalone_weekdays.at(date.weekday() - 1, width))
+    :hour_1_to_12 => @add_number(edit text, (time.hour + 11) % 12 + 1, width)
+    :hour_0_to_11 => @add_number(edit text, time.hour % 12, width)
+    :hour_0_to_23 => @add_number(edit text, time.hour, width)
+    :hour_1_to_24 => @add_number(edit text, (time.hour + 23) % 24 + 1, width)
+    :minute => @add_number(edit text, time.minute, width)
+    :second => @add_number(edit text, time.second, width)
+    :am_pm => text.add(@am_pm[time.hour / 12])
+  }
+}
+
+fn Words.add_number(self, edit text: Text, number: Size, width: Width) {
+  for digit in number.zero_pad(if width == :two_digit { 2 } else { 1 }).bytes {
+    text.push_char(@digits[digit - '0'])
+  }
+}
