@@ -1,15 +1,121 @@
-// Writes dates and date ranges from a locale's patterns.
+// Writes dates and date ranges, such as "March 3–5", from the patterns and names of a locale.
 
 pub module
 
-import ./src/fields
+import time { Date, TimeOfDay }
+import zone { LocalTime }
+import ./src/catalog { Catalog }
+import ./src/fields { Skeleton }
+import ./src/pattern { Pattern }
+import ./src/syntax
+import ./src/words { Words }
 
-pub type HourCycle = fields.HourCycle
-
-pub type NameWidth = fields.NameWidth
-
-pub type Width = fields.Width
-
-pub type NumberWidth = fields.NumberWidth
-
+pub type Field = fields.Field
 pub type Fields = fields.Fields
+pub type HourCycle = fields.HourCycle
+pub type NameWidth = fields.NameWidth
+pub type NumberWidth = fields.NumberWidth
+pub type Unit = fields.Unit
+pub type Width = fields.Width
+pub type Names = words.Names
+pub type Problem = syntax.Problem
+
+// What the caller supplies. The notation is that of Unicode's CLDR, so its data can be copied in.
+pub data Definition {
+  // A skeleton and its pattern, such as ("yMMMd", "MMM d, y").
+  patterns: List<(Text, Text)>,
+  months: Names,
+  // These begin with Monday.
+  weekdays: Names,
+  // The names for L and c, in a language where they differ from those for M and E.
+  standalone_months: Names? = none,
+  standalone_weekdays: Names? = none,
+  am_pm: List<Text>,
+  hour_cycle: HourCycle,
+  digits: Text = "0123456789",
+}
+
+pub type DefinitionError =
+  | bad_pattern(pattern: Text, problem: Problem)
+  | bad_names(list: Text, count: Int)
+  | bad_digits
+
+DefinitionError is Shown {
+  fn text(self) -> Text {
+    match self {
+      :bad_pattern(pattern, problem) => "can't use the pattern {pattern}: {problem}"
+      :bad_names(list, count) => "{list} must have {count} names, and none may be blank"
+      :bad_digits => "digits must be ten different characters, from zero to nine"
+    }
+  }
+}
+
+pub type FormatError = no_fields | needs_time | no_pattern
+
+FormatError is Shown {
+  fn text(self) -> Text {
+    match self {
+      :no_fields => "no fields were asked for"
+      :needs_time => "a time of day was asked for, but only a date was given"
+      :no_pattern => "the locale has no pattern for those fields"
+    }
+  }
+}
+
+// A Definition that has been checked. Make it once, and use it for any number of dates.
+pub type Locale { catalog: Catalog, words: Words, hour_cycle: HourCycle }
+
+pub fn Locale.new(definition: Definition) -> Locale fails DefinitionError {
+  Locale {
+    catalog: read_catalog(definition),
+    words: read_words(definition),
+    hour_cycle: definition.hour_cycle,
+  }
+}
+
+// Writes one date.
+pub fn Locale.date(self, date: Date, wanted: Fields) -> Text fails FormatError {
+  if Skeleton.of(wanted, @hour_cycle).has_time() { fail :needs_time }
+  @date_time(at_midnight(date), wanted)
+}
+
+// Writes one date and time.
+pub fn Locale.date_time(self, when: LocalTime, wanted: Fields) -> Text fails FormatError {
+  skeleton = Skeleton.of(wanted, wanted.hour_cycle else @hour_cycle)
+  if skeleton.is_empty() { fail :no_fields }
+  @words.fill(@catalog.single(skeleton) else fail :no_pattern, when, when)
+}
+
+fn at_midnight(date: Date) -> LocalTime {
+  LocalTime { date, time: TimeOfDay { hour: 0, minute: 0, second: 0, ms: 0 } }
+}
+
+fn read_catalog(definition: Definition) -> Catalog fails DefinitionError {
+  patterns = definition.patterns.map(((skeleton, text)) => {
+    Pattern.read(skeleton, text) catch problem {
+      fail DefinitionError.bad_pattern("{skeleton}: {text}", problem)
+    }
+  })
+
+  Catalog { patterns }
+}
+
+fn read_words(definition: Definition) -> Words fails DefinitionError {
+  Definition { months, weekdays, standalone_months, standalone_weekdays, am_pm, .. } = definition
+  digits = definition.digits.char_list()
+  if digits.size != 10 or Set.of(digits).size != 10 { fail :bad_digits }
+  if not words.is_full(am_pm, 2) { fail :bad_names("am_pm", 2) }
+  Words {
+    months: checked(months, "months", 12),
+    standalone_months: checked(standalone_months else months, "standalone_months", 12),
+    weekdays: checked(weekdays, "weekdays", 7),
+    standalone_weekdays: checked(standalone_weekdays else weekdays, "standalone_weekdays", 7),
+    am_pm,
+    digits,
+  }
+}
+
+fn checked(names: Names, list: Str, count: Int) -> Names fails DefinitionError {
+  if not names.is_complete(count) { fail :bad_names(list, count) }
+  names
+}

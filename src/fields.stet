@@ -66,6 +66,10 @@ pub fn Skeleton.is_empty(self) -> Bool { not Field.all.any(field => @has(field))
 
 pub fn Skeleton.has_time(self) -> Bool { Field.all.any(field => field.is_time() and @has(field)) }
 
+pub fn Skeleton.has_same_fields(self, other: Skeleton) -> Bool {
+  Field.all.all(field => @has(field) == other.has(field))
+}
+
 pub fn Skeleton.set(edit self, field: Field, width: Width?) { @widths[Int(field)] = width }
 
 pub fn Skeleton.set_hour(edit self, width: Width, hour_cycle: HourCycle) {

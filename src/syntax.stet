@@ -4,7 +4,14 @@ import ./fields { Field, Skeleton, Width }
 import ./phrase { Phrase, Piece, Side, Slot, Symbol }
 
 // What's wrong with a pattern or with its skeleton.
-pub type Problem = unclosed_quote | unsupported(symbol: Text) | bad_skeleton | repeated(Field)
+pub type Problem =
+  | unclosed_quote
+  | unsupported(symbol: Text)
+  | bad_skeleton
+  | repeated(Field)
+  | missing(Field)
+  | extra(Field)
+  | wrong_hour_cycle
 
 Problem is Shown {
   fn text(self) -> Text {
@@ -13,6 +20,9 @@ Problem is Shown {
       :unsupported(symbol) => "{symbol} isn't supported (put literal letters in single quotes)"
       :bad_skeleton => "a skeleton must name at least one field, each once, and nothing else"
       :repeated(field) => "it has the {field.name} too many times"
+      :missing(field) => "it lacks the {field.name} that its skeleton names"
+      :extra(field) => "it has the {field.name}, which its skeleton doesn't name"
+      :wrong_hour_cycle => "its hour isn't on the same clock as its skeleton's"
     }
   }
 }

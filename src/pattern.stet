@@ -1,0 +1,61 @@
+// A locale's patterns, each checked against the skeleton that it's listed under.
+
+import ./fields { Field, Skeleton, Width }
+import ./phrase { Phrase, Piece, Slot }
+import ./syntax { Problem }
+
+pub type Pattern { pub readonly skeleton: Skeleton, phrase: Phrase }
+
+pub fn Pattern.read(skeleton_text: Str, text: Str) -> Pattern {
+  skeleton = syntax.read_skeleton(skeleton_text)
+  phrase = syntax.read_pattern(text)
+  check_fields(phrase, skeleton)
+  for field in Field.all {
+    if phrase.writes(field, :end) { fail Problem.repeated(field) }
+  }
+
+  Pattern { skeleton, phrase }
+}
+
+pub fn Pattern.adjusted_to(self, wanted: Skeleton) -> Phrase { adjust(@phrase, @skeleton, wanted) }
+
+// Patterns are chosen by their skeletons, so one that doesn't match would lose or leak a field.
+fn check_fields(phrase: Phrase, skeleton: Skeleton) {
+  for field in Field.all {
+    if skeleton.has(field) and not phrase.writes(field, :start) { fail Problem.missing(field) }
+    if phrase.writes(field, :start) and not skeleton.has(field) { fail Problem.extra(field) }
+  }
+
+  for piece in phrase.pieces {
+    :slot(slot) = piece else continue
+    if slot.symbol.field == :hour and slot.symbol.needs_am_pm() != skeleton.has(:am_pm) {
+      fail Problem.wrong_hour_cycle
+    }
+  }
+}
+
+fn adjust(phrase: Phrase, offered: Skeleton, wanted: Skeleton) -> Phrase {
+  Phrase { pieces: phrase.pieces.map(piece => adjust_piece(piece, offered, wanted)) }
+}
+
+fn adjust_piece(piece: Piece, offered: Skeleton, wanted: Skeleton) -> Piece {
+  :slot(slot) = piece else return piece
+  field = slot.symbol.field
+  wanted_width = wanted.width(field) else return piece
+  is_as_offered = offered.width(field) == wanted_width
+  if keeps_width(slot, wanted_width, is_as_offered) { return piece }
+  :slot(Slot { ..slot, width: wanted_width })
+}
+
+fn keeps_width(slot: Slot, wanted: Width, is_as_offered: Bool) -> Bool {
+  match slot.symbol.field {
+    // Two digits lose the century, so only the caller may choose them.
+    :year => false
+    // Five past ten is 10:05, and never 10:5.
+    :minute | :second => wanted == :numeric
+    // If the skeleton is what was asked for, the locale knows best, as with German's "dd.MM." for
+    // "Md". And the text around a number, as in Japanese's "M月", wouldn't suit a name.
+    :month | :day | :weekday | :hour | :am_pm =>
+      is_as_offered or slot.width.is_name() != wanted.is_name()
+  }
+}

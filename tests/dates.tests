@@ -1,0 +1,63 @@
+import daterange { Fields }
+import ./helpers { at, day, english, german, japanese, with_patterns }
+
+const long_date = Fields { year: :numeric, month: :long, day: :numeric }
+const numeric_date = Fields { year: :numeric, month: :numeric, day: :numeric }
+
+test "each locale has its own word order" {
+  expect english().date(day("2026-03-04"), long_date) == "March 4, 2026"
+  expect german().date(day("2026-03-04"), long_date) == "4. März 2026"
+  expect japanese().date(day("2026-03-04"), long_date) == "2026年3月4日"
+  expect english().date(day("2026-03-04"), numeric_date) == "3/4/2026"
+  expect japanese().date(day("2026-03-04"), numeric_date) == "2026/3/4"
+}
+
+test "the pattern with the nearest widths is chosen, whatever their order" {
+  var patterns: List<(Text, Text)> = [("Md", "d/M"), ("MMMd", "d MMM"), ("MMMMd", "d 'of' MMMM")]
+  if each(false, true) { patterns.reverse() }
+  locale = with_patterns(patterns)
+  date = day("2026-03-04")
+  expect locale.date(date, Fields { month: :two_digit, day: :numeric }) == "4/03"
+  expect locale.date(date, Fields { month: :narrow, day: :numeric }) == "4 M"
+  expect locale.date(date, Fields { month: :short, day: :numeric }) == "4 Mar"
+  expect locale.date(date, Fields { month: :long, day: :numeric }) == "4 of March"
+}
+
+test "widths are adjusted to what was asked for" {
+  date = day("2026-03-04")
+  padded = Fields { year: :two_digit, month: :two_digit, day: :two_digit }
+  expect english().date(date, padded) == "03/04/26"
+  expect english().date(date, Fields { ..long_date, weekday: :long }) == "Wednesday, March 4, 2026"
+  expect with_patterns([("yyMMdd", "dd/MM/yy")]).date(date, numeric_date) == "4/3/2026"
+}
+
+test "a locale's own padding is kept, but not its two-digit year" {
+  expect german().date(day("2026-03-04"), numeric_date) == "04.03.2026"
+  expect with_patterns([("yMd", "dd/MM/yy")]).date(day("2026-03-04"), numeric_date) == "04/03/2026"
+}
+
+test "a month's number doesn't become a name, or a name a number" {
+  expect with_patterns([("yMd", "M/d/y")]).date(day("2026-03-04"), long_date) == "3/4/2026"
+  expect with_patterns([("yMMMd", "d MMM y")]).date(day("2026-03-04"), numeric_date) == "4 Mar 2026"
+}
+
+test "the clock is the locale's, unless the caller chooses" {
+  time = Fields { hour: :numeric, minute: :numeric }
+  when = at("2026-03-04 12:05:00")
+  expect english().date_time(when, time) == "12:05 PM"
+  expect english().date_time(when, Fields { ..time, hour_cycle: :h24 }) == "12:05"
+  expect japanese().date_time(when, time) == "12:05"
+  expect japanese().date_time(when, Fields { ..time, hour_cycle: :h12 }) == "午後0:05"
+}
+
+test "minutes never lose their padding" {
+  time = Fields { hour: :numeric, minute: :numeric, hour_cycle: :h24 }
+  expect with_patterns([("HHmm", "HH:mm")]).date_time(at("2026-03-04 09:05:00"), time) == "9:05"
+}
+
+test "a request that can't be met is refused" {
+  date = day("2026-03-04")
+  expect english().date(date, Fields {}) fails :no_fields
+  expect english().date(date, Fields { ..long_date, hour: :numeric }) fails :needs_time
+  expect with_patterns([("MMMd", "MMM d")]).date(date, long_date) fails :no_pattern
+}

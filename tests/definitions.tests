@@ -1,0 +1,30 @@
+import daterange { Definition, DefinitionError, Locale, Names }
+import ../demo/locales
+import ./helpers { with_patterns }
+
+test "a pattern must have exactly its skeleton's fields" {
+  expect with_patterns([("yMd", "M/d")]) fails :bad_pattern("yMd: M/d", :missing(:year))
+  expect with_patterns([("Md", "M/d/y")]) fails :bad_pattern(_, :extra(:year))
+  expect with_patterns([("Md", "M/d d")]) fails :bad_pattern(_, :repeated(:day))
+  expect with_patterns([("hm", "h:mm")]) fails :bad_pattern(_, :missing(:am_pm))
+  expect with_patterns([("Hm", "h:mm")]) fails :bad_pattern(_, :wrong_hour_cycle)
+  expect with_patterns([("hm", "H:mm a")]) fails :bad_pattern(_, :wrong_hour_cycle)
+}
+
+test "names and digits must be complete" {
+  english = locales.english()
+  few = Names { long: ["one"] }
+  expect Locale.new(Definition { ..english, months: few }) fails :bad_names("months", 12)
+  expect Locale.new(Definition { ..english, standalone_weekdays: few }) fails :bad_names(
+    "standalone_weekdays",
+    7,
+  )
+
+  expect Locale.new(Definition { ..english, am_pm: ["", "PM"] }) fails :bad_names("am_pm", 2)
+  expect Locale.new(Definition { ..english, digits: each("012", "0123456788") }) fails :bad_digits
+}
+
+test "an error names the pattern and what's wrong with it" {
+  expect "{DefinitionError.bad_pattern("yMd: M/d", :missing(:year))}"
+    == "can't use the pattern yMd: M/d: it lacks the year that its skeleton names"
+}

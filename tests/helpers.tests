@@ -1,0 +1,22 @@
+import daterange { Definition, Locale }
+import time { Date }
+import zone { LocalTime }
+import ../demo/locales
+
+pub fn day(text: Str) -> Date { Date.read(text) else panic("that's a date") }
+
+// Takes "2026-03-03 10:05:00".
+pub fn at(text: Str) -> LocalTime {
+  LocalTime.read(text.replace(" ", "T")) else panic("that's a time")
+}
+
+pub fn english() -> Locale { Locale.new(locales.english()) }
+
+pub fn german() -> Locale { Locale.new(locales.german()) }
+
+pub fn japanese() -> Locale { Locale.new(locales.japanese()) }
+
+// English names, with just these patterns.
+pub fn with_patterns(patterns: List<(Text, Text)>) -> Locale {
+  Locale.new(Definition { ..locales.english(), patterns })
+}
