@@ -4,9 +4,10 @@ pub module
 
 import time { Date, TimeOfDay }
 import zone { LocalTime }
-import ./src/catalog { Catalog }
+import ./src/catalog { Catalog, NoPattern }
 import ./src/fields { Skeleton }
 import ./src/pattern { Pattern }
+import ./src/phrase { Template }
 import ./src/syntax
 import ./src/words { Words }
 
@@ -24,6 +25,10 @@ pub type Problem = syntax.Problem
 pub data Definition {
   // A skeleton and its pattern, such as ("yMMMd", "MMM d, y").
   patterns: List<(Text, Text)>,
+  // Joins a time, {0}, to a date, {1}.
+  date_and_time: Text,
+  // How to add a field, {1}, to a pattern that lacks it, {0}. Without one, that's an error.
+  appends: List<(Field, Text)> = [],
   months: Names,
   // These begin with Monday.
   weekdays: Names,
@@ -50,14 +55,14 @@ DefinitionError is Shown {
   }
 }
 
-pub type FormatError = no_fields | needs_time | no_pattern
+pub type FormatError = no_fields | needs_time | no_pattern(Field)
 
 FormatError is Shown {
   fn text(self) -> Text {
     match self {
       :no_fields => "no fields were asked for"
       :needs_time => "a time of day was asked for, but only a date was given"
-      :no_pattern => "the locale has no pattern for those fields"
+      :no_pattern(field) => "the locale has no pattern that writes the {field.name} with the rest"
     }
   }
 }
@@ -83,7 +88,8 @@ pub fn Locale.date(self, date: Date, wanted: Fields) -> Text fails FormatError {
 pub fn Locale.date_time(self, when: LocalTime, wanted: Fields) -> Text fails FormatError {
   skeleton = Skeleton.of(wanted, wanted.hour_cycle else @hour_cycle)
   if skeleton.is_empty() { fail :no_fields }
-  @words.fill(@catalog.single(skeleton) else fail :no_pattern, when, when)
+  phrase = @catalog.single(skeleton) catch NoPattern { field } { fail :no_pattern(field) }
+  @words.fill(phrase, when, when)
 }
 
 fn at_midnight(date: Date) -> LocalTime {
@@ -91,13 +97,22 @@ fn at_midnight(date: Date) -> LocalTime {
 }
 
 fn read_catalog(definition: Definition) -> Catalog fails DefinitionError {
-  patterns = definition.patterns.map(((skeleton, text)) => {
+  var patterns = definition.patterns.map(((skeleton, text)) => {
     Pattern.read(skeleton, text) catch problem {
       fail DefinitionError.bad_pattern("{skeleton}: {text}", problem)
     }
   })
 
-  Catalog { patterns }
+  catalog.add_lone_fields(edit patterns)
+  Catalog {
+    patterns,
+    date_and_time: read_template(definition.date_and_time),
+    appends: definition.appends.map(((field, text)) => (field, read_template(text))),
+  }
+}
+
+fn read_template(text: Str) -> Template fails DefinitionError {
+  syntax.read_template(text) catch problem { fail :bad_pattern(text, problem) }
 }
 
 fn read_words(definition: Definition) -> Words fails DefinitionError {

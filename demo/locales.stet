@@ -24,6 +24,8 @@ pub fn english() -> Definition {
       ("Hms", "HH:mm:ss"),
       ("Ehm", "E h:mm a"),
     ],
+    date_and_time: `{1}, {0}`,
+    appends: [(:weekday, `{1}, {0}`)],
     months: Names {
       long: names(
         "January February March April May June July August September October November December"
@@ -54,6 +56,8 @@ pub fn german() -> Definition {
       ("H", "HH 'Uhr'"),
       ("Hm", "HH:mm"),
     ],
+    date_and_time: `{1}, {0}`,
+    appends: [(:weekday, `{1}, {0}`)],
     months: Names {
       long: names(
         "Januar Februar März April Mai Juni Juli August September Oktober November Dezember"
@@ -84,6 +88,8 @@ pub fn japanese() -> Definition {
       ("hm", "aK:mm"),
       ("Hm", "H:mm"),
     ],
+    date_and_time: `{1} {0}`,
+    appends: [(:weekday, `{0}({1})`)],
     months: Names { long: List.filled_by(12, at => "{at + 1}月") },
     weekdays: Names {
       long: names("月曜日 火曜日 水曜日 木曜日 金曜日 土曜日 日曜日"),

@@ -1,24 +1,94 @@
-// Chooses among a locale's patterns.
+// Chooses among a locale's patterns, and puts several together where no single one will do.
 
 import ./fields { Field, Skeleton, Width }
 import ./pattern { Pattern }
-import ./phrase { Phrase }
+import ./phrase { Phrase, Template }
 
-pub data Catalog { patterns: List<Pattern> }
+pub data Catalog {
+  patterns: List<Pattern>,
+  date_and_time: Template,
+  appends: List<(Field, Template)>,
+}
 
-// Returns a phrase for one date, with the wanted fields and no others.
-pub fn Catalog.single(self, wanted: Skeleton) -> Phrase? {
-  var closest: read Pattern? = none, least = Int.max_value()
-  for pattern in @patterns {
-    if not pattern.skeleton.has_same_fields(wanted) { continue }
-    cost = distance(pattern.skeleton, wanted)
-    if cost < least {
-      closest = pattern
-      least = cost
+pub data NoPattern { field: Field }
+
+// A field by itself has no word order, so these suit any locale that doesn't have its own.
+const lone_fields: List<Text> = ["y", "L", "LLL", "d", "ccc", "H", "m", "s"]
+
+pub fn add_lone_fields(edit patterns: List<Pattern>) {
+  for text in lone_fields {
+    lone = Pattern.read(text, text) catch _ { panic("a lone field is a valid pattern") }
+    if not patterns.any(pattern => can_stand_in(pattern.skeleton, lone.skeleton)) {
+      patterns.push(lone)
     }
   }
+}
 
-  (try closest).adjusted_to(wanted)
+// Returns a phrase for one date, with the wanted fields and no others.
+pub fn Catalog.single(self, wanted: Skeleton) -> Phrase fails NoPattern {
+  is_split = wanted.has_date()
+    and wanted.has_time()
+    and not @patterns.any(pattern => can_stand_in(pattern.skeleton, wanted))
+
+  if not is_split { return @completed(wanted) }
+  date = @completed(wanted.date_part())
+  @date_and_time.join(@completed(wanted.time_part()), date)
+}
+
+// Starts from the closest pattern, and appends each field that it lacks.
+fn Catalog.completed(self, wanted: Skeleton) -> Phrase fails NoPattern {
+  var phrase = @closest(wanted)
+  for field in Field.all {
+    if not wanted.has(field) or phrase.writes(field, :start) { continue }
+    template = @append_for(field) else fail NoPattern { field }
+    phrase = template.join(phrase, @closest(wanted.only(field)))
+  }
+
+  phrase
+}
+
+// Returns the best of the patterns that have some of the wanted fields, and no others.
+fn Catalog.closest(self, wanted: Skeleton) -> Phrase fails NoPattern {
+  best = @patterns.min_by(pattern => @cost(pattern.skeleton, wanted))
+  if best is some(pattern) and is_within(pattern.skeleton, wanted) {
+    return pattern.adjusted_to(wanted)
+  }
+
+  // Every other field has a pattern of its own, but only the locale knows where AM or PM goes.
+  fail NoPattern { field: :hour }
+}
+
+fn Catalog.cost(self, offered: Skeleton, wanted: Skeleton) -> Cost {
+  var cost = Cost { is_ruled_out: not is_within(offered, wanted) }
+  if cost.is_ruled_out { return cost }
+  for field in Field.all {
+    if field == :am_pm or not wanted.has(field) or offered.has(field) { continue }
+    if @append_for(field) is none { cost.cannot_append += 1 }
+    if field == :weekday { cost.distance += appended_weekday_cost } else { cost.must_append += 1 }
+  }
+
+  cost.distance += distance(offered, wanted)
+  cost
+}
+
+// Each kind of cost outweighs any amount of the next.
+data Cost { is_ruled_out: Bool, cannot_append: Int = 0, must_append: Int = 0, distance: Int = 0 }
+
+Cost is Ordered
+
+fn Catalog.append_for(self, field: Field) -> read Template? {
+  (try @appends.first_where(append => append.0 == field)).1
+}
+
+// An hour on the 24-hour clock is no part of a time on the 12-hour one.
+fn is_within(offered: Skeleton, wanted: Skeleton) -> Bool {
+  Field.all.all(field => wanted.has(field) or not offered.has(field))
+    and (not offered.has(:hour) or offered.has(:am_pm) == wanted.has(:am_pm))
+}
+
+// Whether adjusting widths is all that it takes to get from one skeleton to the other.
+fn can_stand_in(offered: Skeleton, wanted: Skeleton) -> Bool {
+  offered.has_same_fields(wanted) and distance(offered, wanted) < other_kind_cost
 }
 
 // How far the widths of the fields that both skeletons have are from each other.
@@ -28,6 +98,10 @@ fn distance(offered: Skeleton, wanted: Skeleton) -> Int {
 
 // A number can't be adjusted into a name, so that costs more than all other differences together.
 const other_kind_cost = 100
+
+// Unlike the other fields, a weekday reads well apart from its date. So it's better to append it
+// than to write the month as a number where a name was wanted, or the reverse.
+const appended_weekday_cost = 50
 
 fn width_distance(offered: Width?, wanted: Width?) -> Int {
   a = offered else return 0

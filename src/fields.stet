@@ -1,5 +1,7 @@
 // The fields of a date and a time, and the ways to say which of them are wanted.
 
+import arrays
+
 // From the largest to the smallest.
 pub type Unit = year | month | day | half_day | hour | minute | second
 
@@ -68,6 +70,25 @@ pub fn Skeleton.has_time(self) -> Bool { Field.all.any(field => field.is_time() 
 
 pub fn Skeleton.has_same_fields(self, other: Skeleton) -> Bool {
   Field.all.all(field => @has(field) == other.has(field))
+}
+
+pub fn Skeleton.has_date(self) -> Bool {
+  Field.all.any(field => not field.is_time() and @has(field))
+}
+
+pub fn Skeleton.date_part(self) -> Skeleton { @filter(field => not field.is_time()) }
+
+pub fn Skeleton.time_part(self) -> Skeleton { @filter(field => field.is_time()) }
+
+// An hour keeps its AM or PM.
+pub fn Skeleton.only(self, kept: Field) -> Skeleton {
+  @filter(field => field == kept or (field == :am_pm and kept == :hour))
+}
+
+fn Skeleton.filter(self, keep: fn(Field) -> Bool) -> Skeleton {
+  Skeleton {
+    widths: arrays.map(Field.all, field => if keep(field) { @width(field) } else { none }),
+  }
 }
 
 pub fn Skeleton.set(edit self, field: Field, width: Width?) { @widths[Int(field)] = width }

@@ -33,3 +33,15 @@ pub data Phrase { pieces: List<Piece> }
 pub fn Phrase.writes(self, field: Field, side: Side) -> Bool {
   @pieces.any(piece => piece is :slot(slot) and slot.symbol.field == field and slot.side == side)
 }
+
+// Puts two phrases together, as "{0} – {1}" does.
+pub data Template { before: Text, between: Text, after: Text, is_swapped: Bool }
+
+pub fn Template.join(self, zero: Phrase, one: Phrase) -> Phrase {
+  var pieces: List<Piece> = [:literal(@before)]
+  pieces.extend(if @is_swapped { one.pieces } else { zero.pieces })
+  pieces.push(:literal(@between))
+  pieces.extend(if @is_swapped { zero.pieces } else { one.pieces })
+  pieces.push(:literal(@after))
+  Phrase { pieces }
+}

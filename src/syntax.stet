@@ -1,7 +1,7 @@
 // Reads patterns such as "MMM d, y" and skeletons such as "yMMMd", in the notation of UTS #35.
 
 import ./fields { Field, Skeleton, Width }
-import ./phrase { Phrase, Piece, Side, Slot, Symbol }
+import ./phrase { Phrase, Piece, Side, Slot, Symbol, Template }
 
 // What's wrong with a pattern or with its skeleton.
 pub type Problem =
@@ -12,6 +12,7 @@ pub type Problem =
   | missing(Field)
   | extra(Field)
   | wrong_hour_cycle
+  | bad_placeholders
 
 Problem is Shown {
   fn text(self) -> Text {
@@ -23,6 +24,7 @@ Problem is Shown {
       :missing(field) => "it lacks the {field.name} that its skeleton names"
       :extra(field) => "it has the {field.name}, which its skeleton doesn't name"
       :wrong_hour_cycle => "its hour isn't on the same clock as its skeleton's"
+      :bad_placeholders => "it must have \{0} once, \{1} once, and no other braces"
     }
   }
 }
@@ -67,6 +69,17 @@ pub fn read_skeleton(text: Str) -> Skeleton {
   if skeleton.is_empty() or (skeleton.has(:am_pm) and not is_12_hour) { fail Problem.bad_skeleton }
   if is_12_hour { skeleton.set(:am_pm, :short) }
   skeleton
+}
+
+// Reads a template such as "{1} 'at' {0}". Its letters are literal even if they aren't quoted.
+pub fn read_template(template: Str) -> Template {
+  text = split_quotes(template).map(run => run.text).join("")
+  is_swapped = text.cut_text(`{0}`).0.contains(`{1}`)
+  (first, second) = if is_swapped { (`{1}`, `{0}`) } else { (`{0}`, `{1}`) }
+  [before, rest] = text.split_text(first) else fail Problem.bad_placeholders
+  [between, after] = rest.split_text(second) else fail Problem.bad_placeholders
+  if text.count(`{`) != 2 or text.count(`}`) != 2 { fail Problem.bad_placeholders }
+  Template { before, between, after, is_swapped }
 }
 
 fn slot_for(letter: Char, count: Int) -> Slot? {

@@ -48,3 +48,15 @@ test "a skeleton names its fields in any order" {
   expect not read_skeleton(each("Hm", "km")).has(:am_pm)
   expect read_skeleton(each("", "y M", "yMy", "Ha", "a")) fails :bad_skeleton
 }
+
+test "a template has each placeholder once, in either order" {
+  expect read_template(`[{0} a el {1}]`)
+    == Template { before: "[", between: " a el ", after: "]", is_swapped: false }
+
+  expect read_template(`{1} 'at' {0}`)
+    == Template { before: "", between: " at ", after: "", is_swapped: true }
+
+  expect read_template(
+    each("", `{0}`, `{1}`, `{0} {0} {1}`, `{1} {0} {1}`, `{0} ({2}: {1})`)
+  ) fails :bad_placeholders
+}

@@ -59,5 +59,55 @@ test "a request that can't be met is refused" {
   date = day("2026-03-04")
   expect english().date(date, Fields {}) fails :no_fields
   expect english().date(date, Fields { ..long_date, hour: :numeric }) fails :needs_time
-  expect with_patterns([("MMMd", "MMM d")]).date(date, long_date) fails :no_pattern
+  expect with_patterns([("MMMd", "MMM d")]).date(date, long_date) fails :no_pattern(:year)
+}
+
+test "a date and a time are joined, unless one pattern has both" {
+  when = at("2026-03-04 18:05:00")
+  wanted = Fields { ..long_date, hour: :numeric, minute: :numeric }
+  expect english().date_time(when, wanted) == "March 4, 2026, 6:05 PM"
+  expect japanese().date_time(when, wanted) == "2026年3月4日 18:05"
+  expect english().date_time(when, Fields { weekday: :short, hour: :numeric, minute: :numeric })
+    == "Wed 6:05 PM"
+}
+
+test "a field by itself needs no pattern, but uses the locale's if there is one" {
+  date = day("2026-03-04")
+  expect with_patterns([]).date(date, Fields { month: :long }) == "March"
+  expect with_patterns([]).date(date, Fields { month: :two_digit }) == "03"
+  expect with_patterns([]).date(date, Fields { weekday: :long }) == "Wednesday"
+  expect with_patterns([("dd", "'the' dd.")]).date(date, Fields { day: :numeric }) == "the 4."
+  expect japanese().date(date, Fields { year: :numeric }) == "2026年"
+}
+
+test "a field that no pattern has is appended" {
+  date = day("2026-03-04")
+  expect english().date(date, Fields { ..numeric_date, weekday: :short }) == "Wed, 3/4/2026"
+  expect japanese().date(date, Fields { day: :numeric, weekday: :short }) == "4日(水)"
+
+  locale = with_patterns([("d", "d.")], [(:day, `{0} (day: {1})`), (:month, `{0} / {1}`)])
+  expect locale.date(date, long_date) == "2026 / March (day: 4.)"
+}
+
+test "the weekday is appended before any other field, unless it can't be" {
+  patterns: List<(Text, Text)> = [("MEd", "E M/d"), ("yMd", "M/d/y")]
+  wanted = Fields { ..numeric_date, weekday: :short }
+  date = day("2026-03-04")
+  expect with_patterns(patterns, [(:year, `{0} [{1}]`), (:weekday, `{0} ({1})`)]).date(date, wanted)
+    == "3/4/2026 (Wed)"
+
+  expect with_patterns(patterns, [(:year, `{0} [{1}]`)]).date(date, wanted) == "Wed 3/4 [2026]"
+}
+
+test "a field that can't be appended is an error, and isn't dropped" {
+  when = at("2026-03-04 18:05:09")
+  expect german().date_time(when, Fields {
+    hour: :numeric,
+    minute: :numeric,
+    second: :numeric,
+  }) fails :no_pattern(:second)
+
+  expect german().date_time(when, Fields { hour: :numeric, hour_cycle: :h12 }) fails :no_pattern(
+    :hour
+  )
 }

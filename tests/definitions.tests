@@ -28,3 +28,12 @@ test "an error names the pattern and what's wrong with it" {
   expect "{DefinitionError.bad_pattern("yMd: M/d", :missing(:year))}"
     == "can't use the pattern yMd: M/d: it lacks the year that its skeleton names"
 }
+
+test "a template that would drop one of its parts is refused" {
+  expect Locale.new(Definition { ..locales.english(), date_and_time: `{1}` }) fails :bad_pattern(
+    `{1}`,
+    :bad_placeholders,
+  )
+
+  expect with_patterns([], [(:year, `{0}`)]) fails :bad_pattern(_, :bad_placeholders)
+}

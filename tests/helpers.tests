@@ -1,4 +1,4 @@
-import daterange { Definition, Locale }
+import daterange { Definition, Field, Locale }
 import time { Date }
 import zone { LocalTime }
 import ../demo/locales
@@ -17,6 +17,6 @@ pub fn german() -> Locale { Locale.new(locales.german()) }
 pub fn japanese() -> Locale { Locale.new(locales.japanese()) }
 
 // English names, with just these patterns.
-pub fn with_patterns(patterns: List<(Text, Text)>) -> Locale {
-  Locale.new(Definition { ..locales.english(), patterns })
+pub fn with_patterns(patterns: List<(Text, Text)>, appends: List<(Field, Text)> = []) -> Locale {
+  Locale.new(Definition { ..locales.english(), patterns, appends })
 }
