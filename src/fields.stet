@@ -68,6 +68,15 @@ pub fn Skeleton.is_empty(self) -> Bool { not Field.all.any(field => @has(field))
 
 pub fn Skeleton.has_time(self) -> Bool { Field.all.any(field => field.is_time() and @has(field)) }
 
+pub fn Skeleton.has_unit(self, unit: Unit) -> Bool {
+  Field.all.any(field => @has(field) and field.unit == unit)
+}
+
+// Whether it has a field of this unit or a smaller one.
+pub fn Skeleton.reaches(self, unit: Unit) -> Bool {
+  Field.all.any(field => @has(field) and not field.unit.is_larger_than(unit))
+}
+
 pub fn Skeleton.has_same_fields(self, other: Skeleton) -> Bool {
   Field.all.all(field => @has(field) == other.has(field))
 }
