@@ -5,9 +5,10 @@ pub module
 import time { Date, TimeOfDay }
 import zone { LocalTime }
 import ./src/catalog { Catalog, NoPattern }
+import ./src/ends { Ends }
 import ./src/fields { Skeleton }
-import ./src/pattern { Pattern }
-import ./src/phrase { Template }
+import ./src/pattern { Pattern, RangePattern }
+import ./src/phrase { Phrase, Template }
 import ./src/syntax
 import ./src/words { Words }
 
@@ -25,6 +26,11 @@ pub type Problem = syntax.Problem
 pub data Definition {
   // A skeleton and its pattern, such as ("yMMMd", "MMM d, y").
   patterns: List<(Text, Text)>,
+  // A skeleton, the largest unit that differs and a pattern, such as ("MMMd", :day, "MMM d–d").
+  // Where a field comes twice, the first is the start's and the second is the end's.
+  ranges: List<(Text, Unit, Text)> = [],
+  // Joins a start, {0}, to an end, {1}, where no range pattern fits.
+  range_fallback: Text,
   // Joins a time, {0}, to a date, {1}.
   date_and_time: Text,
   // How to add a field, {1}, to a pattern that lacks it, {0}. Without one, that's an error.
@@ -55,13 +61,14 @@ DefinitionError is Shown {
   }
 }
 
-pub type FormatError = no_fields | needs_time | no_pattern(Field)
+pub type FormatError = no_fields | needs_time | ends_before_start | no_pattern(Field)
 
 FormatError is Shown {
   fn text(self) -> Text {
     match self {
       :no_fields => "no fields were asked for"
       :needs_time => "a time of day was asked for, but only a date was given"
+      :ends_before_start => "the range ends before it starts"
       :no_pattern(field) => "the locale has no pattern that writes the {field.name} with the rest"
     }
   }
@@ -80,16 +87,43 @@ pub fn Locale.new(definition: Definition) -> Locale fails DefinitionError {
 
 // Writes one date.
 pub fn Locale.date(self, date: Date, wanted: Fields) -> Text fails FormatError {
+  @range(date, date, wanted)
+}
+
+// Writes a range of dates, which includes both ends.
+pub fn Locale.range(self, start: Date, end: Date, wanted: Fields) -> Text fails FormatError {
   if Skeleton.of(wanted, @hour_cycle).has_time() { fail :needs_time }
-  @date_time(at_midnight(date), wanted)
+  @date_time_range(at_midnight(start), at_midnight(end), wanted)
 }
 
 // Writes one date and time.
 pub fn Locale.date_time(self, when: LocalTime, wanted: Fields) -> Text fails FormatError {
-  skeleton = Skeleton.of(wanted, wanted.hour_cycle else @hour_cycle)
-  if skeleton.is_empty() { fail :no_fields }
-  phrase = @catalog.single(skeleton) catch NoPattern { field } { fail :no_pattern(field) }
-  @words.fill(phrase, when, when)
+  @date_time_range(when, when, wanted)
+}
+
+// Writes a range whose ends have times of day.
+pub fn Locale.date_time_range(self, start: LocalTime, end: LocalTime, wanted: Fields) -> Text
+    fails FormatError {
+  @words.fill(@phrase_for(Ends { start, end }, wanted), start, end)
+}
+
+// Makes every decision about what's written, and for which end.
+fn Locale.phrase_for(self, ends: Ends, wanted: Fields) -> Phrase fails FormatError {
+  hour_cycle = wanted.hour_cycle else @hour_cycle
+  asked = Skeleton.of(wanted, hour_cycle)
+  if asked.is_empty() { fail :no_fields }
+  if ends.is_backward() { fail :ends_before_start }
+
+  shown = ends.fields_to_show(asked, hour_cycle)
+  {
+    if ends.first_unshared(shown) is some(unit) {
+      @catalog.range(shown, unit)
+    } else {
+      @catalog.single(shown)
+    }
+  } catch NoPattern { field } {
+    fail :no_pattern(field)
+  }
 }
 
 fn at_midnight(date: Date) -> LocalTime {
@@ -104,8 +138,16 @@ fn read_catalog(definition: Definition) -> Catalog fails DefinitionError {
   })
 
   catalog.add_lone_fields(edit patterns)
+  ranges = definition.ranges.map(((skeleton, difference, text)) => {
+    RangePattern.read(skeleton, difference, text) catch problem {
+      fail DefinitionError.bad_pattern("{skeleton} by {difference.name}: {text}", problem)
+    }
+  })
+
   Catalog {
     patterns,
+    ranges,
+    range_fallback: read_template(definition.range_fallback),
     date_and_time: read_template(definition.date_and_time),
     appends: definition.appends.map(((field, text)) => (field, read_template(text))),
   }

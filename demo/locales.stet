@@ -24,6 +24,20 @@ pub fn english() -> Definition {
       ("Hms", "HH:mm:ss"),
       ("Ehm", "E h:mm a"),
     ],
+    ranges: [
+      ("y", :year, "y–y"),
+      ("yMMM", :month, "MMM–MMM y"),
+      ("yMMMd", :month, "MMM d – MMM d, y"),
+      ("yMMMd", :day, "MMM d–d, y"),
+      ("yMMMEd", :month, "E, MMM d – E, MMM d, y"),
+      ("MMM", :month, "LLL–LLL"),
+      ("MMMd", :day, "MMM d–d"),
+      ("d", :day, "d–d"),
+      ("h", :hour, "h–h a"),
+      ("hm", :hour, "h:mm–h:mm a"),
+      ("Hm", :hour, "HH:mm–HH:mm"),
+    ],
+    range_fallback: `{0} – {1}`,
     date_and_time: `{1}, {0}`,
     appends: [(:weekday, `{1}, {0}`)],
     months: Names {
@@ -56,6 +70,17 @@ pub fn german() -> Definition {
       ("H", "HH 'Uhr'"),
       ("Hm", "HH:mm"),
     ],
+    ranges: [
+      ("yMd", :month, "dd.MM. – dd.MM.y"),
+      ("yMd", :day, "dd.–dd.MM.y"),
+      ("yMMM", :month, "MMM–MMM y"),
+      ("yMMMd", :month, "d. MMM – d. MMM y"),
+      ("yMMMd", :day, "d.–d. MMM y"),
+      ("MMMd", :day, "d.–d. MMM"),
+      ("H", :hour, "HH–HH 'Uhr'"),
+      ("Hm", :hour, "HH:mm–HH:mm 'Uhr'"),
+    ],
+    range_fallback: `{0} – {1}`,
     date_and_time: `{1}, {0}`,
     appends: [(:weekday, `{1}, {0}`)],
     months: Names {
@@ -88,6 +113,14 @@ pub fn japanese() -> Definition {
       ("hm", "aK:mm"),
       ("Hm", "H:mm"),
     ],
+    ranges: [
+      ("yMMM", :month, "y年M月～M月"),
+      ("yMMMd", :month, "y年M月d日～M月d日"),
+      ("yMMMd", :day, "y年M月d日～d日"),
+      ("MMMd", :day, "M月d日～d日"),
+      ("hm", :hour, "aK:mm～K:mm"),
+    ],
+    range_fallback: `{0}～{1}`,
     date_and_time: `{1} {0}`,
     appends: [(:weekday, `{0}({1})`)],
     months: Names { long: List.filled_by(12, at => "{at + 1}月") },

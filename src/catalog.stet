@@ -1,11 +1,13 @@
 // Chooses among a locale's patterns, and puts several together where no single one will do.
 
-import ./fields { Field, Skeleton, Width }
-import ./pattern { Pattern }
+import ./fields { Field, Skeleton, Unit, Width }
+import ./pattern { Pattern, RangePattern }
 import ./phrase { Phrase, Template }
 
 pub data Catalog {
   patterns: List<Pattern>,
+  ranges: List<RangePattern>,
+  range_fallback: Template,
   date_and_time: Template,
   appends: List<(Field, Template)>,
 }
@@ -33,6 +35,37 @@ pub fn Catalog.single(self, wanted: Skeleton) -> Phrase fails NoPattern {
   if not is_split { return @completed(wanted) }
   date = @completed(wanted.date_part())
   @date_and_time.join(@completed(wanted.time_part()), date)
+}
+
+// Returns a phrase for two ends that agree in every field that's larger than `difference`.
+pub fn Catalog.range(self, wanted: Skeleton, difference: Unit) -> Phrase fails NoPattern {
+  if @closest_range(wanted, difference) is some(phrase) { return phrase }
+  is_one_day = Unit.day.is_larger_than(difference)
+  if not (is_one_day and wanted.has_date()) { return @both_in_full(wanted) }
+
+  date = @completed(wanted.date_part())
+  times = @closest_range(wanted.time_part(), difference) else @both_in_full(wanted.time_part())
+  @date_and_time.join(times, date)
+}
+
+fn Catalog.both_in_full(self, wanted: Skeleton) -> Phrase fails NoPattern {
+  phrase = @single(wanted)
+  @range_fallback.join(phrase, phrase.for_end())
+}
+
+// A pattern for a larger difference is still true, and only repeats more than it has to. So this
+// prefers the one that shares the most, and then the one with the nearest widths.
+fn Catalog.closest_range(self, wanted: Skeleton, difference: Unit) -> Phrase? {
+  best = try @ranges.min_by(range => {
+    if not suits(range, wanted, difference) { return (true, 0, 0) }
+    (false, -Int(range.difference), distance(range.skeleton, wanted))
+  })
+
+  if suits(best, wanted, difference) { best.adjusted_to(wanted) } else { none }
+}
+
+fn suits(range: RangePattern, wanted: Skeleton, difference: Unit) -> Bool {
+  not difference.is_larger_than(range.difference) and can_stand_in(range.skeleton, wanted)
 }
 
 // Starts from the closest pattern, and appends each field that it lacks.

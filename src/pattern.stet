@@ -1,6 +1,6 @@
 // A locale's patterns, each checked against the skeleton that it's listed under.
 
-import ./fields { Field, Skeleton, Width }
+import ./fields { Field, Skeleton, Unit, Width }
 import ./phrase { Phrase, Piece, Slot }
 import ./syntax { Problem }
 
@@ -18,6 +18,34 @@ pub fn Pattern.read(skeleton_text: Str, text: Str) -> Pattern {
 }
 
 pub fn Pattern.adjusted_to(self, wanted: Skeleton) -> Phrase { adjust(@phrase, @skeleton, wanted) }
+
+// A pattern for ends that agree in every unit that's larger than `difference`.
+pub type RangePattern {
+  pub readonly skeleton: Skeleton,
+  pub readonly difference: Unit,
+  phrase: Phrase,
+}
+
+pub fn RangePattern.read(skeleton_text: Str, difference: Unit, text: Str) -> RangePattern {
+  skeleton = syntax.read_skeleton(skeleton_text)
+  phrase = syntax.read_pattern(text)
+  check_fields(phrase, skeleton)
+
+  // Published data has slips such as "d – d MMM y" for ends in different months.
+  for field in Field.all {
+    if skeleton.has(field)
+        and not field.unit.is_larger_than(difference)
+        and not phrase.writes(field, :end) {
+      fail Problem.not_repeated(field)
+    }
+  }
+
+  RangePattern { skeleton, difference, phrase }
+}
+
+pub fn RangePattern.adjusted_to(self, wanted: Skeleton) -> Phrase {
+  adjust(@phrase, @skeleton, wanted)
+}
 
 // Patterns are chosen by their skeletons, so one that doesn't match would lose or leak a field.
 fn check_fields(phrase: Phrase, skeleton: Skeleton) {

@@ -34,6 +34,13 @@ pub fn Phrase.writes(self, field: Field, side: Side) -> Bool {
   @pieces.any(piece => piece is :slot(slot) and slot.symbol.field == field and slot.side == side)
 }
 
+// Returns the same phrase about the end of a range.
+pub fn Phrase.for_end(self) -> Phrase { Phrase { pieces: @pieces.map(piece => piece.for_end()) } }
+
+fn Piece.for_end(self) -> Piece {
+  if self is :slot(slot) { :slot(Slot { ..slot, side: :end }) } else { self }
+}
+
 // Puts two phrases together, as "{0} – {1}" does.
 pub data Template { before: Text, between: Text, after: Text, is_swapped: Bool }
 

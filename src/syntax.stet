@@ -11,6 +11,7 @@ pub type Problem =
   | repeated(Field)
   | missing(Field)
   | extra(Field)
+  | not_repeated(Field)
   | wrong_hour_cycle
   | bad_placeholders
 
@@ -23,6 +24,7 @@ Problem is Shown {
       :repeated(field) => "it has the {field.name} too many times"
       :missing(field) => "it lacks the {field.name} that its skeleton names"
       :extra(field) => "it has the {field.name}, which its skeleton doesn't name"
+      :not_repeated(field) => "it has the {field.name} only once, though the ends may differ in it"
       :wrong_hour_cycle => "its hour isn't on the same clock as its skeleton's"
       :bad_placeholders => "it must have \{0} once, \{1} once, and no other braces"
     }

@@ -1,6 +1,6 @@
 import daterange { Definition, DefinitionError, Locale, Names }
 import ../demo/locales
-import ./helpers { with_patterns }
+import ./helpers { with_patterns, with_ranges }
 
 test "a pattern must have exactly its skeleton's fields" {
   expect with_patterns([("yMd", "M/d")]) fails :bad_pattern("yMd: M/d", :missing(:year))
@@ -36,4 +36,16 @@ test "a template that would drop one of its parts is refused" {
   )
 
   expect with_patterns([], [(:year, `{0}`)]) fails :bad_pattern(_, :bad_placeholders)
+}
+
+test "a range pattern must repeat its difference and every smaller field" {
+  expect with_ranges([("yMMMd", :month, "d – d MMM y")]) fails :bad_pattern(
+    "yMMMd by month: d – d MMM y",
+    :not_repeated(:month),
+  )
+
+  expect with_ranges([("yMMM", :year, "MMM y–y")]) fails :bad_pattern(_, :not_repeated(:month))
+  expect with_ranges([("Ed", :day, "E d–d")]) fails :bad_pattern(_, :not_repeated(:weekday))
+  expect with_ranges([("h", :half_day, "h–h a")]) fails :bad_pattern(_, :not_repeated(:am_pm))
+  expect with_ranges([("yMd", :day, "M/d–d")]) fails :bad_pattern(_, :missing(:year))
 }

@@ -1,4 +1,4 @@
-import daterange { Definition, Field, Locale }
+import daterange { Definition, Field, Locale, Unit }
 import time { Date }
 import zone { LocalTime }
 import ../demo/locales
@@ -18,5 +18,10 @@ pub fn japanese() -> Locale { Locale.new(locales.japanese()) }
 
 // English names, with just these patterns.
 pub fn with_patterns(patterns: List<(Text, Text)>, appends: List<(Field, Text)> = []) -> Locale {
-  Locale.new(Definition { ..locales.english(), patterns, appends })
+  Locale.new(Definition { ..locales.english(), patterns, appends, ranges: [] })
+}
+
+// English, with just these range patterns.
+pub fn with_ranges(ranges: List<(Text, Unit, Text)>) -> Locale {
+  Locale.new(Definition { ..locales.english(), ranges })
 }
