@@ -85,36 +85,44 @@ pub fn Locale.new(definition: Definition) -> Locale fails DefinitionError {
   }
 }
 
-// Writes one date.
-pub fn Locale.date(self, date: Date, wanted: Fields) -> Text fails FormatError {
-  @range(date, date, wanted)
+// Writes one date. Here and below, pass `today` to leave out a year that matches today's.
+pub fn Locale.date(self, date: Date, wanted: Fields, today: Date? = none) -> Text
+    fails FormatError {
+  @range(date, date, wanted, today)
 }
 
 // Writes a range of dates, which includes both ends.
-pub fn Locale.range(self, start: Date, end: Date, wanted: Fields) -> Text fails FormatError {
+pub fn Locale.range(self, start: Date, end: Date, wanted: Fields, today: Date? = none) -> Text
+    fails FormatError {
   if Skeleton.of(wanted, @hour_cycle).has_time() { fail :needs_time }
-  @date_time_range(at_midnight(start), at_midnight(end), wanted)
+  @date_time_range(at_midnight(start), at_midnight(end), wanted, today)
 }
 
 // Writes one date and time.
-pub fn Locale.date_time(self, when: LocalTime, wanted: Fields) -> Text fails FormatError {
-  @date_time_range(when, when, wanted)
+pub fn Locale.date_time(self, when: LocalTime, wanted: Fields, today: Date? = none) -> Text
+    fails FormatError {
+  @date_time_range(when, when, wanted, today)
 }
 
 // Writes a range whose ends have times of day.
-pub fn Locale.date_time_range(self, start: LocalTime, end: LocalTime, wanted: Fields) -> Text
-    fails FormatError {
-  @words.fill(@phrase_for(Ends { start, end }, wanted), start, end)
+pub fn Locale.date_time_range(
+  self,
+  start: LocalTime,
+  end: LocalTime,
+  wanted: Fields,
+  today: Date? = none,
+) -> Text fails FormatError {
+  @words.fill(@phrase_for(Ends { start, end }, wanted, today), start, end)
 }
 
 // Makes every decision about what's written, and for which end.
-fn Locale.phrase_for(self, ends: Ends, wanted: Fields) -> Phrase fails FormatError {
+fn Locale.phrase_for(self, ends: Ends, wanted: Fields, today: Date?) -> Phrase fails FormatError {
   hour_cycle = wanted.hour_cycle else @hour_cycle
   asked = Skeleton.of(wanted, hour_cycle)
   if asked.is_empty() { fail :no_fields }
   if ends.is_backward() { fail :ends_before_start }
 
-  shown = ends.fields_to_show(asked, hour_cycle)
+  shown = ends.fields_to_show(ends.without_this_year(asked, today), hour_cycle)
   {
     if ends.first_unshared(shown) is some(unit) {
       @catalog.range(shown, unit)

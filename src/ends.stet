@@ -1,6 +1,6 @@
 // Compares the two ends of a range, to decide which fields it needs and which of them it can share.
 
-import time
+import time { Date }
 import zone { LocalTime }
 import ./fields { Field, HourCycle, Skeleton, Unit }
 
@@ -26,6 +26,15 @@ pub fn Ends.difference(self) -> Unit? {
 pub fn Ends.first_unshared(self, shown: Skeleton) -> Unit? {
   difference = try @difference()
   Unit.all.first_where(unit => not unit.is_larger_than(difference) and shown.has_unit(unit))
+}
+
+// Leaves out the year if both ends are in today's, unless there would be nothing left to write.
+pub fn Ends.without_this_year(self, wanted: Skeleton, today: Date?) -> Skeleton {
+  year = today?.year else return wanted
+  if @start.date.year != year or @end.date.year != year { return wanted }
+  var rest = wanted
+  rest.set(:year, none)
+  if rest.is_empty() { wanted } else { rest }
 }
 
 // Adds what a reader needs to tell the ends apart, which is every field from the largest that
