@@ -122,7 +122,8 @@ fn Locale.phrase_for(self, ends: Ends, wanted: Fields, today: Date?) -> Phrase f
   if asked.is_empty() { fail :no_fields }
   if ends.is_backward() { fail :ends_before_start }
 
-  shown = ends.fields_to_show(ends.without_this_year(asked, today), hour_cycle)
+  needed = ends.fields_to_show(ends.without_this_year(asked, today), hour_cycle)
+  shown = @words.tell_apart(needed, ends)
   {
     if ends.first_unshared(shown) is some(unit) {
       @catalog.range(shown, unit)

@@ -1,7 +1,8 @@
 // A locale's names and digits, which turn a phrase into text.
 
 import zone { LocalTime }
-import ./fields { Width }
+import ./ends { Ends }
+import ./fields { Skeleton, Width }
 import ./phrase { Phrase, Slot }
 
 // The names of the months from January, or of the weekdays from Monday. If a list is left empty,
@@ -32,6 +33,31 @@ pub data Words {
   standalone_weekdays: Names,
   am_pm: List<Text>,
   digits: List<Char>,
+}
+
+// Widens a narrow name that's the same at both ends, so that March to May isn't "M–M".
+pub fn Words.tell_apart(self, shown: Skeleton, ends: Ends) -> Skeleton {
+  (start, end) = (ends.start.date, ends.end.date)
+  var widened = shown
+  if shown.width(:month) == :narrow
+      and look_alike(@months, @standalone_months, start.month - 1, end.month - 1) {
+    widened.set(:month, :short)
+  }
+
+  // Where the day of the month is shown, it already tells them apart.
+  if shown.width(:weekday) == :narrow
+      and not shown.has(:day)
+      and look_alike(@weekdays, @standalone_weekdays, start.weekday() - 1, end.weekday() - 1) {
+    widened.set(:weekday, :short)
+  }
+
+  widened
+}
+
+fn look_alike(names: Names, standalone: Names, a: Int, b: Int) -> Bool {
+  if a == b { return false }
+  names.at(a, :narrow) == names.at(b, :narrow)
+    or standalone.at(a, :narrow) == standalone.at(b, :narrow)
 }
 
 pub fn Words.fill(self, phrase: Phrase, start: LocalTime, end: LocalTime) -> Text {

@@ -63,6 +63,17 @@ test "years a century apart get all of their digits" {
   expect until("2126-03-03", Fields { year: :two_digit }) == "2026–2126"
 }
 
+test "narrow names are widened if they would make different ends look alike" {
+  expect until("2026-04-01", Fields { month: :narrow }) == "M–A"
+  expect until("2026-05-01", Fields { month: :narrow }) == "Mar–May"
+  expect until("2026-05-03", Fields { month: :narrow, day: :numeric }) == "Mar 3 – May 3"
+  expect until("2026-03-05", Fields { month: :narrow, day: :numeric }) == "M 3–5"
+  expect until("2026-03-06", Fields { weekday: :narrow }) == "T – F"
+  expect until("2026-03-05", Fields { weekday: :narrow }) == "Tue – Thu"
+  expect until("2026-03-05", Fields { ..month_and_day, weekday: :narrow })
+    == "T, March 3 – T, March 5"
+}
+
 test "the first and last dates there are" {
   expect english().range(day("0000-01-01"), day("9999-12-31"), month_and_day)
     == "January 1, 0 – December 31, 9999"
