@@ -9,6 +9,7 @@ import ./src/ends { Ends }
 import ./src/fields { Skeleton }
 import ./src/pattern { Pattern, RangePattern }
 import ./src/phrase { Phrase, Template }
+import ./src/rules { agree_down_to, are_in_this_year, is_asked, rank, weekday_is_enough }
 import ./src/syntax
 import ./src/words { Words }
 
@@ -117,6 +118,62 @@ pub fn Locale.date_time_range(
 
 // Makes every decision about what's written, and for which end.
 fn Locale.phrase_for(self, ends: Ends, wanted: Fields, today: Date?) -> Phrase fails FormatError {
+  // A field is shared only when it and every larger field agree.
+  claim if succeeds {
+    every field: Field {
+      result.writes(field, :start) == result.writes(field, :end)
+        or (result.writes(field, :start) and agree_down_to(ends.start, ends.end, field))
+    }
+  }
+
+  // Ends that agree in all that was asked for are one date, with nothing added.
+  claim if succeeds and every field: Field {
+    if is_asked(wanted, @hour_cycle, field) { agree_down_to(ends.start, ends.end, field) }
+  } {
+    every field: Field {
+      not result.writes(field, :end)
+        and if result.writes(field, :start) { is_asked(wanted, @hour_cycle, field) }
+    }
+  }
+
+  // No field is dropped, apart from today's year.
+  claim if succeeds {
+    every field: Field {
+      if is_asked(wanted, @hour_cycle, field) and not result.writes(field, :start) {
+        field == :year and are_in_this_year(ends.start, ends.end, today)
+      }
+    }
+  }
+
+  // Today's year is left out whenever there's something else to write.
+  claim if succeeds
+      and are_in_this_year(ends.start, ends.end, today)
+      and result.writes(:year, :start) {
+    every field: Field { field == :year or not is_asked(wanted, @hour_cycle, field) }
+  }
+
+  // No difference is hidden: from the largest that differs down to each field that was asked for,
+  // every field of the calendar and the clock is written for both ends.
+  claim if succeeds {
+    every field: Field {
+      every finest: Field {
+        if field is not :weekday | :am_pm
+            and is_asked(wanted, @hour_cycle, finest)
+            and rank(field) <= rank(finest)
+            and not agree_down_to(ends.start, ends.end, field) {
+          result.writes(field, :end)
+            or (rank(field) <= rank(:day)
+              and weekday_is_enough(ends.start, ends.end, wanted, today))
+        }
+      }
+    }
+  }
+
+  // A sensible request is only refused for lack of a pattern.
+  spec asks_for_something = any field: Field { is_asked(wanted, @hour_cycle, field) }
+  spec is_in_order = (ends.start.date, ends.start.time) <= (ends.end.date, ends.end.time)
+  claim if asks_for_something and is_in_order { succeeds or fails :no_pattern(_) } else { fails }
+
   hour_cycle = wanted.hour_cycle else @hour_cycle
   asked = Skeleton.of(wanted, hour_cycle)
   if asked.is_empty() { fail :no_fields }

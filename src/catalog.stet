@@ -28,6 +28,8 @@ pub fn add_lone_fields(edit patterns: List<Pattern>) {
 
 // Returns a phrase for one date, with the wanted fields and no others.
 pub fn Catalog.single(self, wanted: Skeleton) -> Phrase fails NoPattern {
+  claim if succeeds { result.is_single(wanted) }
+
   is_split = wanted.has_date()
     and wanted.has_time()
     and not @patterns.any(pattern => can_stand_in(pattern.skeleton, wanted))
@@ -39,6 +41,8 @@ pub fn Catalog.single(self, wanted: Skeleton) -> Phrase fails NoPattern {
 
 // Returns a phrase for two ends that agree in every field that's larger than `difference`.
 pub fn Catalog.range(self, wanted: Skeleton, difference: Unit) -> Phrase fails NoPattern {
+  claim if succeeds { result.is_range(wanted, difference) }
+
   if @closest_range(wanted, difference) is some(phrase) { return phrase }
   is_one_day = Unit.day.is_larger_than(difference)
   if not (is_one_day and wanted.has_date()) { return @both_in_full(wanted) }
@@ -49,6 +53,8 @@ pub fn Catalog.range(self, wanted: Skeleton, difference: Unit) -> Phrase fails N
 }
 
 fn Catalog.both_in_full(self, wanted: Skeleton) -> Phrase fails NoPattern {
+  claim if succeeds { result.is_range(wanted, :year) }
+
   phrase = @single(wanted)
   @range_fallback.join(phrase, phrase.for_end())
 }
@@ -56,6 +62,8 @@ fn Catalog.both_in_full(self, wanted: Skeleton) -> Phrase fails NoPattern {
 // A pattern for a larger difference is still true, and only repeats more than it has to. So this
 // prefers the one that shares the most, and then the one with the nearest widths.
 fn Catalog.closest_range(self, wanted: Skeleton, difference: Unit) -> Phrase? {
+  claim if result is some(phrase) { phrase.is_range(wanted, difference) }
+
   best = try @ranges.min_by(range => {
     if not suits(range, wanted, difference) { return (true, 0, 0) }
     (false, -Int(range.difference), distance(range.skeleton, wanted))
@@ -70,8 +78,15 @@ fn suits(range: RangePattern, wanted: Skeleton, difference: Unit) -> Bool {
 
 // Starts from the closest pattern, and appends each field that it lacks.
 fn Catalog.completed(self, wanted: Skeleton) -> Phrase fails NoPattern {
+  claim if succeeds { result.is_single(wanted) }
+
   var phrase = @closest(wanted)
-  for field in Field.all {
+  for at, field in Field.all {
+    invariant phrase.is_part_of(wanted)
+    invariant every done: Field {
+      if Int(done) < at and wanted.has(done) { phrase.writes(done, :start) }
+    }
+
     if not wanted.has(field) or phrase.writes(field, :start) { continue }
     template = @append_for(field) else fail NoPattern { field }
     phrase = template.join(phrase, @closest(wanted.only(field)))
@@ -82,6 +97,11 @@ fn Catalog.completed(self, wanted: Skeleton) -> Phrase fails NoPattern {
 
 // Returns the best of the patterns that have some of the wanted fields, and no others.
 fn Catalog.closest(self, wanted: Skeleton) -> Phrase fails NoPattern {
+  claim if succeeds { result.is_part_of(wanted) }
+  claim if succeeds {
+    any field: Field { field != :am_pm and result.writes(field, :start) }
+  }
+
   best = @patterns.min_by(pattern => @cost(pattern.skeleton, wanted))
   if best is some(pattern) and is_within(pattern.skeleton, wanted) {
     return pattern.adjusted_to(wanted)

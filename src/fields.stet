@@ -66,6 +66,11 @@ pub fn Skeleton.has(self, field: Field) -> Bool { @width(field) is not none }
 
 pub fn Skeleton.is_empty(self) -> Bool { not Field.all.any(field => @has(field)) }
 
+// A pattern's skeleton has some field, and no AM or PM without an hour.
+pub spec fn Skeleton.is_writable(self) -> Bool {
+  not @is_empty() and (@has(:hour) or not @has(:am_pm))
+}
+
 pub fn Skeleton.has_time(self) -> Bool { Field.all.any(field => field.is_time() and @has(field)) }
 
 pub fn Skeleton.has_unit(self, unit: Unit) -> Bool {

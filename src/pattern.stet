@@ -1,10 +1,11 @@
 // A locale's patterns, each checked against the skeleton that it's listed under.
 
 import ./fields { Field, Skeleton, Unit, Width }
-import ./phrase { Phrase, Piece, Slot }
+import ./phrase { Phrase, Piece, Side, Slot }
 import ./syntax { Problem }
 
 pub type Pattern { pub readonly skeleton: Skeleton, phrase: Phrase }
+  claim @phrase.is_single(@skeleton) and @skeleton.is_writable()
 
 pub fn Pattern.read(skeleton_text: Str, text: Str) -> Pattern {
   skeleton = syntax.read_skeleton(skeleton_text)
@@ -17,7 +18,11 @@ pub fn Pattern.read(skeleton_text: Str, text: Str) -> Pattern {
   Pattern { skeleton, phrase }
 }
 
-pub fn Pattern.adjusted_to(self, wanted: Skeleton) -> Phrase { adjust(@phrase, @skeleton, wanted) }
+pub fn Pattern.adjusted_to(self, wanted: Skeleton) -> Phrase {
+  claim result.is_single(@skeleton)
+
+  adjust(@phrase, @skeleton, wanted)
+}
 
 // A pattern for ends that agree in every unit that's larger than `difference`.
 pub type RangePattern {
@@ -25,6 +30,7 @@ pub type RangePattern {
   pub readonly difference: Unit,
   phrase: Phrase,
 }
+  claim @phrase.is_range(@skeleton, @difference)
 
 pub fn RangePattern.read(skeleton_text: Str, difference: Unit, text: Str) -> RangePattern {
   skeleton = syntax.read_skeleton(skeleton_text)
@@ -44,11 +50,17 @@ pub fn RangePattern.read(skeleton_text: Str, difference: Unit, text: Str) -> Ran
 }
 
 pub fn RangePattern.adjusted_to(self, wanted: Skeleton) -> Phrase {
+  claim result.is_range(@skeleton, @difference)
+
   adjust(@phrase, @skeleton, wanted)
 }
 
 // Patterns are chosen by their skeletons, so one that doesn't match would lose or leak a field.
 fn check_fields(phrase: Phrase, skeleton: Skeleton) {
+  claim if succeeds {
+    every field: Field { phrase.writes(field, :start) == skeleton.has(field) }
+  }
+
   for field in Field.all {
     if skeleton.has(field) and not phrase.writes(field, :start) { fail Problem.missing(field) }
     if phrase.writes(field, :start) and not skeleton.has(field) { fail Problem.extra(field) }
@@ -63,6 +75,10 @@ fn check_fields(phrase: Phrase, skeleton: Skeleton) {
 }
 
 fn adjust(phrase: Phrase, offered: Skeleton, wanted: Skeleton) -> Phrase {
+  claim every field: Field {
+    every side: Side { result.writes(field, side) == phrase.writes(field, side) }
+  }
+
   Phrase { pieces: phrase.pieces.map(piece => adjust_piece(piece, offered, wanted)) }
 }
 

@@ -1,6 +1,6 @@
 // A pattern after it's been read: literal text, and slots that a date's fields will fill.
 
-import ./fields { Field, Width }
+import ./fields { Field, Skeleton, Unit, Width }
 
 // The letters of Unicode's date patterns (UTS #35) that this package knows.
 pub table Symbol     | letter: Char | field: Field | max_count: Int {
@@ -34,8 +34,41 @@ pub fn Phrase.writes(self, field: Field, side: Side) -> Bool {
   @pieces.any(piece => piece is :slot(slot) and slot.symbol.field == field and slot.side == side)
 }
 
+// It writes just these fields, all of one date.
+pub spec fn Phrase.is_single(self, fields: Skeleton) -> Bool {
+  every field: Field {
+    @writes(field, :start) == fields.has(field) and not @writes(field, :end)
+  }
+}
+
+// It writes none but these fields, all of one date.
+pub spec fn Phrase.is_part_of(self, fields: Skeleton) -> Bool {
+  every field: Field {
+    (fields.has(field) or not @writes(field, :start)) and not @writes(field, :end)
+  }
+}
+
+// It writes just these fields, and only leaves one out of the end if it's larger than `difference`.
+pub spec fn Phrase.is_range(self, fields: Skeleton, difference: Unit) -> Bool {
+  every field: Field {
+    @writes(field, :start) == fields.has(field)
+      and if @writes(field, :end) {
+        fields.has(field)
+      } else {
+        not fields.has(field) or field.unit.is_larger_than(difference)
+      }
+  }
+}
+
 // Returns the same phrase about the end of a range.
-pub fn Phrase.for_end(self) -> Phrase { Phrase { pieces: @pieces.map(piece => piece.for_end()) } }
+pub fn Phrase.for_end(self) -> Phrase {
+  claim every field: Field { not result.writes(field, :start) }
+  claim every field: Field {
+    result.writes(field, :end) == (@writes(field, :start) or @writes(field, :end))
+  }
+
+  Phrase { pieces: @pieces.map(piece => piece.for_end()) }
+}
 
 fn Piece.for_end(self) -> Piece {
   if self is :slot(slot) { :slot(Slot { ..slot, side: :end }) } else { self }
@@ -45,6 +78,12 @@ fn Piece.for_end(self) -> Piece {
 pub data Template { before: Text, between: Text, after: Text, is_swapped: Bool }
 
 pub fn Template.join(self, zero: Phrase, one: Phrase) -> Phrase {
+  claim every field: Field {
+    every side: Side {
+      result.writes(field, side) == (zero.writes(field, side) or one.writes(field, side))
+    }
+  }
+
   var pieces: List<Piece> = [:literal(@before)]
   pieces.extend(if @is_swapped { one.pieces } else { zero.pieces })
   pieces.push(:literal(@between))

@@ -33,6 +33,12 @@ Problem is Shown {
 
 // Reads a pattern. Where a field comes twice, the second is for the end of a range.
 pub fn read_pattern(pattern: Str) -> Phrase {
+  claim if succeeds {
+    every field: Field {
+      if result.writes(field, :end) { result.writes(field, :start) }
+    }
+  }
+
   var phrase = Phrase { pieces: [] }
   for run in split_quotes(pattern) {
     if run.is_quoted {
@@ -59,6 +65,8 @@ pub fn read_pattern(pattern: Str) -> Phrase {
 }
 
 pub fn read_skeleton(text: Str) -> Skeleton {
+  claim if succeeds { result.is_writable() }
+
   var skeleton = Skeleton.empty(), is_12_hour = false
   for piece in read_pattern(text).pieces {
     :slot(slot) = piece else fail Problem.bad_skeleton

@@ -1,0 +1,56 @@
+// The terms that the package's rules are stated in. They come from the spec's words, and use none
+// of the code that they judge.
+
+import time { Date }
+import zone { LocalTime }
+import ./fields { Field, Fields, HourCycle }
+
+// From the year, 0, down to the second.
+pub spec fn rank(field: Field) -> Int {
+  match field {
+    :year => 0
+    :month => 1
+    :day | :weekday => 2
+    :am_pm => 3
+    :hour => 4
+    :minute => 5
+    :second => 6
+  }
+}
+
+pub spec fn is_asked(wanted: Fields, usual_cycle: HourCycle, field: Field) -> Bool {
+  match field {
+    :year => wanted.year is not none
+    :month => wanted.month is not none
+    :day => wanted.day is not none
+    :weekday => wanted.weekday is not none
+    :am_pm => wanted.hour is not none and (wanted.hour_cycle else usual_cycle) == :h12
+    :hour => wanted.hour is not none
+    :minute => wanted.minute is not none
+    :second => wanted.second is not none
+  }
+}
+
+// Whether this field and every larger one agree.
+pub spec fn agree_down_to(a: LocalTime, b: LocalTime, field: Field) -> Bool {
+  a.date.year == b.date.year
+    and (rank(field) < 1 or a.date.month == b.date.month)
+    and (rank(field) < 2 or a.date.day == b.date.day)
+    and (rank(field) < 3 or (a.time.hour < 12) == (b.time.hour < 12))
+    and (rank(field) < 4 or a.time.hour == b.time.hour)
+    and (rank(field) < 5 or a.time.minute == b.time.minute)
+    and (rank(field) < 6 or a.time.second == b.time.second)
+}
+
+pub spec fn are_in_this_year(a: LocalTime, b: LocalTime, today: Date?) -> Bool {
+  today is some(date) and a.date.year == date.year and b.date.year == date.year
+}
+
+// Whether a weekday is the only part of the date that's wanted, and the ends are within a week.
+pub spec fn weekday_is_enough(a: LocalTime, b: LocalTime, wanted: Fields, today: Date?) -> Bool {
+  wanted.weekday is not none
+    and wanted.day is none
+    and wanted.month is none
+    and (wanted.year is none or are_in_this_year(a, b, today))
+    and time.days_between(a.date, b.date) < 7
+}
