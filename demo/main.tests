@@ -1,0 +1,18 @@
+import system { FakeLog, FakeStdout }
+
+test "the demo lists three events in three languages" {
+  var stdout = FakeStdout.new()
+  code = with Console = edit stdout, Log = FakeLog.new() { main() }
+  expect code == 0
+  expect stdout.out.utf8_lossy().lines() == [
+    "Festival: March 3–5",
+    "Exhibition: March 3, 2027 – March 5, 2028",
+    "Concert: March 3, 7:00–9:30 PM",
+    "Festival: 3.–5. März",
+    "Exhibition: 3. März 2027 – 5. März 2028",
+    "Concert: 3. März, 19:00–21:30 Uhr",
+    "Festival: 3月3日～5日",
+    "Exhibition: 2027年3月3日～2028年3月5日",
+    "Concert: 3月3日 19:00～21:30",
+  ]
+}
