@@ -1,7 +1,5 @@
 // The fields of a date and a time, and the ways to say which of them are wanted.
 
-import arrays
-
 // From the largest to the smallest.
 pub type Unit = year | month | day | half_day | hour | minute | second
 
@@ -100,9 +98,12 @@ pub fn Skeleton.only(self, kept: Field) -> Skeleton {
 }
 
 fn Skeleton.filter(self, keep: fn(Field) -> Bool) -> Skeleton {
-  Skeleton {
-    widths: arrays.map(Field.all, field => if keep(field) { @width(field) } else { none }),
+  var kept = self
+  for field in Field.all {
+    if not keep(field) { kept.set(field, none) }
   }
+
+  kept
 }
 
 pub fn Skeleton.set(edit self, field: Field, width: Width?) { @widths[Int(field)] = width }

@@ -1,7 +1,6 @@
 // Checks the rules on the finished text, as a reader would. Generated locales label each field, as
 // in "M=3 d=4 d=6", so a test can read back which values were written.
 
-import arrays
 import daterange { Definition, Field, Fields, Locale, Names, Unit }
 import time { Date, TimeOfDay }
 import zone { LocalTime }
@@ -184,7 +183,9 @@ fn choice_from(bits: Int) -> Choice {
 }
 
 fn flags(bits: Int) -> [Bool; 8] {
-  arrays.map([0, 1, 2, 3, 4, 5, 6, 7], at => (bits >> at) % 2 == 1)
+  var set = [false; 8]
+  for at in 0..8 { set[at] = (bits >> at) % 2 == 1 }
+  set
 }
 
 test "the rules hold for every set of fields, and every way that the ends can differ" {
