@@ -7,11 +7,33 @@
   field are a range, and that field is added: "March 3, 2026 – March 3, 2027".
 - **Are times of day included?** The spec speaks of a shared day, which only a range of times can
   have. So hours, minutes and seconds are included. Time zones, eras, quarters and weeks aren't.
+- **Must a shared field be stated once if the locale has no range pattern for it?** That would mean
+  guessing the language's word order, so both dates are written in full. A shared day is still
+  stated once before two times.
 
 ## Rules that must always hold
-1. A range writes a field only once if that field and every larger one agree at both ends, and
-   never otherwise.
+1. A range shares a field only if that field and every larger one agree at both ends.
 2. Two ends that agree down to the smallest field wanted are written as one date.
 3. Every field that I ask for is written, or else I get an error.
 4. A year that I ask for is left out only if I said what today is, and both ends are in that year.
 5. A range never hides how its ends differ: a year-long event can't read like a one-day one.
+
+## Other rules that a user would notice
+- A pattern with a field that wasn't asked for is never used, and nor is one on the other clock.
+- The closest pattern needs the fewest fields appended (the weekday aside), then keeps the month a
+  name or a number as asked, then has the weekday, and then has the nearest widths. The first wins
+  a tie.
+- One field by itself needs no pattern, except for an hour on the 12-hour clock.
+- A pattern's numeric month never becomes a name, or the reverse. So a locale with only "M/d" writes
+  a number even if a name was asked for.
+- A locale's own width is kept if its skeleton has the width that was asked for. But the year is
+  always as wide as asked, and minutes and seconds never lose their padding.
+- A missing list of narrow or short names is replaced by the next wider one.
+- Without a range pattern for its difference, a range uses the one for the next larger difference.
+- A month that a range adds is a short name. A day that it adds brings its month, and an hour that
+  it adds is on the chosen clock.
+- A range widens two-digit years that are 100 or more apart, and narrow names that would make
+  different ends look alike ("Mar–May", not "M–M"). A narrow weekday stays if its day is shown.
+- Ends are compared as wall-clock times, to the millisecond. So a range that goes backward on the
+  wall clock, as one can when the clocks go back, is refused.
+- Years aren't padded, even by "yyyy", and the year before 1 is written as 0.
