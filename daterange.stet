@@ -145,11 +145,10 @@ fn Locale.phrase_for(self, ends: Ends, wanted: Fields, today: Date?) -> Phrase f
     }
   }
 
-  // Today's year is left out whenever there's something else to write.
-  claim if succeeds
-      and are_in_this_year(ends.start, ends.end, today)
-      and result.writes(:year, :start) {
-    every field: Field { field == :year or not is_asked(wanted, @hour_cycle, field) }
+  // Today's year is left out exactly when there's something else to write.
+  claim if succeeds and are_in_this_year(ends.start, ends.end, today) {
+    result.writes(:year, :start)
+      == every field: Field { field == :year or not is_asked(wanted, @hour_cycle, field) }
   }
 
   // No difference is hidden: from the largest that differs down to each field that was asked for,
