@@ -1,4 +1,4 @@
-import daterange { Fields }
+import daterange { Fields, FormatError }
 import ./helpers { at, day, english, german, japanese, with_patterns }
 
 const long_date = Fields { year: :numeric, month: :long, day: :numeric }
@@ -55,11 +55,36 @@ test "minutes never lose their padding" {
   expect with_patterns([("HHmm", "HH:mm")]).date_time(at("2026-03-04 09:05:00"), time) == "9:05"
 }
 
+test "seconds never lose their padding, and are padded if that's asked for" {
+  when = at("2026-03-04 10:05:07")
+  time = Fields { hour: :numeric, minute: :numeric, second: :numeric, hour_cycle: :h24 }
+  expect with_patterns([(each("Hms", "HHmmss"), "HH:mm:ss")]).date_time(when, time) == "10:05:07"
+
+  unpadded = with_patterns([("Hms", "H:m:s")])
+  expect unpadded.date_time(when, time) == "10:5:7"
+  expect unpadded.date_time(when, Fields { ..time, minute: :two_digit, second: :two_digit })
+    == "10:05:07"
+}
+
 test "a request that can't be met is refused" {
   date = day("2026-03-04")
   expect english().date(date, Fields {}) fails :no_fields
   expect english().date(date, Fields { ..long_date, hour: :numeric }) fails :needs_time
   expect with_patterns([("MMMd", "MMM d")]).date(date, long_date) fails :no_pattern(:year)
+}
+
+test "a date has no minute or second either" {
+  wanted = each(Fields { minute: :numeric }, Fields { ..long_date, second: :numeric })
+  expect english().date(day("2026-03-04"), wanted) fails :needs_time
+  expect english().range(day("2026-03-04"), day("2026-03-05"), wanted) fails :needs_time
+}
+
+test "each refusal says what's wrong" {
+  expect "{FormatError.no_fields}" == "no fields were asked for"
+  expect "{FormatError.needs_time}" == "a time of day was asked for, but only a date was given"
+  expect "{FormatError.ends_before_start}" == "the range ends before it starts"
+  expect "{FormatError.no_pattern(:year)}"
+    == "the locale has no pattern that writes the year with the rest"
 }
 
 test "a date and a time are joined, unless one pattern has both" {

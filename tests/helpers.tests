@@ -10,6 +10,8 @@ pub fn at(text: Str) -> LocalTime {
   LocalTime.read(text.replace(" ", "T")) else panic("that's a time")
 }
 
+pub fn names(text: Str) -> List<Text> { text.words().map(word => Text(word)) }
+
 pub fn english() -> Locale { Locale.new(locales.english()) }
 
 pub fn german() -> Locale { Locale.new(locales.german()) }

@@ -1,4 +1,4 @@
-import daterange { Definition, Fields, Locale }
+import daterange { Definition, Fields, Locale, Unit }
 import ../demo/locales
 import ./helpers { at, day, english, german, japanese, with_patterns, with_ranges }
 
@@ -42,6 +42,16 @@ test "a shared day is stated once, and so is a shared AM or PM" {
     == "午前10:00～11:30"
 }
 
+test "a shared day is stated once, however little the times differ" {
+  to_the_second = Fields { ..date_and_time, second: :numeric }
+  expect from_ten("2026-03-03 10:30:00", date_and_time) == "March 3, 2026, 10:00–10:30 AM"
+  expect from_ten("2026-03-03 10:30:00", date_and_time, with_ranges([]))
+    == "March 3, 2026, 10:00 AM – 10:30 AM"
+
+  expect from_ten("2026-03-03 10:00:30", to_the_second)
+    == "March 3, 2026, 10:00:00 AM – 10:00:30 AM"
+}
+
 test "ends that are the same at the chosen precision are one date" {
   expect until("2026-03-03", long_date) == "March 3, 2026"
   expect until("2026-03-31", Fields { year: :numeric, month: :long }) == "March 2026"
@@ -56,6 +66,11 @@ test "a larger field that differs is added" {
   expect from_ten("2026-03-04 10:00:00", clock_time) == "Mar 3, 10:00 AM – Mar 4, 10:00 AM"
   expect until("2026-03-09", Fields { weekday: :short }) == "Tue – Mon"
   expect until("2026-03-10", Fields { weekday: :short }) == "Tue, Mar 3 – Tue, Mar 10"
+}
+
+test "a minute that's added is padded, even where the locale's pattern isn't" {
+  locale = with_patterns([("ms", "m:ss")])
+  expect from_ten("2026-03-03 10:05:07", Fields { second: :numeric }, locale) == "00:00 – 05:07"
 }
 
 test "years a century apart get all of their digits" {
@@ -98,6 +113,21 @@ test "sharing more comes before nearer widths, but a name isn't traded for a num
     == "3/3/2026 – 3/5/2026"
 }
 
+test "among range patterns for one difference, the nearest widths win, and then the first" {
+  var ranges: List<(Text, Unit, Text)> = [
+    ("MMMd", :day, "d–d MMM"),
+    ("MMMMd", :day, "d 'to' d 'of' MMMM"),
+  ]
+
+  if each(false, true) { ranges.reverse() }
+  expect until("2026-03-05", month_and_day, with_ranges(ranges)) == "3 to 5 of March"
+  expect until("2026-03-05", Fields { ..month_and_day, month: :short }, with_ranges(ranges))
+    == "3–5 Mar"
+
+  tied = with_ranges([("MMMd", :day, "d–d MMM"), ("MMMd", :day, "MMM d–d")])
+  expect until("2026-03-05", month_and_day, tied) == "3–5 March"
+}
+
 test "a range pattern that lacks a wanted field isn't used" {
   expect until("2026-03-05", Fields { ..long_date, weekday: :short }, japanese())
     == "2026年3月3日(火)～2026年3月5日(木)"
@@ -111,4 +141,9 @@ test "a range that runs backward is refused, even below the chosen precision" {
   expect until("2026-03-02", long_date) fails :ends_before_start
   expect until("2025-04-04", long_date) fails :ends_before_start
   expect from_ten("2026-03-03 09:59:59", long_date) fails :ends_before_start
+  expect english().date_time_range(
+    at("2026-03-03 10:00:00.001"),
+    at("2026-03-03 10:00:00"),
+    long_date,
+  ) fails :ends_before_start
 }

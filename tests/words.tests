@@ -1,0 +1,86 @@
+// Checks that the names and digits of a definition reach the text.
+
+import daterange { Definition, Fields, Locale, Names }
+import ../demo/locales
+import ./helpers { at, day, names }
+
+// A month has one form beside a day, and another by itself.
+fn polish() -> Definition {
+  Definition {
+    ..locales.english(),
+    patterns: [("MMMMd", "d MMMM"), ("yMMMM", "LLLL y")],
+    ranges: [("MMMMd", :day, "d–d MMMM"), ("yMMMM", :month, "LLLL–LLLL y")],
+    months: Names {
+      long: names(
+        "stycznia lutego marca kwietnia maja czerwca lipca sierpnia września października "
+          + "listopada grudnia"
+      ),
+    },
+    standalone_months: Names {
+      long: names(
+        "styczeń luty marzec kwiecień maj czerwiec lipiec sierpień wrzesień październik "
+          + "listopad grudzień"
+      ),
+    },
+  }
+}
+
+test "M is written from the months, and L from the standalone months" {
+  locale = Locale.new(polish())
+  month_and_day = Fields { month: :long, day: :numeric }
+  year_and_month = Fields { year: :numeric, month: :long }
+  expect locale.range(day("2026-03-03"), day("2026-03-05"), month_and_day) == "3–5 marca"
+  expect locale.range(day("2026-03-03"), day("2026-05-05"), year_and_month) == "marzec–maj 2026"
+  expect locale.date(day("2026-03-03"), Fields { month: :long }) == "marzec"
+}
+
+test "E is written from the weekdays, and c from the standalone weekdays" {
+  locale = Locale.new(Definition {
+    ..locales.english(),
+    patterns: [("Ed", "E d.")],
+    weekdays: Names {
+      long: names(
+        "maanantaina tiistaina keskiviikkona torstaina perjantaina lauantaina sunnuntaina"
+      ),
+    },
+    standalone_weekdays: Names {
+      long: names("maanantai tiistai keskiviikko torstai perjantai lauantai sunnuntai"),
+    },
+  })
+
+  expect locale.date(day("2026-03-03"), Fields { weekday: :long, day: :numeric }) == "tiistaina 3."
+  expect locale.date(day("2026-03-03"), Fields { weekday: :long }) == "tiistai"
+}
+
+test "every number is written in the definition's digits" {
+  locale = Locale.new(Definition { ..locales.english(), digits: "٠١٢٣٤٥٦٧٨٩" })
+  date = Fields { year: :numeric, month: :numeric, day: :numeric }
+  time = Fields { hour: :numeric, minute: :numeric, second: :numeric }
+  expect locale.range(day("1987-03-04"), day("2026-05-16"), date) == "٣/٤/١٩٨٧ – ٥/١٦/٢٠٢٦"
+  expect locale.date_time(at("2026-03-03 13:05:09"), time) == "١:٠٥:٠٩ PM"
+}
+
+test "narrow names are widened if only the standalone ones look alike" {
+  english = locales.english()
+  locale = Locale.new(Definition {
+    ..english,
+    months: Names { ..english.months, narrow: names("Ja Fe Mr Ap My Jn Jl Au Se Oc No De") },
+    standalone_months: english.months,
+    weekdays: Names { ..english.weekdays, narrow: names("Mo Tu We Th Fr Sa Su") },
+    standalone_weekdays: english.weekdays,
+  })
+
+  expect locale.range(day("2026-03-03"), day("2026-05-03"), Fields { month: :narrow }) == "Mar–May"
+  expect locale.range(day("2026-03-03"), day("2026-03-05"), Fields { weekday: :narrow })
+    == "Tue – Thu"
+}
+
+test "narrow names are widened if only the ones beside a day look alike" {
+  english = locales.english()
+  distinct = Names { ..english.months, narrow: names("Ja Fe Mr Ap My Jn Jl Au Se Oc No De") }
+  locale = Locale.new(Definition { ..english, standalone_months: distinct })
+  expect locale.range(day("2026-03-03"), day("2026-05-03"), Fields {
+    month: :narrow,
+    day: :numeric,
+  }) == "Mar 3 – May 3"
+}
