@@ -9,7 +9,7 @@
   have. So hours, minutes and seconds are included. Time zones, eras, quarters and weeks aren't.
 - **Must a shared field be stated once if the locale has no range pattern for it?** That would mean
   guessing the language's word order, so both dates are written in full. A shared day is still
-  stated once before two times.
+  stated once before two times, unless the locale can't write the date and the time apart.
 
 ## Rules that must always hold
 1. A range shares a field only if that field and every larger one agree at both ends.
@@ -23,6 +23,8 @@
 - The closest pattern needs the fewest fields appended (the weekday aside), then keeps the month a
   name or a number as asked, then has the weekday, and then has the nearest widths. The first wins
   a tie.
+- A date and a time are written apart and joined, unless one pattern has just those fields, with the
+  month a name or a number as asked. If they can't be written apart, the closest pattern is used.
 - One field by itself needs no pattern, except for an hour on the 12-hour clock.
 - A pattern's numeric month never becomes a name, or the reverse. So a locale with only "M/d" writes
   a number even if a name was asked for.

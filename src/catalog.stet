@@ -35,6 +35,16 @@ pub fn Catalog.single(self, wanted: Skeleton) -> Phrase fails NoPattern {
     and not @patterns.any(pattern => can_stand_in(pattern.skeleton, wanted))
 
   if not is_split { return @completed(wanted) }
+
+  // A locale may have the date and the time only in one pattern, which then has to do.
+  @date_with_time(wanted) catch lack {
+    @completed(wanted) catch _ { fail lack }
+  }
+}
+
+fn Catalog.date_with_time(self, wanted: Skeleton) -> Phrase fails NoPattern {
+  claim if succeeds { result.is_single(wanted) }
+
   date = @completed(wanted.date_part())
   @date_and_time.join(@completed(wanted.time_part()), date)
 }
@@ -46,6 +56,13 @@ pub fn Catalog.range(self, wanted: Skeleton, difference: Unit) -> Phrase fails N
   if @closest_range(wanted, difference) is some(phrase) { return phrase }
   is_one_day = Unit.day.is_larger_than(difference)
   if not (is_one_day and wanted.has_date()) { return @both_in_full(wanted) }
+
+  // The day can't be stated once if the locale has it only in one pattern with the time.
+  @date_with_times(wanted, difference) catch _ { @both_in_full(wanted) }
+}
+
+fn Catalog.date_with_times(self, wanted: Skeleton, difference: Unit) -> Phrase fails NoPattern {
+  claim if succeeds and Unit.day.is_larger_than(difference) { result.is_range(wanted, difference) }
 
   date = @completed(wanted.date_part())
   times = @closest_range(wanted.time_part(), difference) else @both_in_full(wanted.time_part())
@@ -116,7 +133,7 @@ fn Catalog.cost(self, offered: Skeleton, wanted: Skeleton) -> Cost {
   if cost.is_ruled_out { return cost }
   for field in Field.all {
     if field == :am_pm or not wanted.has(field) or offered.has(field) { continue }
-    if @append_for(field) is none { cost.cannot_append += 1 }
+    if not @can_append(field, wanted) { cost.cannot_append += 1 }
     if field == :weekday { cost.distance += appended_weekday_cost } else { cost.must_append += 1 }
   }
 
@@ -128,6 +145,12 @@ fn Catalog.cost(self, offered: Skeleton, wanted: Skeleton) -> Cost {
 data Cost { is_ruled_out: Bool, cannot_append: Int = 0, must_append: Int = 0, distance: Int = 0 }
 
 Cost is Ordered
+
+// It takes a template, and a pattern for the field by itself, which only an hour can lack.
+fn Catalog.can_append(self, field: Field, wanted: Skeleton) -> Bool {
+  if @append_for(field) is none { return false }
+  field != :hour or @patterns.any(pattern => is_within(pattern.skeleton, wanted.only(:hour)))
+}
 
 fn Catalog.append_for(self, field: Field) -> read Template? {
   (try @appends.first_where(append => append.0 == field)).1

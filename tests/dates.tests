@@ -124,6 +124,23 @@ test "the weekday is appended before any other field, unless it can't be" {
   expect with_patterns(patterns, [(:year, `{0} [{1}]`)]).date(date, wanted) == "Wed 3/4 [2026]"
 }
 
+test "a pattern for a date with its time is used if there are none for the two apart" {
+  when = at("2026-03-04 18:05:00")
+  wanted = Fields { month: :short, day: :numeric, hour: :numeric, minute: :numeric }
+  expect with_patterns([("Mdhm", "M/d h:mm a")]).date_time(when, wanted) == "3/4 6:05 PM"
+
+  locale = with_patterns([("MMMdhm", "MMM d h:mm a")], [(:weekday, `{1} {0}`)])
+  expect locale.date_time(when, Fields { ..wanted, weekday: :short }) == "Wed Mar 4 6:05 PM"
+}
+
+test "an hour isn't counted on as an append if the locale can't write it by itself" {
+  locale =
+    with_patterns([("ms", "mm:ss"), ("hm", "h:mm a")], [(:hour, `{1} {0}`), (:second, `{0} +{1}s`)])
+
+  wanted = Fields { hour: :numeric, minute: :numeric, second: :numeric }
+  expect locale.date_time(at("2026-03-04 18:05:09"), wanted) == "6:05 PM +9s"
+}
+
 test "a field that can't be appended is an error, and isn't dropped" {
   when = at("2026-03-04 18:05:09")
   expect german().date_time(when, Fields {

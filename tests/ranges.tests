@@ -52,6 +52,12 @@ test "a shared day is stated once, however little the times differ" {
     == "March 3, 2026, 10:00:00 AM – 10:00:30 AM"
 }
 
+test "a day is repeated if the locale only has it in one pattern with the time" {
+  locale = with_patterns([("MMMdhm", "MMM d, h:mm a")])
+  expect from_ten("2026-03-03 11:00:00", Fields { ..date_and_time, year: none }, locale)
+    == "March 3, 10:00 AM – March 3, 11:00 AM"
+}
+
 test "ends that are the same at the chosen precision are one date" {
   expect until("2026-03-03", long_date) == "March 3, 2026"
   expect until("2026-03-31", Fields { year: :numeric, month: :long }) == "March 2026"
