@@ -180,7 +180,7 @@ fn Locale.phrase_for(self, ends: Ends, wanted: Fields, today: Date?) -> Phrase f
 
   needed = ends.fields_to_show(ends.without_this_year(asked, today), hour_cycle)
   shown = @words.tell_apart(needed, ends)
-  {
+  var phrase = {
     if ends.first_unshared(shown) is some(unit) {
       @catalog.range(shown, unit)
     } else {
@@ -189,6 +189,9 @@ fn Locale.phrase_for(self, ends: Ends, wanted: Fields, today: Date?) -> Phrase f
   } catch NoPattern { field } {
     fail :no_pattern(field)
   }
+
+  @words.tell_apart_in(edit phrase, shown, ends)
+  phrase
 }
 
 fn at_midnight(date: Date) -> LocalTime {

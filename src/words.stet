@@ -2,7 +2,7 @@
 
 import zone { LocalTime }
 import ./ends { Ends }
-import ./fields { Skeleton, Width }
+import ./fields { Field, Skeleton, Width }
 import ./phrase { Phrase, Slot }
 
 // The names of the months from January, or of the weekdays from Monday. If a list is left empty,
@@ -35,29 +35,45 @@ pub data Words {
   digits: List<Char>,
 }
 
-// Widens a narrow name that's the same at both ends, so that March to May isn't "M–M".
+// Widens a name that's the same at both ends, so that March to May isn't "M–M".
 pub fn Words.tell_apart(self, shown: Skeleton, ends: Ends) -> Skeleton {
-  (start, end) = (ends.start.date, ends.end.date)
   var widened = shown
-  if shown.width(:month) == :narrow
-      and look_alike(@months, @standalone_months, start.month - 1, end.month - 1) {
-    widened.set(:month, :short)
-  }
-
-  // Where the day of the month is shown, it already tells them apart.
-  if shown.width(:weekday) == :narrow
-      and not shown.has(:day)
-      and look_alike(@weekdays, @standalone_weekdays, start.weekday() - 1, end.weekday() - 1) {
-    widened.set(:weekday, :short)
+  for field in [Field.month, :weekday] {
+    width = shown.width(field) else continue
+    widened.set(field, @clear_width(field, width, shown, ends))
   }
 
   widened
 }
 
-fn look_alike(names: Names, standalone: Names, a: Int, b: Int) -> Bool {
-  if a == b { return false }
-  names.at(a, :narrow) == names.at(b, :narrow)
-    or standalone.at(a, :narrow) == standalone.at(b, :narrow)
+// A pattern may keep a narrower name than was asked for, so its slots need the same care.
+pub fn Words.tell_apart_in(self, edit phrase: Phrase, shown: Skeleton, ends: Ends) {
+  for edit piece in phrase.pieces {
+    if edit piece is :slot(slot) {
+      slot.width = @clear_width(slot.symbol.field, slot.width, shown, ends)
+    }
+  }
+}
+
+fn Words.clear_width(self, field: Field, width: Width, shown: Skeleton, ends: Ends) -> Width {
+  if width is not :narrow | :short { return width }
+  (start, end) = (ends.start.date, ends.end.date)
+  match field {
+    :month => widen(@months, @standalone_months, start.month - 1, end.month - 1, width)
+    // Where the day of the month is shown, it already tells them apart.
+    :weekday if not shown.has(:day) =>
+      widen(@weekdays, @standalone_weekdays, start.weekday() - 1, end.weekday() - 1, width)
+    else => width
+  }
+}
+
+fn widen(names: Names, standalone: Names, a: Int, b: Int, width: Width) -> Width {
+  if a == b or not look_alike(names, standalone, a, b, width) { return width }
+  if look_alike(names, standalone, a, b, :short) { :long } else { :short }
+}
+
+fn look_alike(names: Names, standalone: Names, a: Int, b: Int, width: Width) -> Bool {
+  names.at(a, width) == names.at(b, width) or standalone.at(a, width) == standalone.at(b, width)
 }
 
 pub fn Words.fill(self, phrase: Phrase, start: LocalTime, end: LocalTime) -> Text {

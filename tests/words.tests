@@ -1,8 +1,8 @@
 // Checks that the names and digits of a definition reach the text.
 
-import daterange { Definition, Fields, Locale, Names }
+import daterange { Definition, Fields, Locale, Names, Width }
 import ../demo/locales
-import ./helpers { at, day, names }
+import ./helpers { at, day, names, with_patterns }
 
 // A month has one form beside a day, and another by itself.
 fn polish() -> Definition {
@@ -83,4 +83,24 @@ test "narrow names are widened if only the ones beside a day look alike" {
     month: :narrow,
     day: :numeric,
   }) == "Mar 3 – May 3"
+}
+
+test "a narrow name that the pattern chose is widened too, but only if the ends would look alike" {
+  (skeleton, month) = each(("MMMd", Width.short), ("Md", :numeric), ("MMMMMd", :numeric))
+  locale = with_patterns([(skeleton, "MMMMM d")])
+  wanted = Fields { month, day: :numeric }
+  expect locale.range(day("2026-03-03"), day("2026-05-03"), wanted) == "Mar 3 – May 3"
+  expect locale.range(day("2026-03-03"), day("2026-04-03"), wanted) == "M 3 – A 3"
+
+  weekdays = with_patterns([("E", "EEEEE")])
+  expect weekdays.range(day("2026-03-03"), day("2026-03-05"), Fields { weekday: :short })
+    == "Tue – Thu"
+}
+
+test "short names that look alike become long ones" {
+  english = locales.english()
+  short = names("Jan Feb Ma Apr Ma Jun Jul Aug Sep Oct Nov Dec")
+  locale = Locale.new(Definition { ..english, months: Names { ..english.months, short } })
+  wanted = Fields { month: each(:narrow, :short) }
+  expect locale.range(day("2026-03-03"), day("2026-05-03"), wanted) == "March–May"
 }
