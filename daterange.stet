@@ -79,6 +79,18 @@ FormatError is Shown {
 pub type Locale { catalog: Catalog, words: Words, hour_cycle: HourCycle }
 
 pub fn Locale.new(definition: Definition) -> Locale fails DefinitionError {
+  // The names, the digits and the clock are the ones that were supplied.
+  claim if succeeds {
+    result.words.months == definition.months
+      and result.words.standalone_months == (definition.standalone_months else definition.months)
+      and result.words.weekdays == definition.weekdays
+      and result.words.standalone_weekdays
+        == (definition.standalone_weekdays else definition.weekdays)
+      and result.words.am_pm == definition.am_pm
+      and result.words.digits == definition.digits.char_list()
+      and result.hour_cycle == definition.hour_cycle
+  }
+
   Locale {
     catalog: read_catalog(definition),
     words: read_words(definition),

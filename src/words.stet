@@ -3,7 +3,8 @@
 import zone { LocalTime }
 import ./ends { Ends }
 import ./fields { Field, Skeleton, Width }
-import ./phrase { Phrase, Slot }
+import ./phrase { Phrase, Piece, Side, Slot }
+import ./spelling { field_text, in_digits, numeral, phrase_text, piece_text }
 
 // The names of the months from January, or of the weekdays from Monday. If a list is left empty,
 // the next wider one stands in for it.
@@ -34,9 +35,17 @@ pub data Words {
   am_pm: List<Text>,
   digits: List<Char>,
 }
+  where months.is_complete(12)
+    and standalone_months.is_complete(12)
+    and weekdays.is_complete(7)
+    and standalone_weekdays.is_complete(7)
+    and is_full(am_pm, 2)
+    and digits.size == 10
 
 // Widens a name that's the same at both ends, so that March to May isn't "M–M".
 pub fn Words.tell_apart(self, shown: Skeleton, ends: Ends) -> Skeleton {
+  claim every field: Field { result.has(field) == shown.has(field) }
+
   var widened = shown
   for field in [Field.month, :weekday] {
     width = shown.width(field) else continue
@@ -48,11 +57,23 @@ pub fn Words.tell_apart(self, shown: Skeleton, ends: Ends) -> Skeleton {
 
 // A pattern may keep a narrower name than was asked for, so its slots need the same care.
 pub fn Words.tell_apart_in(self, edit phrase: Phrase, shown: Skeleton, ends: Ends) {
+  claim phrase.pieces == (old phrase).pieces.map(piece => @clear_piece(piece, shown, ends))
+  claim every field: Field {
+    every side: Side {
+      phrase.writes(field, side) == (old phrase).writes(field, side)
+    }
+  }
+
   for edit piece in phrase.pieces {
     if edit piece is :slot(slot) {
       slot.width = @clear_width(slot.symbol.field, slot.width, shown, ends)
     }
   }
+}
+
+spec fn Words.clear_piece(self, piece: Piece, shown: Skeleton, ends: Ends) -> Piece {
+  :slot(slot) = piece else return piece
+  :slot(Slot { ..slot, width: @clear_width(slot.symbol.field, slot.width, shown, ends) })
 }
 
 fn Words.clear_width(self, field: Field, width: Width, shown: Skeleton, ends: Ends) -> Width {
@@ -77,8 +98,13 @@ fn look_alike(names: Names, standalone: Names, a: Int, b: Int, width: Width) -> 
 }
 
 pub fn Words.fill(self, phrase: Phrase, start: LocalTime, end: LocalTime) -> Text {
+  claim result == phrase_text(self, phrase, start, end)
+  claim never panics
+
   var text = ""
-  for piece in phrase.pieces {
+  for at, piece in phrase.pieces {
+    invariant text == phrase.pieces[..at].flat_map(done => piece_text(self, done, start, end))
+
     match piece {
       :literal(literal) => text.add(literal)
       :slot(slot) => @add_field(edit text, slot, if slot.side == :start { start } else { end })
@@ -89,6 +115,8 @@ pub fn Words.fill(self, phrase: Phrase, start: LocalTime, end: LocalTime) -> Tex
 }
 
 fn Words.add_field(self, edit text: Text, slot: Slot, when: LocalTime) {
+  claim text == old text + field_text(self, slot.symbol, slot.width, when)
+
   LocalTime { date, time } = when
   width = slot.width
   match slot.symbol {
@@ -111,7 +139,12 @@ fn Words.add_field(self, edit text: Text, slot: Slot, when: LocalTime) {
 }
 
 fn Words.add_number(self, edit text: Text, number: Size, width: Width) {
-  for digit in number.zero_pad(if width == :two_digit { 2 } else { 1 }).bytes {
+  claim text == old text + numeral(@digits, number, width)
+
+  decimal = number.zero_pad(if width == :two_digit { 2 } else { 1 })
+  for at, digit in decimal.bytes {
+    invariant text == old text + in_digits(@digits, decimal.bytes[..at])
+
     text.push_char(@digits[digit - '0'])
   }
 }

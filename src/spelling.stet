@@ -1,0 +1,69 @@
+// What a phrase should read as, for claims about the finished text. This follows the table of
+// symbols in UTS #35, and uses none of the code that it judges.
+
+import zone { LocalTime }
+import ./fields { Width }
+import ./phrase { Phrase, Piece, Symbol }
+import ./words { Names, Words }
+
+pub spec fn phrase_text(words: Words, phrase: Phrase, start: LocalTime, end: LocalTime) -> [u8] {
+  phrase.pieces.flat_map(piece => piece_text(words, piece, start, end))
+}
+
+pub spec fn piece_text(words: Words, piece: Piece, start: LocalTime, end: LocalTime) -> [u8] {
+  match piece {
+    :literal(text) => text.bytes
+    :slot(slot) => match slot.side {
+      :start => field_text(words, slot.symbol, slot.width, start)
+      :end => field_text(words, slot.symbol, slot.width, end)
+    }
+  }
+}
+
+pub spec fn field_text(words: Words, symbol: Symbol, width: Width, when: LocalTime) -> [u8] {
+  is_name = width is :narrow | :short | :long
+  match symbol {
+    :month if is_name => name(words.months, when.date.month, width)
+    :standalone_month if is_name => name(words.standalone_months, when.date.month, width)
+    :weekday => name(words.weekdays, when.date.weekday(), width)
+    :standalone_weekday => name(words.standalone_weekdays, when.date.weekday(), width)
+    :am_pm => nth(words.am_pm, if when.time.hour < 12 { 1 } else { 2 })
+    else => numeral(words.digits, number(symbol, width, when), width)
+  }
+}
+
+spec fn number(symbol: Symbol, width: Width, when: LocalTime) -> Int {
+  hour = when.time.hour
+  match symbol {
+    :year => if width == :two_digit { when.date.year % 100 } else { when.date.year }
+    :month | :standalone_month => when.date.month
+    :day => when.date.day
+    :hour_1_to_12 => if hour == 0 { 12 } else if hour > 12 { hour - 12 } else { hour }
+    :hour_0_to_11 => if hour >= 12 { hour - 12 } else { hour }
+    :hour_0_to_23 => hour
+    :hour_1_to_24 => if hour == 0 { 24 } else { hour }
+    :minute => when.time.minute
+    :second => when.time.second
+    :weekday | :standalone_weekday | :am_pm => 0  // These are always names.
+  }
+}
+
+pub spec fn numeral(digits: [Char], number: Int, width: Width) -> [u8] {
+  in_digits(digits, zero_padded(number, if width == :two_digit { 2 } else { 1 }))
+}
+
+// Swaps each of 0 to 9 for the locale's digit.
+pub spec fn in_digits(digits: [Char], decimal: [u8]) -> [u8] {
+  decimal.flat_map(digit => if digits.get(digit - '0') is some(char) { "{char}" } else { "" })
+}
+
+// January and Monday are 1. If a list is empty, the next wider one stands in.
+pub spec fn name(names: Names, position: Int, width: Width) -> [u8] {
+  short = if names.short.size > 0 { names.short } else { names.long }
+  narrow = if names.narrow.size > 0 { names.narrow } else { short }
+  nth(if width == :long { names.long } else if width == :narrow { narrow } else { short }, position)
+}
+
+spec fn nth(names: [Text], position: Int) -> [u8] {
+  if 1 <= position <= names.size { names[position - 1].bytes } else { "" }
+}
