@@ -2,6 +2,8 @@
 
 pub module
 
+must not panic
+
 import time { Date, TimeOfDay }
 import zone { LocalTime }
 import ./src/catalog { Catalog, NoPattern }
@@ -211,26 +213,25 @@ fn at_midnight(date: Date) -> LocalTime {
 }
 
 fn read_catalog(definition: Definition) -> Catalog fails DefinitionError {
-  var patterns = definition.patterns.map(((skeleton, text)) => {
+  patterns = definition.patterns.map(((skeleton, text)) => {
     Pattern.read(skeleton, text) catch problem {
       fail DefinitionError.bad_pattern("{skeleton}: {text}", problem)
     }
   })
 
-  catalog.add_lone_fields(edit patterns)
   ranges = definition.ranges.map(((skeleton, difference, text)) => {
     RangePattern.read(skeleton, difference, text) catch problem {
       fail DefinitionError.bad_pattern("{skeleton} by {difference.name}: {text}", problem)
     }
   })
 
-  Catalog {
+  Catalog.new(
     patterns,
     ranges,
     range_fallback: read_template(definition.range_fallback),
     date_and_time: read_template(definition.date_and_time),
     appends: definition.appends.map(((field, text)) => (field, read_template(text))),
-  }
+  )
 }
 
 fn read_template(text: Str) -> Template fails DefinitionError {

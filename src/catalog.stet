@@ -2,9 +2,9 @@
 
 import ./fields { Field, Skeleton, Unit, Width }
 import ./pattern { Pattern, RangePattern }
-import ./phrase { Phrase, Template }
+import ./phrase { Phrase, Slot, Template }
 
-pub data Catalog {
+pub type Catalog {
   patterns: List<Pattern>,
   ranges: List<RangePattern>,
   range_fallback: Template,
@@ -15,15 +15,33 @@ pub data Catalog {
 pub data NoPattern { field: Field }
 
 // A field by itself has no word order, so these suit any locale that doesn't have its own.
-const lone_fields: List<Text> = ["y", "L", "LLL", "d", "ccc", "H", "m", "s"]
+const lone_fields: List<Slot> = [
+  Slot { symbol: :year, width: :numeric },
+  Slot { symbol: :standalone_month, width: :numeric },
+  Slot { symbol: :standalone_month, width: :short },
+  Slot { symbol: :day, width: :numeric },
+  Slot { symbol: :standalone_weekday, width: :short },
+  Slot { symbol: :hour_0_to_23, width: :numeric },
+  Slot { symbol: :minute, width: :numeric },
+  Slot { symbol: :second, width: :numeric },
+]
 
-pub fn add_lone_fields(edit patterns: List<Pattern>) {
-  for text in lone_fields {
-    lone = Pattern.read(text, text) catch _ { panic("a lone field is a valid pattern") }
+pub fn Catalog.new(
+  take supplied: List<Pattern>,
+  take ranges: List<RangePattern>,
+  take range_fallback: Template,
+  take date_and_time: Template,
+  take appends: List<(Field, Template)>,
+) -> Catalog {
+  var patterns = supplied
+  for slot in lone_fields {
+    lone = Pattern.lone(slot.symbol, slot.width)
     if not patterns.any(pattern => can_stand_in(pattern.skeleton, lone.skeleton)) {
       patterns.push(lone)
     }
   }
+
+  Catalog { patterns, ranges, range_fallback, date_and_time, appends }
 }
 
 // Returns a phrase for one date, with the wanted fields and no others.

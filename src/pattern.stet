@@ -1,7 +1,7 @@
 // A locale's patterns, each checked against the skeleton that it's listed under.
 
 import ./fields { Field, Skeleton, Unit, Width }
-import ./phrase { Phrase, Piece, Side, Slot }
+import ./phrase { Phrase, Piece, Side, Slot, Symbol }
 import ./syntax { Problem }
 
 pub type Pattern { pub readonly skeleton: Skeleton, phrase: Phrase }
@@ -16,6 +16,15 @@ pub fn Pattern.read(skeleton_text: Str, text: Str) -> Pattern {
   }
 
   Pattern { skeleton, phrase }
+}
+
+// A pattern that's nothing but one field.
+pub fn Pattern.lone(symbol: Symbol, width: Width) -> Pattern {
+  require symbol != :am_pm and not symbol.needs_am_pm()
+
+  var skeleton = Skeleton.empty()
+  skeleton.set(symbol.field, width)
+  Pattern { skeleton, phrase: Phrase { pieces: [:slot(Slot { symbol, width })] } }
 }
 
 pub fn Pattern.adjusted_to(self, wanted: Skeleton) -> Phrase {

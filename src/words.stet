@@ -21,7 +21,15 @@ pub fn is_full(names: [Text], count: Int) -> Bool {
   names.size == count and not names.any(name => name.is_blank())
 }
 
+spec fn Names.covers(self, index: Int) -> Bool {
+  0 <= index < @long.size
+    and (@short.size == 0 or index < @short.size)
+    and (@narrow.size == 0 or index < @narrow.size)
+}
+
 fn Names.at(self, index: Int, width: Width) -> Str {
+  proved require @covers(index)
+
   if width == :narrow and not @narrow.is_empty() { return @narrow[index] }
   if width != :long and not @short.is_empty() { return @short[index] }
   @long[index]
@@ -89,17 +97,26 @@ fn Words.clear_width(self, field: Field, width: Width, shown: Skeleton, ends: En
 }
 
 fn widen(names: Names, standalone: Names, a: Int, b: Int, width: Width) -> Width {
+  proved require names.covers(a)
+    and names.covers(b)
+    and standalone.covers(a)
+    and standalone.covers(b)
+
   if a == b or not look_alike(names, standalone, a, b, width) { return width }
   if look_alike(names, standalone, a, b, :short) { :long } else { :short }
 }
 
 fn look_alike(names: Names, standalone: Names, a: Int, b: Int, width: Width) -> Bool {
+  proved require names.covers(a)
+    and names.covers(b)
+    and standalone.covers(a)
+    and standalone.covers(b)
+
   names.at(a, width) == names.at(b, width) or standalone.at(a, width) == standalone.at(b, width)
 }
 
 pub fn Words.fill(self, phrase: Phrase, start: LocalTime, end: LocalTime) -> Text {
   claim result == phrase_text(self, phrase, start, end)
-  claim never panics
 
   var text = ""
   for at, piece in phrase.pieces {

@@ -49,3 +49,26 @@ test "a range pattern must repeat its difference and every smaller field" {
   expect with_ranges([("h", :half_day, "h–h a")]) fails :bad_pattern(_, :not_repeated(:am_pm))
   expect with_ranges([("yMd", :day, "M/d–d")]) fails :bad_pattern(_, :missing(:year))
 }
+
+test "a list of names that's too long, too short or has a blank is refused, whichever it is" {
+  english = locales.english()
+  (months, weekdays) = (english.months, english.weekdays)
+  bad = each(
+    Names { ..months, long: months.long + ["Undecember"] },
+    Names { ..months, short: weekdays.short },
+    Names { ..months, narrow: List.filled(12, Text(" ")) },
+  )
+
+  expect Locale.new(Definition {
+    ..english,
+    months: bad,
+    standalone_months: months,
+  }) fails :bad_names("months", 12)
+
+  expect Locale.new(Definition { ..english, standalone_months: bad }) fails :bad_names(
+    "standalone_months",
+    12,
+  )
+  expect Locale.new(Definition { ..english, weekdays: months }) fails :bad_names("weekdays", 7)
+  expect Locale.new(Definition { ..english, am_pm: ["AM"] }) fails :bad_names("am_pm", 2)
+}
