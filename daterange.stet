@@ -11,7 +11,8 @@ import ./src/ends { Ends }
 import ./src/fields { Skeleton }
 import ./src/pattern { Pattern, RangePattern }
 import ./src/phrase { Phrase, Template }
-import ./src/rules { agree_down_to, are_in_this_year, is_asked, rank, weekday_is_enough }
+import ./src/rules { agree_down_to, are_in_this_year, is_asked, midnight, rank, weekday_is_enough }
+import ./src/spelling { phrase_text, states }
 import ./src/syntax
 import ./src/words { Words }
 
@@ -103,12 +104,28 @@ pub fn Locale.new(definition: Definition) -> Locale fails DefinitionError {
 // Writes one date. Here and below, pass `today` to leave out a year that matches today's.
 pub fn Locale.date(self, date: Date, wanted: Fields, today: Date? = none) -> Text
     fails FormatError {
+  claim if refusal(midnight(date), midnight(date), wanted, has_times: false) is some(error) {
+    fails error
+  } else if @date_time(midnight(date), wanted, today) returns text {
+    succeeds and result == text
+  } else {
+    fails :no_pattern(_)
+  }
+
   @range(date, date, wanted, today)
 }
 
 // Writes a range of dates, which includes both ends.
 pub fn Locale.range(self, start: Date, end: Date, wanted: Fields, today: Date? = none) -> Text
     fails FormatError {
+  claim if refusal(midnight(start), midnight(end), wanted, has_times: false) is some(error) {
+    fails error
+  } else if @date_time_range(midnight(start), midnight(end), wanted, today) returns text {
+    succeeds and result == text
+  } else {
+    fails :no_pattern(_)
+  }
+
   if Skeleton.of(wanted, @hour_cycle).has_time() { fail :needs_time }
   @date_time_range(at_midnight(start), at_midnight(end), wanted, today)
 }
@@ -116,6 +133,14 @@ pub fn Locale.range(self, start: Date, end: Date, wanted: Fields, today: Date? =
 // Writes one date and time.
 pub fn Locale.date_time(self, when: LocalTime, wanted: Fields, today: Date? = none) -> Text
     fails FormatError {
+  claim if refusal(when, when, wanted, has_times: true) is some(error) {
+    fails error
+  } else if @date_time_range(when, when, wanted, today) returns text {
+    succeeds and result == text
+  } else {
+    fails :no_pattern(_)
+  }
+
   @date_time_range(when, when, wanted, today)
 }
 
@@ -127,7 +152,36 @@ pub fn Locale.date_time_range(
   wanted: Fields,
   today: Date? = none,
 ) -> Text fails FormatError {
-  @words.fill(@phrase_for(Ends { start, end }, wanted, today), start, end)
+  // The text is just the phrase that was chosen, so the claims of `phrase_for` hold of it.
+  claim if refusal(start, end, wanted, has_times: true) is some(error) {
+    fails error
+  } else if @phrase_for(Ends { start, end }, wanted, today) returns phrase {
+    succeeds and result == phrase_text(@words, phrase, start, end)
+  } else {
+    fails :no_pattern(_)
+  }
+
+  // A reader finds each field that was asked for, as it is at each end, apart from today's year.
+  claim if succeeds {
+    every field: Field {
+      if is_asked(wanted, @hour_cycle, field)
+          and not (field == :year and are_in_this_year(start, end, today)) {
+        states(@words, result, field, start) and states(@words, result, field, end)
+      }
+    }
+  }
+
+  phrase = @phrase_for(Ends { start, end }, wanted, today)
+  proof spelling.states_what_it_writes(@words, phrase, start, end)
+  @words.fill(phrase, start, end)
+}
+
+// Why a request is refused whatever the locale, if it is.
+spec fn refusal(start: LocalTime, end: LocalTime, wanted: Fields, has_times: Bool) -> FormatError? {
+  wants_time = wanted.hour is not none or wanted.minute is not none or wanted.second is not none
+  if wants_time and not has_times { return :needs_time }
+  if every field: Field { not is_asked(wanted, :h24, field) } { return :no_fields }
+  if (start.date, start.time) > (end.date, end.time) { :ends_before_start } else { none }
 }
 
 // Makes every decision about what's written, and for which end.
@@ -183,9 +237,11 @@ fn Locale.phrase_for(self, ends: Ends, wanted: Fields, today: Date?) -> Phrase f
   }
 
   // A sensible request is only refused for lack of a pattern.
-  spec asks_for_something = any field: Field { is_asked(wanted, @hour_cycle, field) }
-  spec is_in_order = (ends.start.date, ends.start.time) <= (ends.end.date, ends.end.time)
-  claim if asks_for_something and is_in_order { succeeds or fails :no_pattern(_) } else { fails }
+  claim if refusal(ends.start, ends.end, wanted, has_times: true) is some(error) {
+    fails error
+  } else {
+    succeeds or fails :no_pattern(_)
+  }
 
   hour_cycle = wanted.hour_cycle else @hour_cycle
   asked = Skeleton.of(wanted, hour_cycle)

@@ -1,7 +1,7 @@
 // The terms that the package's rules are stated in. They come from the spec's words, and use none
 // of the code that they judge.
 
-import time { Date }
+import time { Date, TimeOfDay }
 import zone { LocalTime }
 import ./fields { Field, Fields, HourCycle }
 
@@ -53,4 +53,8 @@ pub spec fn weekday_is_enough(a: LocalTime, b: LocalTime, wanted: Fields, today:
     and wanted.month is none
     and (wanted.year is none or are_in_this_year(a, b, today))
     and time.days_between(a.date, b.date) < 7
+}
+
+pub spec fn midnight(date: Date) -> LocalTime {
+  LocalTime { date, time: TimeOfDay { hour: 0, minute: 0, second: 0, ms: 0 } }
 }

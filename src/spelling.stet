@@ -2,8 +2,8 @@
 // symbols in UTS #35, and uses none of the code that it judges.
 
 import zone { LocalTime }
-import ./fields { Width }
-import ./phrase { Phrase, Piece, Symbol }
+import ./fields { Field, Width }
+import ./phrase { Phrase, Piece, Slot, Symbol }
 import ./words { Names, Words }
 
 pub spec fn phrase_text(words: Words, phrase: Phrase, start: LocalTime, end: LocalTime) -> [u8] {
@@ -66,4 +66,34 @@ pub spec fn name(names: Names, position: Int, width: Width) -> [u8] {
 
 spec fn nth(names: [Text], position: Int) -> [u8] {
   if 1 <= position <= names.size { names[position - 1].bytes } else { "" }
+}
+
+// Whether the text has this field of this date, in some form.
+pub spec fn states(words: Words, text: [u8], field: Field, when: LocalTime) -> Bool {
+  any slot: Slot {
+    slot.symbol.field == field and text.contains(field_text(words, slot.symbol, slot.width, when))
+  }
+}
+
+pub proof fn states_what_it_writes(words: Words, phrase: Phrase, start: LocalTime, end: LocalTime) {
+  spec text = phrase_text(words, phrase, start, end)
+  claim every field: Field {
+    if phrase.writes(field, :start) { states(words, text, field, start) }
+  }
+
+  claim every field: Field {
+    if phrase.writes(field, :end) { states(words, text, field, end) }
+  }
+
+  prove every at, piece in phrase.pieces {
+    text.contains(piece_text(words, piece, start, end))
+  } by {
+    spec before = phrase.pieces[..at].flat_map(each => piece_text(words, each, start, end))
+    flat_map_join(
+      phrase.pieces[..at + 1],
+      phrase.pieces[at + 1..],
+      each => piece_text(words, each, start, end),
+    )
+    prove appears_at(text, piece_text(words, piece, start, end), before.size)
+  }
 }
