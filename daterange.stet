@@ -11,7 +11,10 @@ import ./src/ends { Ends }
 import ./src/fields { Skeleton }
 import ./src/pattern { Pattern, RangePattern }
 import ./src/phrase { Phrase, Template }
-import ./src/rules { agree_down_to, are_in_this_year, is_asked, midnight, rank, weekday_is_enough }
+import ./src/rules {
+  agree_down_to, are_in_this_year, is_asked, is_kept, is_needed, midnight, rank, weekday_is_enough,
+  width_of,
+}
 import ./src/spelling { phrase_text, states }
 import ./src/syntax
 import ./src/words { Words }
@@ -243,13 +246,16 @@ fn Locale.phrase_for(self, ends: Ends, wanted: Fields, today: Date?) -> Phrase f
     succeeds or fails :no_pattern(_)
   }
 
-  hour_cycle = wanted.hour_cycle else @hour_cycle
-  asked = Skeleton.of(wanted, hour_cycle)
-  if asked.is_empty() { fail :no_fields }
+  // It writes the fields that `fields_for` chose, and no others.
+  spec chosen = @fields_for(ends, wanted, today)
+  claim if succeeds {
+    every field: Field { result.writes(field, :start) == chosen.has(field) }
+  }
+
+  if Skeleton.of(wanted, @hour_cycle).is_empty() { fail :no_fields }
   if ends.is_backward() { fail :ends_before_start }
 
-  needed = ends.fields_to_show(ends.without_this_year(asked, today), hour_cycle)
-  shown = @words.tell_apart(needed, ends)
+  shown = @words.tell_apart(@fields_for(ends, wanted, today), ends)
   var phrase = {
     if ends.first_unshared(shown) is some(unit) {
       @catalog.range(shown, unit)
@@ -262,6 +268,32 @@ fn Locale.phrase_for(self, ends: Ends, wanted: Fields, today: Date?) -> Phrase f
 
   @words.tell_apart_in(edit phrase, shown, ends)
   phrase
+}
+
+// Returns the fields to write, which are those that were asked for and those that a range adds.
+fn Locale.fields_for(self, ends: Ends, wanted: Fields, today: Date?) -> Skeleton {
+  // Nothing is added that a reader doesn't need.
+  claim every field: Field {
+    result.has(field)
+      == (is_kept(ends, wanted, @hour_cycle, today, field)
+        or is_needed(ends, wanted, @hour_cycle, today, field))
+  }
+
+  // Each is as wide as was asked, unless two digits would lose a century between the ends.
+  claim every field: Field {
+    if result.width(field) is some(width) {
+      width
+        == if field == :year and ends.end.date.year - ends.start.date.year >= 100 {
+          :numeric
+        } else {
+          width_of(wanted, field)
+        }
+    }
+  }
+
+  hour_cycle = wanted.hour_cycle else @hour_cycle
+  asked = Skeleton.of(wanted, hour_cycle)
+  ends.fields_to_show(ends.without_this_year(asked, today), hour_cycle)
 }
 
 fn at_midnight(date: Date) -> LocalTime {

@@ -3,7 +3,8 @@
 
 import time { Date, TimeOfDay }
 import zone { LocalTime }
-import ./fields { Field, Fields, HourCycle }
+import ./ends { Ends }
+import ./fields { Field, Fields, HourCycle, Width }
 
 // From the year, 0, down to the second.
 pub spec fn rank(field: Field) -> Int {
@@ -57,4 +58,59 @@ pub spec fn weekday_is_enough(a: LocalTime, b: LocalTime, wanted: Fields, today:
 
 pub spec fn midnight(date: Date) -> LocalTime {
   LocalTime { date, time: TimeOfDay { hour: 0, minute: 0, second: 0, ms: 0 } }
+}
+
+// Whether a field that was asked for is written. Today's year isn't, unless it's the only one.
+pub spec fn is_kept(
+  ends: Ends,
+  wanted: Fields,
+  cycle: HourCycle,
+  today: Date?,
+  field: Field,
+) -> Bool {
+  is_asked(wanted, cycle, field)
+    and not (field == :year
+      and are_in_this_year(ends.start, ends.end, today)
+      and any other: Field { other != :year and is_asked(wanted, cycle, other) })
+}
+
+// Whether the ends differ in this field or a larger one, and it's within the chosen precision.
+spec fn tells_apart(ends: Ends, wanted: Fields, field: Field) -> Bool {
+  not agree_down_to(ends.start, ends.end, field) and any finest: Field {
+    is_asked(wanted, :h24, finest) and rank(field) <= rank(finest)
+  }
+}
+
+// Whether a range has to add this field, if it wasn't asked for.
+pub spec fn is_needed(
+  ends: Ends,
+  wanted: Fields,
+  cycle: HourCycle,
+  today: Date?,
+  field: Field,
+) -> Bool {
+  needs_date = not weekday_is_enough(ends.start, ends.end, wanted, today)
+  match field {
+    :year | :day => needs_date and tells_apart(ends, wanted, field)
+    :month => needs_date
+      and (tells_apart(ends, wanted, :month)
+        or (wanted.day is none and tells_apart(ends, wanted, :day)))
+    :weekday => false
+    :am_pm => (wanted.hour_cycle else cycle) == :h12 and tells_apart(ends, wanted, :hour)
+    :hour | :minute | :second => tells_apart(ends, wanted, field)
+  }
+}
+
+// The width that was asked for, or else the one that an added field has.
+pub spec fn width_of(wanted: Fields, field: Field) -> Width {
+  match field {
+    :year => wanted.year else :numeric
+    :month => wanted.month else :short
+    :day => wanted.day else :numeric
+    :weekday => wanted.weekday else :short
+    :am_pm => :short
+    :hour => wanted.hour else :numeric
+    :minute => wanted.minute else :two_digit
+    :second => wanted.second else :two_digit
+  }
 }
