@@ -252,6 +252,28 @@ fn Locale.phrase_for(self, ends: Ends, wanted: Fields, today: Date?) -> Phrase f
     every field: Field { result.writes(field, :start) == chosen.has(field) }
   }
 
+  // No width makes different ends look alike, whatever the locale's patterns say.
+  claim if succeeds {
+    every field: Field {
+      every width: Width {
+        if result.writes_at(field, width) { not @words.is_ambiguous(field, width, chosen, ends) }
+      }
+    }
+  }
+
+  claim if succeeds and result.writes_at(:year, :two_digit) {
+    wanted.year == :two_digit and ends.end.date.year - ends.start.date.year < 100
+  }
+
+  // A minute or a second is padded, unless the caller asked for it as :numeric.
+  claim if succeeds {
+    every field: Field {
+      if field is :minute | :second and result.writes_at(field, :numeric) {
+        width_of(wanted, field) == :numeric
+      }
+    }
+  }
+
   if Skeleton.of(wanted, @hour_cycle).is_empty() { fail :no_fields }
   if ends.is_backward() { fail :ends_before_start }
 

@@ -46,7 +46,7 @@ pub fn Catalog.new(
 
 // Returns a phrase for one date, with the wanted fields and no others.
 pub fn Catalog.single(self, wanted: Skeleton) -> Phrase fails NoPattern {
-  claim if succeeds { result.is_single(wanted) }
+  claim if succeeds { result.is_single(wanted) and result.heeds(wanted) }
 
   is_split = wanted.has_date()
     and wanted.has_time()
@@ -61,7 +61,7 @@ pub fn Catalog.single(self, wanted: Skeleton) -> Phrase fails NoPattern {
 }
 
 fn Catalog.date_with_time(self, wanted: Skeleton) -> Phrase fails NoPattern {
-  claim if succeeds { result.is_single(wanted) }
+  claim if succeeds { result.is_single(wanted) and result.heeds(wanted) }
 
   date = @completed(wanted.date_part())
   @date_and_time.join(@completed(wanted.time_part()), date)
@@ -69,7 +69,7 @@ fn Catalog.date_with_time(self, wanted: Skeleton) -> Phrase fails NoPattern {
 
 // Returns a phrase for two ends that agree in every field that's larger than `difference`.
 pub fn Catalog.range(self, wanted: Skeleton, difference: Unit) -> Phrase fails NoPattern {
-  claim if succeeds { result.is_range(wanted, difference) }
+  claim if succeeds { result.is_range(wanted, difference) and result.heeds(wanted) }
 
   if @closest_range(wanted, difference) is some(phrase) { return phrase }
   is_one_day = Unit.day.is_larger_than(difference)
@@ -80,7 +80,9 @@ pub fn Catalog.range(self, wanted: Skeleton, difference: Unit) -> Phrase fails N
 }
 
 fn Catalog.date_with_times(self, wanted: Skeleton, difference: Unit) -> Phrase fails NoPattern {
-  claim if succeeds and Unit.day.is_larger_than(difference) { result.is_range(wanted, difference) }
+  claim if succeeds and Unit.day.is_larger_than(difference) {
+    result.is_range(wanted, difference) and result.heeds(wanted)
+  }
 
   date = @completed(wanted.date_part())
   times = @closest_range(wanted.time_part(), difference) else @both_in_full(wanted.time_part())
@@ -88,7 +90,7 @@ fn Catalog.date_with_times(self, wanted: Skeleton, difference: Unit) -> Phrase f
 }
 
 fn Catalog.both_in_full(self, wanted: Skeleton) -> Phrase fails NoPattern {
-  claim if succeeds { result.is_range(wanted, :year) }
+  claim if succeeds { result.is_range(wanted, :year) and result.heeds(wanted) }
 
   phrase = @single(wanted)
   @range_fallback.join(phrase, phrase.for_end())
@@ -97,7 +99,7 @@ fn Catalog.both_in_full(self, wanted: Skeleton) -> Phrase fails NoPattern {
 // A pattern for a larger difference is still true, and only repeats more than it has to. So this
 // prefers the one that shares the most, and then the one with the nearest widths.
 fn Catalog.closest_range(self, wanted: Skeleton, difference: Unit) -> Phrase? {
-  claim if result is some(phrase) { phrase.is_range(wanted, difference) }
+  claim if result is some(phrase) { phrase.is_range(wanted, difference) and phrase.heeds(wanted) }
 
   best = try @ranges.min_by(range => {
     if not suits(range, wanted, difference) { return (true, 0, 0) }
@@ -113,11 +115,11 @@ fn suits(range: RangePattern, wanted: Skeleton, difference: Unit) -> Bool {
 
 // Starts from the closest pattern, and appends each field that it lacks.
 fn Catalog.completed(self, wanted: Skeleton) -> Phrase fails NoPattern {
-  claim if succeeds { result.is_single(wanted) }
+  claim if succeeds { result.is_single(wanted) and result.heeds(wanted) }
 
   var phrase = @closest(wanted)
   for at, field in Field.all {
-    invariant phrase.is_part_of(wanted)
+    invariant phrase.is_part_of(wanted) and phrase.heeds(wanted)
     invariant every done: Field {
       if Int(done) < at and wanted.has(done) { phrase.writes(done, :start) }
     }
@@ -132,7 +134,7 @@ fn Catalog.completed(self, wanted: Skeleton) -> Phrase fails NoPattern {
 
 // Returns the best of the patterns that have some of the wanted fields, and no others.
 fn Catalog.closest(self, wanted: Skeleton) -> Phrase fails NoPattern {
-  claim if succeeds { result.is_part_of(wanted) }
+  claim if succeeds { result.is_part_of(wanted) and result.heeds(wanted) }
   claim if succeeds {
     any field: Field { field != :am_pm and result.writes(field, :start) }
   }

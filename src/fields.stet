@@ -84,6 +84,10 @@ pub fn Skeleton.has_same_fields(self, other: Skeleton) -> Bool {
   Field.all.all(field => @has(field) == other.has(field))
 }
 
+pub spec fn Skeleton.is_subset_of(self, other: Skeleton) -> Bool {
+  every field: Field { other.has(field) or not @has(field) }
+}
+
 pub fn Skeleton.has_date(self) -> Bool {
   Field.all.any(field => not field.is_time() and @has(field))
 }

@@ -29,6 +29,7 @@ pub fn Pattern.lone(symbol: Symbol, width: Width) -> Pattern {
 
 pub fn Pattern.adjusted_to(self, wanted: Skeleton) -> Phrase {
   claim result.is_single(@skeleton)
+  claim if @skeleton.is_subset_of(wanted) { result.heeds(wanted) }
 
   adjust(@phrase, @skeleton, wanted)
 }
@@ -60,6 +61,7 @@ pub fn RangePattern.read(skeleton_text: Str, difference: Unit, text: Str) -> Ran
 
 pub fn RangePattern.adjusted_to(self, wanted: Skeleton) -> Phrase {
   claim result.is_range(@skeleton, @difference)
+  claim if @skeleton.is_subset_of(wanted) { result.heeds(wanted) }
 
   adjust(@phrase, @skeleton, wanted)
 }
@@ -88,10 +90,40 @@ fn adjust(phrase: Phrase, offered: Skeleton, wanted: Skeleton) -> Phrase {
     every side: Side { result.writes(field, side) == phrase.writes(field, side) }
   }
 
+  claim if every field: Field {
+    wanted.has(field) or not (phrase.writes(field, :start) or phrase.writes(field, :end))
+  } {
+    result.heeds(wanted)
+  }
+
   Phrase { pieces: phrase.pieces.map(piece => adjust_piece(piece, offered, wanted)) }
 }
 
 fn adjust_piece(piece: Piece, offered: Skeleton, wanted: Skeleton) -> Piece {
+  // Only a slot's width changes.
+  claim if piece is :slot(slot) {
+    result is :slot(adjusted) and adjusted == Slot { ..slot, width: adjusted.width }
+  } else {
+    result == piece
+  }
+
+  claim if piece is :slot(slot)
+      and result is :slot(adjusted)
+      and wanted.width(slot.symbol.field) is some(asked) {
+    adjusted.width == match slot.symbol.field {
+      :year => asked
+      // Padding can be gained, but never lost.
+      :minute | :second => if asked == :numeric { slot.width } else { asked }
+      // A name stays a name and a number a number, and a locale's width for this request is kept.
+      else => if asked.is_name() == slot.width.is_name()
+          and offered.width(slot.symbol.field) != asked {
+        asked
+      } else {
+        slot.width
+      }
+    }
+  }
+
   :slot(slot) = piece else return piece
   field = slot.symbol.field
   wanted_width = wanted.width(field) else return piece

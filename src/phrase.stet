@@ -60,11 +60,35 @@ pub spec fn Phrase.is_range(self, fields: Skeleton, difference: Unit) -> Bool {
   }
 }
 
+pub spec fn Phrase.writes_at(self, field: Field, width: Width) -> Bool {
+  any piece in @pieces {
+    piece is :slot(slot) and slot.symbol.field == field and slot.width == width
+  }
+}
+
+// It has the widths that a locale can't overrule: the year's, and padding on minutes and seconds.
+pub spec fn Phrase.heeds(self, wanted: Skeleton) -> Bool {
+  every field: Field {
+    every width: Width {
+      if @writes_at(field, width) {
+        wanted.width(field) is some(asked)
+          and if field == :year or (field is :minute | :second and asked == :two_digit) {
+            width == asked
+          }
+      }
+    }
+  }
+}
+
 // Returns the same phrase about the end of a range.
 pub fn Phrase.for_end(self) -> Phrase {
   claim every field: Field { not result.writes(field, :start) }
   claim every field: Field {
     result.writes(field, :end) == (@writes(field, :start) or @writes(field, :end))
+  }
+
+  claim every field: Field {
+    every width: Width { result.writes_at(field, width) == @writes_at(field, width) }
   }
 
   Phrase { pieces: @pieces.map(piece => piece.for_end()) }
@@ -81,6 +105,13 @@ pub fn Template.join(self, zero: Phrase, one: Phrase) -> Phrase {
   claim every field: Field {
     every side: Side {
       result.writes(field, side) == (zero.writes(field, side) or one.writes(field, side))
+    }
+  }
+
+  claim every field: Field {
+    every width: Width {
+      result.writes_at(field, width)
+        == (zero.writes_at(field, width) or one.writes_at(field, width))
     }
   }
 

@@ -3,7 +3,7 @@
 import zone { LocalTime }
 import ./ends { Ends }
 import ./fields { Field, Skeleton, Width }
-import ./phrase { Phrase, Piece, Side, Slot }
+import ./phrase { Phrase, Piece, Side, Slot, Symbol }
 import ./spelling { field_text, in_digits, numeral, phrase_text, piece_text }
 
 // The names of the months from January, or of the weekdays from Monday. If a list is left empty,
@@ -52,7 +52,9 @@ pub data Words {
 
 // Widens a name that's the same at both ends, so that March to May isn't "M–M".
 pub fn Words.tell_apart(self, shown: Skeleton, ends: Ends) -> Skeleton {
-  claim every field: Field { result.has(field) == shown.has(field) }
+  claim every field: Field {
+    result.width(field) == shown.width(field).map(width => @clear_width(field, width, shown, ends))
+  }
 
   var widened = shown
   for field in [Field.month, :weekday] {
@@ -72,6 +74,15 @@ pub fn Words.tell_apart_in(self, edit phrase: Phrase, shown: Skeleton, ends: End
     }
   }
 
+  claim every field: Field {
+    every width: Width {
+      if phrase.writes_at(field, width) {
+        not @is_ambiguous(field, width, shown, ends)
+          and (field is :month | :weekday or (old phrase).writes_at(field, width))
+      }
+    }
+  }
+
   for edit piece in phrase.pieces {
     if edit piece is :slot(slot) {
       slot.width = @clear_width(slot.symbol.field, slot.width, shown, ends)
@@ -84,7 +95,30 @@ spec fn Words.clear_piece(self, piece: Piece, shown: Skeleton, ends: Ends) -> Pi
   :slot(Slot { ..slot, width: @clear_width(slot.symbol.field, slot.width, shown, ends) })
 }
 
+// Whether a narrow or short name would hide how the ends differ.
+pub spec fn Words.is_ambiguous(
+  self,
+  field: Field,
+  width: Width,
+  shown: Skeleton,
+  ends: Ends,
+) -> Bool {
+  Ends { start, end } = ends
+  differs = (field == :month and start.date.month != end.date.month)
+    or (field == :weekday and start.date.weekday() != end.date.weekday() and not shown.has(:day))
+
+  differs and width is :narrow | :short and any symbol: Symbol {
+    symbol.field == field
+      and field_text(self, symbol, width, start) == field_text(self, symbol, width, end)
+  }
+}
+
 fn Words.clear_width(self, field: Field, width: Width, shown: Skeleton, ends: Ends) -> Width {
+  // Only a name is widened, and only if it would read the same for ends that differ in it.
+  claim result == width or (@is_ambiguous(field, width, shown, ends) and Int(result) > Int(width))
+  claim not @is_ambiguous(field, result, shown, ends)
+  claim if result == :long and width != :long { @is_ambiguous(field, :short, shown, ends) }
+
   if width is not :narrow | :short { return width }
   (start, end) = (ends.start.date, ends.end.date)
   match field {
