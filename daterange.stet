@@ -252,6 +252,12 @@ fn Locale.phrase_for(self, ends: Ends, wanted: Fields, today: Date?) -> Phrase f
     every field: Field { result.writes(field, :start) == chosen.has(field) }
   }
 
+  // It succeeds if the locale has patterns for those fields.
+  claim if refusal(ends.start, ends.end, wanted, has_times: true) is none
+      and @catalog.can_write(chosen) {
+    succeeds
+  }
+
   // No width makes different ends look alike, whatever the locale's patterns say.
   claim if succeeds {
     every field: Field {
@@ -277,7 +283,7 @@ fn Locale.phrase_for(self, ends: Ends, wanted: Fields, today: Date?) -> Phrase f
   if Skeleton.of(wanted, @hour_cycle).is_empty() { fail :no_fields }
   if ends.is_backward() { fail :ends_before_start }
 
-  shown = @words.tell_apart(@fields_for(ends, wanted, today), ends)
+  shown = @fields_for(ends, wanted, today)
   var phrase = {
     if ends.first_unshared(shown) is some(unit) {
       @catalog.range(shown, unit)
@@ -301,21 +307,23 @@ fn Locale.fields_for(self, ends: Ends, wanted: Fields, today: Date?) -> Skeleton
         or is_needed(ends, wanted, @hour_cycle, today, field))
   }
 
-  // Each is as wide as was asked, unless two digits would lose a century between the ends.
+  // Each is as wide as was asked, unless that would hide how the ends differ.
   claim every field: Field {
     if result.width(field) is some(width) {
-      width
-        == if field == :year and ends.end.date.year - ends.start.date.year >= 100 {
-          :numeric
-        } else {
-          width_of(wanted, field)
-        }
+      if field == :year and ends.end.date.year - ends.start.date.year >= 100 {
+        width == :numeric
+      } else if @words.is_ambiguous(field, width_of(wanted, field), result, ends) {
+        width is :short | :long
+      } else {
+        width == width_of(wanted, field)
+      }
     }
   }
 
   hour_cycle = wanted.hour_cycle else @hour_cycle
   asked = Skeleton.of(wanted, hour_cycle)
-  ends.fields_to_show(ends.without_this_year(asked, today), hour_cycle)
+  needed = ends.fields_to_show(ends.without_this_year(asked, today), hour_cycle)
+  @words.tell_apart(needed, ends)
 }
 
 fn at_midnight(date: Date) -> LocalTime {

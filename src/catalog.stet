@@ -1,16 +1,19 @@
 // Chooses among a locale's patterns, and puts several together where no single one will do.
 
+part catalog_rules
+
 import ./fields { Field, Skeleton, Unit, Width }
 import ./pattern { Pattern, RangePattern }
 import ./phrase { Phrase, Slot, Template }
 
 pub type Catalog {
-  patterns: List<Pattern>,
-  ranges: List<RangePattern>,
+  pub readonly patterns: List<Pattern>,
+  pub readonly ranges: List<RangePattern>,
   range_fallback: Template,
   date_and_time: Template,
-  appends: List<(Field, Template)>,
+  pub readonly appends: List<(Field, Template)>,
 }
+  claim every field: Field { field == :am_pm or has_lone(@patterns, field) }
 
 pub data NoPattern { field: Field }
 
@@ -34,7 +37,9 @@ pub fn Catalog.new(
   take appends: List<(Field, Template)>,
 ) -> Catalog {
   var patterns = supplied
-  for slot in lone_fields {
+  for at, slot in lone_fields {
+    invariant every done in lone_fields[..at] { has_lone(patterns, done.symbol.field) }
+
     lone = Pattern.lone(slot.symbol, slot.width)
     if not patterns.any(pattern => can_stand_in(pattern.skeleton, lone.skeleton)) {
       patterns.push(lone)
@@ -47,6 +52,7 @@ pub fn Catalog.new(
 // Returns a phrase for one date, with the wanted fields and no others.
 pub fn Catalog.single(self, wanted: Skeleton) -> Phrase fails NoPattern {
   claim if succeeds { result.is_single(wanted) and result.heeds(wanted) }
+  claim if wanted.is_writable() { succeeds == @can_write(wanted) }
 
   is_split = wanted.has_date()
     and wanted.has_time()
@@ -62,6 +68,9 @@ pub fn Catalog.single(self, wanted: Skeleton) -> Phrase fails NoPattern {
 
 fn Catalog.date_with_time(self, wanted: Skeleton) -> Phrase fails NoPattern {
   claim if succeeds { result.is_single(wanted) and result.heeds(wanted) }
+  claim if wanted.is_writable() {
+    succeeds == (@can_complete(wanted.date_part()) and @can_complete(wanted.time_part()))
+  }
 
   date = @completed(wanted.date_part())
   @date_and_time.join(@completed(wanted.time_part()), date)
@@ -70,6 +79,9 @@ fn Catalog.date_with_time(self, wanted: Skeleton) -> Phrase fails NoPattern {
 // Returns a phrase for two ends that agree in every field that's larger than `difference`.
 pub fn Catalog.range(self, wanted: Skeleton, difference: Unit) -> Phrase fails NoPattern {
   claim if succeeds { result.is_range(wanted, difference) and result.heeds(wanted) }
+
+  // Whatever it can write as one date, it can write as a range.
+  claim if wanted.is_writable() and @can_write(wanted) { succeeds }
 
   if @closest_range(wanted, difference) is some(phrase) { return phrase }
   is_one_day = Unit.day.is_larger_than(difference)
@@ -91,6 +103,7 @@ fn Catalog.date_with_times(self, wanted: Skeleton, difference: Unit) -> Phrase f
 
 fn Catalog.both_in_full(self, wanted: Skeleton) -> Phrase fails NoPattern {
   claim if succeeds { result.is_range(wanted, :year) and result.heeds(wanted) }
+  claim if wanted.is_writable() { succeeds == @can_write(wanted) }
 
   phrase = @single(wanted)
   @range_fallback.join(phrase, phrase.for_end())
@@ -116,39 +129,69 @@ fn suits(range: RangePattern, wanted: Skeleton, difference: Unit) -> Bool {
 // Starts from the closest pattern, and appends each field that it lacks.
 fn Catalog.completed(self, wanted: Skeleton) -> Phrase fails NoPattern {
   claim if succeeds { result.is_single(wanted) and result.heeds(wanted) }
+  claim if wanted.has(:hour) or not wanted.has(:am_pm) { succeeds == @can_complete(wanted) }
 
-  var phrase = @closest(wanted)
+  pattern = @closest(wanted)
+  var phrase = pattern.adjusted_to(wanted)
   for at, field in Field.all {
     invariant phrase.is_part_of(wanted) and phrase.heeds(wanted)
+    invariant every other: Field {
+      phrase.writes(other, :start)
+        == (pattern.skeleton.has(other)
+          or (wanted.has(other) and Int(other) < at)
+          or (wanted.has(other) and other == :am_pm and wanted.has(:hour) and Int(Field.hour) < at))
+    }
+
     invariant every done: Field {
-      if Int(done) < at and wanted.has(done) { phrase.writes(done, :start) }
+      if Int(done) < at and done != :am_pm and wanted.has(done) and not pattern.skeleton.has(done) {
+        @can_add(done, wanted)
+      }
     }
 
     if not wanted.has(field) or phrase.writes(field, :start) { continue }
     template = @append_for(field) else fail NoPattern { field }
-    phrase = template.join(phrase, @closest(wanted.only(field)))
+    phrase = template.join(phrase, @lone(field, wanted))
   }
 
   phrase
 }
 
-// Returns the best of the patterns that have some of the wanted fields, and no others.
-fn Catalog.closest(self, wanted: Skeleton) -> Phrase fails NoPattern {
-  claim if succeeds { result.is_part_of(wanted) and result.heeds(wanted) }
+// Returns a phrase for one of the wanted fields by itself.
+fn Catalog.lone(self, field: Field, wanted: Skeleton) -> Phrase fails NoPattern {
+  proved require wanted.has(field)
+  claim succeeds
+    == (field != :am_pm and if field == :hour and wanted.has(:am_pm) { @has_lone_12_hour() })
   claim if succeeds {
-    any field: Field { field != :am_pm and result.writes(field, :start) }
+    result.heeds(wanted) and every other: Field {
+      result.writes(other, :start)
+          == (other == field or (other == :am_pm and field == :hour and wanted.has(:am_pm)))
+        and not result.writes(other, :end)
+    }
   }
 
-  best = @patterns.min_by(pattern => @cost(pattern.skeleton, wanted))
-  if best is some(pattern) and is_within(pattern.skeleton, wanted) {
-    return pattern.adjusted_to(wanted)
-  }
+  alone = wanted.only(field)
+  @closest(alone).adjusted_to(alone)
+}
+
+// Returns the best of the patterns that have some of the wanted fields, and no others.
+fn Catalog.closest(self, wanted: Skeleton) -> read Pattern fails NoPattern {
+  // It finds a pattern if there is one, and one that can be completed if there is one.
+  claim succeeds == any pattern in @patterns { is_usable(pattern.skeleton, wanted) }
+  claim if succeeds { @patterns.has(result) and is_usable(result.skeleton, wanted) }
+  claim if succeeds { @completes(result.skeleton, wanted) == @can_complete(wanted) }
+
+  best = @patterns.find_min_by(pattern => @cost(pattern.skeleton, wanted))
+  if best is some(at) and is_within(@patterns[at].skeleton, wanted) { return @patterns[at] }
 
   // Every other field has a pattern of its own, but only the locale knows where AM or PM goes.
   fail NoPattern { field: :hour }
 }
 
 fn Catalog.cost(self, offered: Skeleton, wanted: Skeleton) -> Cost {
+  claim result.is_ruled_out == not is_usable(offered, wanted)
+  claim result.cannot_append >= 0
+  claim if not result.is_ruled_out { (result.cannot_append == 0) == @completes(offered, wanted) }
+
   var cost = Cost { is_ruled_out: not is_within(offered, wanted) }
   if cost.is_ruled_out { return cost }
   for field in Field.all {
@@ -168,6 +211,8 @@ Cost is Ordered
 
 // It takes a template, and a pattern for the field by itself, which only an hour can lack.
 fn Catalog.can_append(self, field: Field, wanted: Skeleton) -> Bool {
+  claim if wanted.has(field) { result == @can_add(field, wanted) }
+
   if @append_for(field) is none { return false }
   field != :hour or @patterns.any(pattern => is_within(pattern.skeleton, wanted.only(:hour)))
 }
@@ -178,6 +223,8 @@ fn Catalog.append_for(self, field: Field) -> read Template? {
 
 // An hour on the 24-hour clock is no part of a time on the 12-hour one.
 fn is_within(offered: Skeleton, wanted: Skeleton) -> Bool {
+  claim result == is_usable(offered, wanted)
+
   Field.all.all(field => wanted.has(field) or not offered.has(field))
     and (not offered.has(:hour) or offered.has(:am_pm) == wanted.has(:am_pm))
 }
