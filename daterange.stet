@@ -12,8 +12,8 @@ import ./src/fields { Skeleton }
 import ./src/pattern { Pattern, RangePattern }
 import ./src/phrase { Phrase, Template }
 import ./src/rules {
-  agree_down_to, are_in_this_year, is_asked, is_kept, is_needed, midnight, rank, weekday_is_enough,
-  width_of,
+  agree_down_to, are_in_this_year, first_differ_in, is_asked, is_kept, is_needed, midnight, rank,
+  weekday_is_enough, width_of,
 }
 import ./src/spelling { phrase_text, states }
 import ./src/syntax
@@ -253,9 +253,23 @@ fn Locale.phrase_for(self, ends: Ends, wanted: Fields, today: Date?) -> Phrase f
   }
 
   // It succeeds if the locale has patterns for those fields.
-  claim if refusal(ends.start, ends.end, wanted, has_times: true) is none
-      and @catalog.can_write(chosen) {
-    succeeds
+  spec is_sensible = refusal(ends.start, ends.end, wanted, has_times: true) is none
+  claim if is_sensible and @catalog.can_write(chosen) { succeeds }
+  claim every unit: Unit {
+    if is_sensible and first_differ_in(ends, chosen, unit) and @catalog.has_range(chosen, unit) {
+      succeeds
+    }
+  }
+
+  // A field is stated only once wherever the locale has a way to do that.
+  claim every unit: Unit {
+    every field: Field {
+      if is_sensible
+          and first_differ_in(ends, chosen, unit)
+          and @catalog.must_share(chosen, unit, field) {
+        succeeds and not result.writes(field, :end)
+      }
+    }
   }
 
   // No width makes different ends look alike, whatever the locale's patterns say.

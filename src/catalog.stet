@@ -82,8 +82,14 @@ pub fn Catalog.range(self, wanted: Skeleton, difference: Unit) -> Phrase fails N
 
   // Whatever it can write as one date, it can write as a range.
   claim if wanted.is_writable() and @can_write(wanted) { succeeds }
+  claim if @has_range(wanted, difference) { succeeds }
+  claim every field: Field {
+    if wanted.is_writable() and @must_share(wanted, difference, field) {
+      succeeds and not result.writes(field, :end)
+    }
+  }
 
-  if @closest_range(wanted, difference) is some(phrase) { return phrase }
+  if @by_range_pattern(wanted, difference) is some(phrase) { return phrase }
   is_one_day = Unit.day.is_larger_than(difference)
   if not (is_one_day and wanted.has_date()) { return @both_in_full(wanted) }
 
@@ -96,8 +102,22 @@ fn Catalog.date_with_times(self, wanted: Skeleton, difference: Unit) -> Phrase f
     result.is_range(wanted, difference) and result.heeds(wanted)
   }
 
+  claim if wanted.is_writable()
+      and @can_complete(wanted.date_part())
+      and (@has_range(wanted.time_part(), difference) or @can_write(wanted.time_part())) {
+    succeeds
+  }
+
+  claim if succeeds {
+    every field: Field {
+      if not field.is_time() or @ranges_share(wanted.time_part(), difference, field) {
+        not result.writes(field, :end)
+      }
+    }
+  }
+
   date = @completed(wanted.date_part())
-  times = @closest_range(wanted.time_part(), difference) else @both_in_full(wanted.time_part())
+  times = @by_range_pattern(wanted.time_part(), difference) else @both_in_full(wanted.time_part())
   @date_and_time.join(times, date)
 }
 
@@ -109,20 +129,47 @@ fn Catalog.both_in_full(self, wanted: Skeleton) -> Phrase fails NoPattern {
   @range_fallback.join(phrase, phrase.for_end())
 }
 
+fn Catalog.by_range_pattern(self, wanted: Skeleton, difference: Unit) -> Phrase? {
+  claim (result is not none) == @has_range(wanted, difference)
+  claim if result is some(phrase) { phrase.is_range(wanted, difference) and phrase.heeds(wanted) }
+  claim every field: Field {
+    if @ranges_share(wanted, difference, field) {
+      result is some(phrase) and not phrase.writes(field, :end)
+    }
+  }
+
+  (try @closest_range(wanted, difference)).adjusted_to(wanted)
+}
+
 // A pattern for a larger difference is still true, and only repeats more than it has to. So this
 // prefers the one that shares the most, and then the one with the nearest widths.
-fn Catalog.closest_range(self, wanted: Skeleton, difference: Unit) -> Phrase? {
-  claim if result is some(phrase) { phrase.is_range(wanted, difference) and phrase.heeds(wanted) }
+fn Catalog.closest_range(self, wanted: Skeleton, difference: Unit) -> read RangePattern? {
+  claim (result is not none) == @has_range(wanted, difference)
+  claim if result is some(best) { @ranges.has(best) and applies(best, wanted, difference) }
+  claim if result is some(best) {
+    every other in @ranges {
+      if applies(other, wanted, difference) {
+        Int(best.difference) > Int(other.difference)
+          or (best.difference == other.difference
+            and width_gap(best.skeleton, wanted) <= width_gap(other.skeleton, wanted))
+      }
+    }
+  }
 
-  best = try @ranges.min_by(range => {
+  best = try @ranges.find_min_by(range => {
     if not suits(range, wanted, difference) { return (true, 0, 0) }
     (false, -Int(range.difference), distance(range.skeleton, wanted))
   })
 
-  if suits(best, wanted, difference) { best.adjusted_to(wanted) } else { none }
+  if suits(@ranges[best], wanted, difference) { @ranges[best] } else { none }
 }
 
 fn suits(range: RangePattern, wanted: Skeleton, difference: Unit) -> Bool {
+  claim result == applies(range, wanted, difference)
+  claim if result {
+    distance(range.skeleton, wanted) == width_gap(range.skeleton, wanted)
+  }
+
   not difference.is_larger_than(range.difference) and can_stand_in(range.skeleton, wanted)
 }
 

@@ -1,14 +1,19 @@
-// What a catalog has to be able to write. These terms use none of the code that chooses patterns.
+// What a catalog has to be able to write, and to share. These terms use none of the code that
+// chooses patterns.
 
 part of catalog
 
 // Whether it has a pattern for all of these fields, or for the date and the time apart.
 pub spec fn Catalog.can_write(self, wanted: Skeleton) -> Bool {
+  claim if result { not wanted.is_empty() }
+
   @can_complete(wanted) or (@can_complete(wanted.date_part()) and @can_complete(wanted.time_part()))
 }
 
 // Whether some pattern has all of these fields, once those that can be appended are.
 pub spec fn Catalog.can_complete(self, wanted: Skeleton) -> Bool {
+  claim if result { not wanted.is_empty() }
+
   any pattern in @patterns { @completes(pattern.skeleton, wanted) }
 }
 
@@ -39,6 +44,52 @@ spec fn has_lone(patterns: [Pattern], field: Field) -> Bool {
   any pattern in patterns {
     every other: Field { pattern.skeleton.has(other) == (other == field) }
   }
+}
+
+// Whether this field has to be stated only once, where the ends first differ in `difference`.
+pub spec fn Catalog.must_share(self, wanted: Skeleton, difference: Unit, field: Field) -> Bool {
+  if @has_range(wanted, difference) { return @ranges_share(wanted, difference, field) }
+
+  // Without a range pattern for the whole, one date still goes with two times.
+  times = wanted.time_part()
+  difference is :half_day | :hour | :minute | :second
+    and @can_complete(wanted.date_part())
+    and (@has_range(times, difference) or @can_write(times))
+    and (field is :year | :month | :day | :weekday or @ranges_share(times, difference, field))
+}
+
+pub spec fn Catalog.has_range(self, wanted: Skeleton, difference: Unit) -> Bool {
+  any range in @ranges { applies(range, wanted, difference) }
+}
+
+// Whether some range pattern is meant for ends that agree in this field, and none that is chooses
+// to repeat it anyway, as "MMM d – MMM d" may for two days of one month.
+spec fn Catalog.ranges_share(self, wanted: Skeleton, difference: Unit, field: Field) -> Bool {
+  meant = @ranges.filter(
+    range => applies(range, wanted, difference) and Int(field.unit) < Int(range.difference)
+  )
+  meant.size > 0 and every range in meant { not range.repeats(field) }
+}
+
+// It has just the wanted fields, each a name or a number as wanted, and it's meant for this
+// difference or a larger one.
+spec fn applies(range: RangePattern, wanted: Skeleton, difference: Unit) -> Bool {
+  Int(range.difference) <= Int(difference) and every field: Field {
+    range.skeleton.has(field) == wanted.has(field)
+      and (range.skeleton.width(field) is some(:numeric | :two_digit))
+        == (wanted.width(field) is some(:numeric | :two_digit))
+  }
+}
+
+// How many steps of width there are between two skeletons.
+spec fn width_gap(offered: Skeleton, wanted: Skeleton) -> Int {
+  Field.all.sum(field => {
+    if offered.width(field) is some(a) and wanted.width(field) is some(b) {
+      max(Int(a) - Int(b), Int(b) - Int(a))
+    } else {
+      0
+    }
+  })
 }
 
 // A pattern with just the wanted fields is enough, whatever its widths.

@@ -3,6 +3,7 @@
 import time { Date }
 import zone { LocalTime }
 import ./fields { Field, HourCycle, Skeleton, Unit }
+import ./rules { first_differ_in }
 
 pub data Ends { start: LocalTime, end: LocalTime }
 
@@ -24,6 +25,8 @@ pub fn Ends.difference(self) -> Unit? {
 // Returns the unit of the largest field that can't be shared. It's none if all of them can, and
 // then the ends are one date.
 pub fn Ends.first_unshared(self, shown: Skeleton) -> Unit? {
+  claim every unit: Unit { (result == unit) == first_differ_in(self, shown, unit) }
+
   difference = try @difference()
   Unit.all.first_where(unit => not unit.is_larger_than(difference) and shown.has_unit(unit))
 }

@@ -92,9 +92,23 @@ pub fn Skeleton.has_date(self) -> Bool {
   Field.all.any(field => not field.is_time() and @has(field))
 }
 
-pub fn Skeleton.date_part(self) -> Skeleton { @filter(field => not field.is_time()) }
+pub fn Skeleton.date_part(self) -> Skeleton {
+  claim every field: Field {
+    result.width(field)
+      == if field is :year | :month | :day | :weekday { @width(field) } else { none }
+  }
 
-pub fn Skeleton.time_part(self) -> Skeleton { @filter(field => field.is_time()) }
+  @filter(field => not field.is_time())
+}
+
+pub fn Skeleton.time_part(self) -> Skeleton {
+  claim every field: Field {
+    result.width(field)
+      == if field is :hour | :minute | :second | :am_pm { @width(field) } else { none }
+  }
+
+  @filter(field => field.is_time())
+}
 
 // An hour keeps its AM or PM.
 pub fn Skeleton.only(self, kept: Field) -> Skeleton {

@@ -59,8 +59,11 @@ pub fn RangePattern.read(skeleton_text: Str, difference: Unit, text: Str) -> Ran
   RangePattern { skeleton, difference, phrase }
 }
 
+pub spec fn RangePattern.repeats(self, field: Field) -> Bool { @phrase.writes(field, :end) }
+
 pub fn RangePattern.adjusted_to(self, wanted: Skeleton) -> Phrase {
   claim result.is_range(@skeleton, @difference)
+  claim every field: Field { result.writes(field, :end) == @repeats(field) }
   claim if @skeleton.is_subset_of(wanted) { result.heeds(wanted) }
 
   adjust(@phrase, @skeleton, wanted)

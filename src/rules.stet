@@ -4,7 +4,7 @@
 import time { Date, TimeOfDay }
 import zone { LocalTime }
 import ./ends { Ends }
-import ./fields { Field, Fields, HourCycle, Width }
+import ./fields { Field, Fields, HourCycle, Skeleton, Unit, Width }
 
 // From the year, 0, down to the second.
 pub spec fn rank(field: Field) -> Int {
@@ -112,5 +112,19 @@ pub spec fn width_of(wanted: Fields, field: Field) -> Width {
     :hour => wanted.hour else :numeric
     :minute => wanted.minute else :two_digit
     :second => wanted.second else :two_digit
+  }
+}
+
+// Whether this is the unit of the largest field shown that can't be shared.
+pub spec fn first_differ_in(ends: Ends, shown: Skeleton, unit: Unit) -> Bool {
+  any field: Field {
+    field.unit == unit
+      and shown.has(field)
+      and not agree_down_to(ends.start, ends.end, field)
+      and every larger: Field {
+        if shown.has(larger) and rank(larger) < rank(field) {
+          agree_down_to(ends.start, ends.end, larger)
+        }
+      }
   }
 }
