@@ -97,6 +97,8 @@ pub fn Locale.new(definition: Definition) -> Locale fails DefinitionError {
       and result.hour_cycle == definition.hour_cycle
   }
 
+  claim if succeeds { has_patterns_of(result.catalog, definition) }
+
   Locale {
     catalog: read_catalog(definition),
     words: read_words(definition),
@@ -345,6 +347,8 @@ fn at_midnight(date: Date) -> LocalTime {
 }
 
 fn read_catalog(definition: Definition) -> Catalog fails DefinitionError {
+  claim if succeeds { has_patterns_of(result, definition) }
+
   patterns = definition.patterns.map(((skeleton, text)) => {
     Pattern.read(skeleton, text) catch problem {
       fail DefinitionError.bad_pattern("{skeleton}: {text}", problem)
@@ -364,6 +368,20 @@ fn read_catalog(definition: Definition) -> Catalog fails DefinitionError {
     date_and_time: read_template(definition.date_and_time),
     appends: definition.appends.map(((field, text)) => (field, read_template(text))),
   )
+}
+
+// Whether it has each pattern and append of the definition, as it was read and in the same order.
+spec fn has_patterns_of(catalog: Catalog, definition: Definition) -> Bool {
+  catalog.patterns.size >= definition.patterns.size
+    and catalog.ranges.size == definition.ranges.size
+    and catalog.appends.size == definition.appends.size
+    and (every at, entry in definition.patterns {
+      Pattern.read(entry.0, entry.1) returns pattern and catalog.patterns[at] == pattern
+    })
+    and (every at, entry in definition.ranges {
+      RangePattern.read(entry.0, entry.1, entry.2) returns range and catalog.ranges[at] == range
+    })
+    and every at, entry in definition.appends { catalog.appends[at].0 == entry.0 }
 }
 
 fn read_template(text: Str) -> Template fails DefinitionError {

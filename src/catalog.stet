@@ -36,8 +36,12 @@ pub fn Catalog.new(
   take date_and_time: Template,
   take appends: List<(Field, Template)>,
 ) -> Catalog {
+  claim (old supplied).is_prefix_of(result.patterns)
+  claim result.ranges == old ranges and result.appends == old appends
+
   var patterns = supplied
   for at, slot in lone_fields {
+    invariant (old supplied).is_prefix_of(patterns)
     invariant every done in lone_fields[..at] { has_lone(patterns, done.symbol.field) }
 
     lone = Pattern.lone(slot.symbol, slot.width)

@@ -43,6 +43,8 @@ pub type RangePattern {
   claim @phrase.is_range(@skeleton, @difference)
 
 pub fn RangePattern.read(skeleton_text: Str, difference: Unit, text: Str) -> RangePattern {
+  claim if succeeds { result.difference == difference }
+
   skeleton = syntax.read_skeleton(skeleton_text)
   phrase = syntax.read_pattern(text)
   check_fields(phrase, skeleton)
