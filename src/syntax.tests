@@ -60,3 +60,32 @@ test "a template has each placeholder once, in either order" {
     each("", `{0}`, `{1}`, `{0} {0} {1}`, `{1} {0} {1}`, `{0} ({2}: {1})`)
   ) fails :bad_placeholders
 }
+
+test "each symbol is read at each of its lengths" {
+  (letter, symbol) = each(("M", Symbol.month), ("L", :standalone_month))
+  widths: List<Width> = [:numeric, :two_digit, :short, :long, :narrow]
+  for at, width in widths {
+    expect read_pattern(letter.repeat(at + 1)).pieces == [slot(symbol, width)]
+  }
+
+  expect read_pattern(each("E", "EE", "EEE")).pieces == [slot(:weekday, :short)]
+  expect read_pattern("EEEEE").pieces == [slot(:weekday, :narrow)]
+  expect read_pattern("yyy").pieces == [slot(:year, :numeric)]
+}
+
+// These are the characters that mean something in a pattern or a template, and a few that don't.
+type Mark = Int where 0 <= it < 8
+
+fn spelled(marks: [Mark]) -> Text {
+  marks.map(mark => Text(["d", "Q", " ", "0", "–", "月", "'", "."][mark])).join("")
+}
+
+test "any text reads back as itself once it's quoted" (marks: List<Mark>) {
+  literal = "at{spelled(marks)}"
+  quoted = "'{literal.replace("'", "''")}'"
+  expect read_pattern("d{quoted}M").pieces
+    == [slot(:day, :numeric), :literal(literal), slot(:month, :numeric)]
+
+  expect read_template("{quoted}\{1}{quoted}\{0}{quoted}")
+    == Template { before: literal, between: literal, after: literal, is_swapped: true }
+}

@@ -202,3 +202,40 @@ test "the rules hold for every set of fields, and every way that the ends can di
     }
   }
 }
+
+test "each field that can be shared is stated once, for every set of fields and every difference" {
+  difference = each(Unit.all)
+  var bits_of_end = 0
+  for level in Int(difference)..7 { bits_of_end += 1 << level }
+  (start, end) = (choice_from(0).when(), choice_from(bits_of_end).when())
+  for bits in 1..256 {
+    has = flags(bits)
+    wanted = Shape { has, is_12_hour: has[Int(Label.am_pm)], difference }
+    labels = wanted.labels()
+    if not labels.any(label => label.level == Int(difference)) { continue }
+
+    // The locale also has a pattern that would be true, but shares nothing.
+    with_range = labeled_locale([], [Shape { ..wanted, difference: :year }, wanted])
+    without_range = labeled_locale([], [])
+    is_one_day = Int(difference) > Label.day.level
+    by_pattern = with_range.date_time_range(start, end, wanted.fields())
+    by_fallback = without_range.date_time_range(start, end, wanted.fields())
+
+    // A field that's added would need a pattern of its own.
+    finest = labels[labels.size - 1].level
+    is_whole = Label.all.all(
+      label => label is :weekday | :am_pm
+        or labels.has(label)
+        or not (Int(difference) <= label.level <= finest)
+    )
+    for label in labels {
+      is_shared = label.level < Int(difference)
+      if is_whole {
+        expect values_in(by_pattern, label).size == if is_shared { 1 } else { 2 }
+      }
+
+      expect values_in(by_fallback, label).size
+        == if is_one_day and label.level <= Label.day.level { 1 } else { 2 }
+    }
+  }
+}
