@@ -153,3 +153,27 @@ test "a field that can't be appended is an error, and isn't dropped" {
     :hour
   )
 }
+
+test "an hour, a minute or a second by itself is a plain number" {
+  (locale, when) = (with_patterns([]), at("2026-03-04 00:05:09"))
+  expect locale.date_time(when, Fields { hour: :numeric, hour_cycle: :h24 }) == "0"
+  expect locale.date_time(when, Fields { minute: :numeric }) == "5"
+  expect locale.date_time(when, Fields { second: :numeric }) == "9"
+}
+
+test "a date and a time are joined if their one pattern has the wrong kind of month" {
+  locale = with_patterns([("Mdhm", "M/d h:mm a"), ("MMMd", "MMM d"), ("hm", "h:mm a")])
+  wanted = Fields { month: :short, day: :numeric, hour: :numeric, minute: :numeric }
+  expect locale.date_time(at("2026-03-04 18:05:00"), wanted) == "Mar 4, 6:05 PM"
+}
+
+test "the error names a field of the part that has no pattern" {
+  wanted = Fields { month: :short, day: :numeric, hour: :numeric, minute: :numeric }
+  locale = with_patterns([("hm", "h:mm a")])
+  expect locale.date_time(at("2026-03-04 18:05:00"), wanted) fails :no_pattern(:day)
+}
+
+test "the first append for a field is the one that's used" {
+  locale = with_patterns([], [(:weekday, `{1} {0}`), (:weekday, `{0} {1}`)])
+  expect locale.date(day("2026-03-04"), Fields { day: :numeric, weekday: :short }) == "Wed 4"
+}
