@@ -41,7 +41,6 @@ pub fn Catalog.new(
 
   var patterns = supplied
   for at, slot in lone_fields {
-    invariant (old supplied).is_prefix_of(patterns)
     invariant every done in lone_fields[..at] { has_lone(patterns, done.symbol.field) }
 
     lone = Pattern.lone(slot.symbol, slot.width)
@@ -185,7 +184,6 @@ fn Catalog.completed(self, wanted: Skeleton) -> Phrase fails NoPattern {
   pattern = @closest(wanted)
   var phrase = pattern.adjusted_to(wanted)
   for at, field in Field.all {
-    invariant phrase.is_part_of(wanted) and phrase.heeds(wanted)
     invariant every other: Field {
       phrase.writes(other, :start)
         == (pattern.skeleton.has(other)

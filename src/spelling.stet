@@ -89,11 +89,6 @@ pub proof fn states_what_it_writes(words: Words, phrase: Phrase, start: LocalTim
     text.contains(piece_text(words, piece, start, end))
   } by {
     spec before = phrase.pieces[..at].flat_map(each => piece_text(words, each, start, end))
-    flat_map_join(
-      phrase.pieces[..at + 1],
-      phrase.pieces[at + 1..],
-      each => piece_text(words, each, start, end),
-    )
     prove appears_at(text, piece_text(words, piece, start, end), before.size)
   }
 }

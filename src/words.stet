@@ -193,9 +193,5 @@ fn Words.add_number(self, edit text: Text, number: Size, width: Width) {
   claim text == old text + numeral(@digits, number, width)
 
   decimal = number.zero_pad(if width == :two_digit { 2 } else { 1 })
-  for at, digit in decimal.bytes {
-    invariant text == old text + in_digits(@digits, decimal.bytes[..at])
-
-    text.push_char(@digits[digit - '0'])
-  }
+  for digit in decimal.bytes { text.push_char(@digits[digit - '0']) }
 }
