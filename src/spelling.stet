@@ -4,6 +4,7 @@
 import zone { LocalTime }
 import ./fields { Field, Width }
 import ./phrase { Phrase, Piece, Slot, Symbol }
+import ./rules { agree_down_to }
 import ./words { Names, Words }
 
 pub spec fn phrase_text(words: Words, phrase: Phrase, start: LocalTime, end: LocalTime) -> [u8] {
@@ -82,13 +83,40 @@ pub proof fn states_what_it_writes(words: Words, phrase: Phrase, start: LocalTim
   }
 
   claim every field: Field {
-    if phrase.writes(field, :end) { states(words, text, field, end) }
+    if phrase.writes(field, :end)
+        or (phrase.writes(field, :start) and agree_down_to(start, end, field)) {
+      states(words, text, field, end)
+    }
   }
 
+  reads_its_own_field(words, start, end)
   prove every at, piece in phrase.pieces {
     text.contains(piece_text(words, piece, start, end))
   } by {
     spec before = phrase.pieces[..at].flat_map(each => piece_text(words, each, start, end))
     prove appears_at(text, piece_text(words, piece, start, end), before.size)
+  }
+}
+
+// What a symbol writes depends on its own field and no other. This checks the table of symbols,
+// which the code and the other claims both rely on.
+pub proof fn reads_its_own_field(words: Words, a: LocalTime, b: LocalTime) {
+  claim every slot: Slot {
+    if agree_in(a, b, slot.symbol.field) {
+      field_text(words, slot.symbol, slot.width, a) == field_text(words, slot.symbol, slot.width, b)
+    }
+  }
+}
+
+spec fn agree_in(a: LocalTime, b: LocalTime, field: Field) -> Bool {
+  match field {
+    :year => a.date.year == b.date.year
+    :month => a.date.month == b.date.month
+    :day => a.date.day == b.date.day
+    :weekday => a.date.weekday() == b.date.weekday()
+    :am_pm => (a.time.hour < 12) == (b.time.hour < 12)
+    :hour => a.time.hour == b.time.hour
+    :minute => a.time.minute == b.time.minute
+    :second => a.time.second == b.time.second
   }
 }
