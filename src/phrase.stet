@@ -115,7 +115,9 @@ pub fn Template.join(self, zero: Phrase, one: Phrase) -> Phrase {
     }
   }
 
-  var pieces: List<Piece> = [:literal(@before)]
+  var pieces = List<Piece>()
+  pieces.reserve(zero.pieces.size + one.pieces.size + 3)
+  pieces.push(:literal(@before))
   pieces.extend(if @is_swapped { one.pieces } else { zero.pieces })
   pieces.push(:literal(@between))
   pieces.extend(if @is_swapped { zero.pieces } else { one.pieces })
