@@ -10,6 +10,9 @@
 - **Must a shared field be stated once if the locale has no range pattern for it?** That would mean
   guessing the language's word order, so both dates are written in full. A shared day is still
   stated once before two times, unless the locale can't write the date and the time apart.
+- **Should a locale be refused if two of its long names, or its AM and PM, are the same?** Nothing
+  wider could tell such ends apart, so rule 5 depends on them. It's accepted, since a locale on the
+  24-hour clock may never use its AM and PM, and the names are the caller's to choose.
 
 ## Rules that must always hold
 1. A range shares a field only if that field and every larger one agree at both ends.
@@ -17,12 +20,14 @@
 3. Every field that I ask for is written, or else I get an error.
 4. A year that I ask for is left out only if I said what today is, and both ends are in that year.
 5. A range never hides how its ends differ: a year-long event can't read like a one-day one.
+6. A field that can be shared is stated once, wherever the locale has a way to do that.
+7. A request that the locale has patterns for isn't refused for lack of one.
 
 ## Other rules that a user would notice
 - A pattern with a field that wasn't asked for is never used, and nor is one on the other clock.
 - The closest pattern needs the fewest fields appended (the weekday aside), then keeps the month a
   name or a number as asked, then has the weekday, and then has the nearest widths. The first wins
-  a tie.
+  a tie, as does the first of several appends for one field.
 - A date and a time are written apart and joined, unless one pattern has just those fields, with the
   month a name or a number as asked. If they can't be written apart, the closest pattern is used.
 - One field by itself needs no pattern, except for an hour on the 12-hour clock.

@@ -82,8 +82,9 @@ another letter, that doesn't match its skeleton, or that would share a field in 
 differ.
 
 ## What's proved
-These are proved of the choice of which fields to write for which end, for every locale, request
-and pair of ends:
+These hold for all four calls, and for every locale, request and pair of ends.
+
+**Which fields are written**
 - A field is shared only when it and every larger field agree at both ends.
 - Ends that agree down to the smallest field wanted are one date, with no field added.
 - If the call succeeds, every field that was asked for is written. The one exception is the year,
@@ -91,9 +92,49 @@ and pair of ends:
 - From the largest field that differs down to the smallest that's wanted, the year, month, day,
   hour, minute and second are written for both ends. The one exception is that a weekday stands for
   its date if no other part of the date is to be shown, and the ends are under a week apart.
-- A request for some field, with its ends in order, is only refused for lack of a pattern.
+- Nothing else is added, apart from the month of an added day and the AM or PM of an added hour.
 
-The rest is only tested: turning those fields into names and digits, reading patterns, which pattern
-is closest, the widths, that a range shares all that its locale lets it, and that a locale with
-enough patterns succeeds. One test reads the finished text back, for every set of fields and every
-way that two ends can differ.
+**What's stated once**
+- A range pattern fits if it has just the fields to be written, with the month a name or a number as
+  wanted, and is for the ends' difference or a larger one. Of those that fit, the one chosen is for
+  the smallest difference, and then has the nearest widths.
+- A field is stated once if a pattern that fits is meant for ends that agree in it, unless one such
+  pattern repeats it anyway.
+- If none fits and the ends are on one day, the date is stated once, provided that the locale can
+  write the date and the times apart. The times then share what their own range patterns allow.
+
+**When a call is refused**
+- It fails with `:needs_time` exactly when a time is asked of `date` or `range`. Otherwise it fails
+  with `:no_fields` exactly when nothing is asked for, and otherwise with `:ends_before_start`
+  exactly when the ends are out of order. The only other failure is `:no_pattern`.
+- Apart from those three, it succeeds if a range pattern fits, or if patterns and appends cover the
+  fields to be written, either together or as a date and a time. One pattern with just those fields
+  is enough. So is an append for each field, with a pattern for "h" if the clock has 12 hours.
+- No call panics, and nor does `Locale.new`.
+
+**The text**
+- It's the chosen pattern's literal text, with each symbol filled from its own field and its own
+  end, in the names and digits that the definition supplied.
+- A year has two digits only if that was asked for, and the ends' years are under 100 apart.
+- Adjusting a pattern never takes the padding from a minute or a second. They're always padded if
+  they were added, or asked for as `:two_digit`.
+- A narrow or short name is never used where it would read the same for two different months, or for
+  two different weekdays without their days. Long names, and AM and PM, are written as supplied, so
+  it's up to the locale to make those differ.
+
+## What's only tested
+- Reading patterns, skeletons and templates. The proofs start from what was read, and show that a
+  locale keeps each pattern and each field's append. They don't show that `Locale.new` accepts a
+  good definition, or which error a bad one gets.
+- Which pattern is closest for one date, and that the first wins a tie. Generated locales compare
+  the choice for a date with a plain ranking.
+- Which template joins two parts, and in what order.
+- That the width of a month, day, weekday or hour gets from the request to the text. Choosing it,
+  adjusting one symbol to it and widening it are each proved, but not the whole path.
+- Which field `:no_pattern` names, and the wording of some errors.
+
+Other tests read the finished text back, for every set of fields and every way that two ends can
+differ. No rule is left to a check at run time.
+
+The claims are at the top of the functions that they're about, starting in daterange.stet. Their
+terms are defined in src/rules.stet, src/catalog_rules.stet and src/spelling.stet.
