@@ -89,7 +89,6 @@ pub proof fn states_what_it_writes(words: Words, phrase: Phrase, start: LocalTim
     }
   }
 
-  reads_its_own_field(words, start, end)
   prove every at, piece in phrase.pieces {
     text.contains(piece_text(words, piece, start, end))
   } by {
