@@ -96,8 +96,8 @@ These hold for all four calls, and for every locale, request and pair of ends.
 
 **What's stated once**
 - A range pattern fits if it has just the fields to be written, with the month a name or a number as
-  wanted, and is for the ends' difference or a larger one. Of those that fit, the one chosen is for
-  the smallest difference, and then has the nearest widths.
+  wanted, and is for the ends' difference or a larger one. The search among those that fit finds
+  one for the smallest difference, and then with the nearest widths.
 - A field is stated once if a pattern that fits is meant for ends that agree in it, unless one such
   pattern repeats it anyway.
 - If none fits and the ends are on one day, the date is stated once, provided that the locale can
@@ -113,8 +113,8 @@ These hold for all four calls, and for every locale, request and pair of ends.
 - No call panics, and nor does `Locale.new`.
 
 **The text**
-- It's the chosen pattern's literal text, with each symbol filled from its own field and its own
-  end, in the names and digits that the definition supplied.
+- Each symbol is filled from its own field and its own end, in the names and digits that the
+  definition supplied, and the text is just those and the literal text that was put around them.
 - A year has two digits only if that was asked for, and the ends' years are under 100 apart.
 - Adjusting a pattern never takes the padding from a minute or a second. They're always padded if
   they were added, or asked for as `:two_digit`.
@@ -128,13 +128,14 @@ These hold for all four calls, and for every locale, request and pair of ends.
   good definition, or which error a bad one gets.
 - Which pattern is closest for one date, and that the first wins a tie. Generated locales compare
   the choice for a date with a plain ranking.
-- Which template joins two parts, and in what order.
+- That the literal text and the word order are those of the patterns that were found, and which
+  template joins two parts.
 - That the width of a month, day, weekday or hour gets from the request to the text. Choosing it,
   adjusting one symbol to it and widening it are each proved, but not the whole path.
 - Which field `:no_pattern` names, and the wording of some errors.
 
 Other tests read the finished text back, for every set of fields and every way that two ends can
-differ. No rule is left to a check at run time.
+differ. All that's checked at run time is the caller's definition and request.
 
 The claims are at the top of the functions that they're about, starting in daterange.stet. Their
 terms are defined in src/rules.stet, src/catalog_rules.stet and src/spelling.stet.

@@ -290,8 +290,10 @@ fn Locale.phrase_for(self, ends: Ends, wanted: Fields, today: Date?) -> Phrase f
   // A minute or a second is padded, unless the caller asked for it as :numeric.
   claim if succeeds {
     every field: Field {
-      if field is :minute | :second and result.writes_at(field, :numeric) {
-        width_of(wanted, field) == :numeric
+      every width: Width {
+        if field is :minute | :second and result.writes_at(field, width) {
+          width == :two_digit or width_of(wanted, field) == :numeric
+        }
       }
     }
   }
