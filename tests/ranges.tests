@@ -52,6 +52,18 @@ test "a shared day is stated once, however little the times differ" {
     == "March 3, 2026, 10:00:00 AM – 10:00:30 AM"
 }
 
+test "a pattern for overnight events doesn't make a one-day event repeat its day" {
+  locale = with_ranges([
+    ("yMMMdhm", :day, "MMM d, h:mm a – MMM d, h:mm a, y"),
+    ("hm", :hour, "h:mm–h:mm a"),
+  ])
+
+  expect from_ten("2026-03-04 11:00:00", date_and_time, locale)
+    == "March 3, 10:00 AM – March 4, 11:00 AM, 2026"
+
+  expect from_ten("2026-03-03 11:00:00", date_and_time, locale) == "March 3, 2026, 10:00–11:00 AM"
+}
+
 test "a day is repeated if the locale only has it in one pattern with the time" {
   locale = with_patterns([("MMMdhm", "MMM d, h:mm a")])
   expect from_ten("2026-03-03 11:00:00", Fields { ..date_and_time, year: none }, locale)
