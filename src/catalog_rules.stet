@@ -48,11 +48,14 @@ spec fn has_lone(patterns: [Pattern], field: Field) -> Bool {
 
 // Whether this field has to be stated only once, where the ends first differ in `difference`.
 pub spec fn Catalog.must_share(self, wanted: Skeleton, difference: Unit, field: Field) -> Bool {
-  if @has_range(wanted, difference) { return @ranges_share(wanted, difference, field) }
+  if @ranges_share(wanted, difference, field) { return true }
 
-  // Without a range pattern for the whole, one date still goes with two times.
+  // One date goes with two times, unless the locale has a pattern of its own for just that.
   times = wanted.time_part()
   difference is :half_day | :hour | :minute | :second
+    and (every range in @ranges {
+      if applies(range, wanted, difference) { range.difference is :year | :month | :day }
+    })
     and @can_complete(wanted.date_part())
     and (@has_range(times, difference) or @can_write(times))
     and (field is :year | :month | :day | :weekday or @ranges_share(times, difference, field))
