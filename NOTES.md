@@ -37,6 +37,7 @@
   always as wide as asked, and minutes and seconds never lose their padding.
 - A missing list of narrow or short names is replaced by the next wider one.
 - Without a range pattern for its difference, a range uses the one for the next larger difference.
+  But ends on one day are first tried as one date with two times, before a pattern for several days.
 - A month that a range adds is a short name. A day that it adds brings its month, and an hour that
   it adds is on the chosen clock.
 - A range widens two-digit years that are 100 or more apart, and narrow or short names that would

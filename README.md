@@ -100,8 +100,9 @@ These hold for all four calls, and for every locale, request and pair of ends.
   one for the smallest difference, and then with the nearest widths.
 - A field is stated once if a pattern that fits is meant for ends that agree in it, unless one such
   pattern repeats it anyway.
-- If none fits and the ends are on one day, the date is stated once, provided that the locale can
-  write the date and the times apart. The times then share what their own range patterns allow.
+- If the ends are on one day and no pattern that fits is meant for one day, the date is stated once,
+  provided that the locale can write the date and the times apart. The times then share what their
+  own range patterns allow.
 
 **When a call is refused**
 - It fails with `:needs_time` exactly when a time is asked of `date` or `range`. Otherwise it fails

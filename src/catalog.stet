@@ -92,16 +92,32 @@ pub fn Catalog.range(self, wanted: Skeleton, difference: Unit) -> Phrase fails N
     }
   }
 
-  if @by_range_pattern(wanted, difference) is some(phrase) { return phrase }
-  is_one_day = Unit.day.is_larger_than(difference)
-  if not (is_one_day and wanted.has_date()) { return @both_in_full(wanted) }
+  // A pattern for several days fits one day too, but would repeat it.
+  is_split = difference.is_time()
+    and wanted.has_date()
+    and not @ranges.any(range => range.difference.is_time() and suits(range, wanted, difference))
+
+  if not is_split { return @unsplit_range(wanted, difference) }
 
   // The day can't be stated once if the locale has it only in one pattern with the time.
-  @date_with_times(wanted, difference) catch _ { @both_in_full(wanted) }
+  @date_with_times(wanted, difference) catch _ { @unsplit_range(wanted, difference) }
+}
+
+fn Catalog.unsplit_range(self, wanted: Skeleton, difference: Unit) -> Phrase fails NoPattern {
+  claim if succeeds { result.is_range(wanted, difference) and result.heeds(wanted) }
+  claim if @has_range(wanted, difference) or (wanted.is_writable() and @can_write(wanted)) {
+    succeeds
+  }
+
+  claim every field: Field {
+    if @ranges_share(wanted, difference, field) { succeeds and not result.writes(field, :end) }
+  }
+
+  @by_range_pattern(wanted, difference) else @both_in_full(wanted)
 }
 
 fn Catalog.date_with_times(self, wanted: Skeleton, difference: Unit) -> Phrase fails NoPattern {
-  claim if succeeds and Unit.day.is_larger_than(difference) {
+  claim if succeeds and difference.is_time() {
     result.is_range(wanted, difference) and result.heeds(wanted)
   }
 
@@ -120,8 +136,7 @@ fn Catalog.date_with_times(self, wanted: Skeleton, difference: Unit) -> Phrase f
   }
 
   date = @completed(wanted.date_part())
-  times = @by_range_pattern(wanted.time_part(), difference) else @both_in_full(wanted.time_part())
-  @date_and_time.join(times, date)
+  @date_and_time.join(@unsplit_range(wanted.time_part(), difference), date)
 }
 
 fn Catalog.both_in_full(self, wanted: Skeleton) -> Phrase fails NoPattern {

@@ -5,6 +5,8 @@ pub type Unit = year | month | day | half_day | hour | minute | second
 
 pub fn Unit.is_larger_than(self, other: Unit) -> Bool { Int(self) < Int(other) }
 
+pub fn Unit.is_time(self) -> Bool { Unit.day.is_larger_than(self) }
+
 // A field's unit is how often it changes.
 pub table Field | unit: Unit {
   year          | :year
@@ -17,7 +19,7 @@ pub table Field | unit: Unit {
   am_pm         | :half_day
 }
 
-pub fn Field.is_time(self) -> Bool { Unit.day.is_larger_than(@unit) }
+pub fn Field.is_time(self) -> Bool { @unit.is_time() }
 
 // For March, these are 3, 03, M, Mar and March.
 pub type Width = numeric | two_digit | narrow | short | long
