@@ -131,6 +131,13 @@ test "sharing more comes before nearer widths, but a name isn't traded for a num
     == "3/3/2026 – 3/5/2026"
 }
 
+test "a range shares its fields even if the locale writes another kind of month than was asked for" {
+  year_and_number = Fields { year: :numeric, month: :numeric }
+  expect until("2026-03-03", year_and_number, german()) == "März 2026"
+  expect until("2026-05-01", year_and_number, german()) == "März–Mai 2026"
+  expect until("2026-05-01", year_and_number, japanese()) == "2026年3月～5月"
+}
+
 test "among range patterns for one difference, the nearest widths win, and then the first" {
   var ranges: List<(Text, Unit, Text)> = [
     ("MMMd", :day, "d–d MMM"),
