@@ -32,7 +32,7 @@
   month a name or a number as asked. If they can't be written apart, the closest pattern is used.
 - One field by itself needs no pattern, except for an hour on the 12-hour clock.
 - A pattern's numeric month never becomes a name, or the reverse. So a locale with only "M/d" writes
-  a number even if a name was asked for.
+  a number even if a name was asked for, and then its range patterns with a number are used too.
 - A locale's own width is kept if its skeleton has the width that was asked for. But the year is
   always as wide as asked, and minutes and seconds never lose their padding.
 - A missing list of narrow or short names is replaced by the next wider one.

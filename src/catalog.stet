@@ -57,16 +57,18 @@ pub fn Catalog.single(self, wanted: Skeleton) -> Phrase fails NoPattern {
   claim if succeeds { result.is_single(wanted) and result.heeds(wanted) }
   claim if wanted.is_writable() { succeeds == @can_write(wanted) }
 
-  is_split = wanted.has_date()
-    and wanted.has_time()
-    and not @patterns.any(pattern => can_stand_in(pattern.skeleton, wanted))
-
-  if not is_split { return @completed(wanted) }
+  if not @prefers_split(wanted) { return @completed(wanted) }
 
   // A locale may have the date and the time only in one pattern, which then has to do.
   @date_with_time(wanted) catch lack {
     @completed(wanted) catch _ { fail lack }
   }
+}
+
+fn Catalog.prefers_split(self, wanted: Skeleton) -> Bool {
+  wanted.has_date()
+    and wanted.has_time()
+    and not @patterns.any(pattern => can_stand_in(pattern.skeleton, wanted))
 }
 
 fn Catalog.date_with_time(self, wanted: Skeleton) -> Phrase fails NoPattern {
@@ -113,7 +115,8 @@ fn Catalog.unsplit_range(self, wanted: Skeleton, difference: Unit) -> Phrase fai
     if @ranges_share(wanted, difference, field) { succeeds and not result.writes(field, :end) }
   }
 
-  @by_range_pattern(wanted, difference) else @both_in_full(wanted)
+  if @by_range_pattern(wanted, difference) is some(phrase) { return phrase }
+  @by_other_kind_of_month(wanted, difference) else @both_in_full(wanted)
 }
 
 fn Catalog.date_with_times(self, wanted: Skeleton, difference: Unit) -> Phrase fails NoPattern {
@@ -157,6 +160,37 @@ fn Catalog.by_range_pattern(self, wanted: Skeleton, difference: Unit) -> Phrase?
   }
 
   (try @closest_range(wanted, difference)).adjusted_to(wanted)
+}
+
+// Where one date gets a name though a number was wanted, or the reverse, a range may too.
+fn Catalog.by_other_kind_of_month(self, wanted: Skeleton, difference: Unit) -> Phrase?
+    fails NoPattern {
+  claim succeeds
+    and if result is some(phrase) { phrase.is_range(wanted, difference) and phrase.heeds(wanted) }
+
+  wants_name = (try wanted.width(:month)).is_name()
+  var other = wanted
+  other.set(:month, if wants_name { :numeric } else { :short })
+  range = try @closest_range(other, difference)
+  if (try @month_offered(wanted)).is_name() == wants_name { return none }
+  range.adjusted_to(wanted)
+}
+
+// The month in the skeleton of the pattern that `single` starts from, if it has one.
+fn Catalog.month_offered(self, wanted: Skeleton) -> Width? fails NoPattern {
+  claim if wanted.has(:month) { succeeds }
+
+  var part = wanted
+  if @prefers_split(wanted) {
+    part = {
+      _ = @date_with_time(wanted)
+      wanted.date_part()
+    } catch _ {
+      wanted
+    }
+  }
+
+  @closest(part).skeleton.width(:month)
 }
 
 // A pattern for a larger difference is still true, and only repeats more than it has to. So this

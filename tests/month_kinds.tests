@@ -50,3 +50,15 @@ test "a range never trades a name for a number, or a number for a name, in order
   (start, end) = (at("2026-03-03 10:00:00"), at("2026-03-05 11:00:00"))
   expect locale.date_time_range(start, end, wanted).starts_with(locale.date_time(start, wanted))
 }
+
+test "nor does it where only the date by itself has the kind that was asked for" {
+  locale = Locale.new(Definition {
+    ..locales.english(),
+    patterns: [("yMdh", "M/d/y h a"), ("yMMMd", "MMM d, y"), ("h", "h a")],
+    ranges: [("yMdh", :month, "M/d h a – M/d h a, y")],
+  })
+
+  wanted = Fields { year: :numeric, month: :short, day: :numeric, hour: :numeric }
+  expect locale.date_time_range(at("2026-03-03 10:00:00"), at("2026-03-05 11:00:00"), wanted)
+    == "Mar 3, 2026, 10 AM – Mar 5, 2026, 11 AM"
+}

@@ -136,6 +136,8 @@ test "a range shares its fields even if the locale writes another kind of month 
   expect until("2026-03-03", year_and_number, german()) == "März 2026"
   expect until("2026-05-01", year_and_number, german()) == "März–Mai 2026"
   expect until("2026-05-01", year_and_number, japanese()) == "2026年3月～5月"
+  expect until("2026-05-01", Fields { ..year_and_number, month: :two_digit }, japanese())
+    == "2026年03月～05月"
 }
 
 test "among range patterns for one difference, the nearest widths win, and then the first" {
