@@ -1,6 +1,6 @@
-import daterange { Definition, DefinitionError, Locale, Names }
+import daterange { Definition, DefinitionError, Fields, Locale, Names }
 import ../demo/locales
-import ./helpers { with_patterns, with_ranges }
+import ./helpers { day, with_patterns, with_ranges }
 
 test "a pattern must have exactly its skeleton's fields" {
   expect with_patterns([("yMd", "M/d")]) fails :bad_pattern("yMd: M/d", :missing(:year))
@@ -36,6 +36,18 @@ test "a template that would drop one of its parts is refused" {
   )
 
   expect with_patterns([], [(:year, `{0}`)]) fails :bad_pattern(_, :bad_placeholders)
+}
+
+test "a template's apostrophes aren't silently lost" {
+  english = locales.english()
+  expect Locale.new(Definition {
+    ..english,
+    range_fallback: `dall'{0} all'{1}`,
+  }) fails :bad_pattern(_, :bad_placeholders)
+
+  locale = Locale.new(Definition { ..english, ranges: [], range_fallback: `dall''{0} all''{1}` })
+  expect locale.range(day("2026-03-08"), day("2026-03-11"), Fields { day: :numeric })
+    == "dall'8 all'11"
 }
 
 test "a range pattern must repeat its difference and every smaller field" {
