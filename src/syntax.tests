@@ -89,3 +89,18 @@ test "any text reads back as itself once it's quoted" (marks: List<Mark>) {
   expect read_template("{quoted}\{1}{quoted}\{0}{quoted}")
     == Template { before: literal, between: literal, after: literal, is_swapped: true }
 }
+
+test "a template is accepted just if each quote closes before the next placeholder" (
+  marks: [List<Mark>; 3],
+  is_swapped: Bool,
+) {
+  parts = marks.map(part => spelled(part))
+  (first, second) = if is_swapped { (`{1}`, `{0}`) } else { (`{0}`, `{1}`) }
+  template = "{parts[0]}{first}{parts[1]}{second}{parts[2]}"
+  if parts.all(part => part.count("'") % 2 == 0) {
+    expect read_template(template).is_swapped == is_swapped
+  } else {
+    expect read_template(template) fails problem
+      and problem == if template.count("'") % 2 == 1 { :unclosed_quote } else { :bad_placeholders }
+  }
+}
