@@ -76,10 +76,10 @@ A `Definition` uses the notation of Unicode's CLDR, for the Gregorian calendar.
 | `am_pm`, `hour_cycle`, `digits` | the two halves of the day, the usual clock, and zero to nine | |
 
 The letters are `y`, `M` and `L` (month), `d`, `E` and `ccc` (weekday), `h`, `K`, `H` and `k` (hour),
-`m`, `s` and `a`. Put literal letters in single quotes. Eras, quarters, weeks, time zones and `B`
-aren't supported, so leave those patterns out. `Locale.new` refuses, by name, a pattern that has
-another letter, that doesn't match its skeleton, or that would share a field in which the ends
-differ.
+`m`, `s` and `a`. Put literal letters in single quotes. An apostrophe is two of them, in a template
+too: `dall''{0} all''{1}`. Eras, quarters, weeks, time zones and `B` aren't supported, so leave those
+patterns out. `Locale.new` refuses, by name, a pattern that has another letter, that doesn't match
+its skeleton, or that would share a field in which the ends differ.
 
 ## What's proved
 These hold for all four calls, and for every locale, request and pair of ends.

@@ -26,7 +26,8 @@ Problem is Shown {
       :extra(field) => "it has the {field.name}, which its skeleton doesn't name"
       :not_repeated(field) => "it has the {field.name} only once, though the ends may differ in it"
       :wrong_hour_cycle => "its hour isn't on the same clock as its skeleton's"
-      :bad_placeholders => "it must have \{0} once, \{1} once, and no other braces"
+      :bad_placeholders =>
+        "it must have \{0} and \{1} once each, outside quotes, and no other braces"
     }
   }
 }
@@ -83,7 +84,12 @@ pub fn read_skeleton(text: Str) -> Skeleton {
 
 // Reads a template such as "{1} 'at' {0}". Its letters are literal even if they aren't quoted.
 pub fn read_template(template: Str) -> Template {
-  text = split_quotes(template).map(run => run.text).join("")
+  runs = split_quotes(template)
+
+  // The quotes around {0} in "dall'{0} all'{1}" were meant as apostrophes, and would be lost.
+  if runs.any(run => run.is_quoted and run.text.contains(`{`)) { fail Problem.bad_placeholders }
+
+  text = runs.map(run => run.text).join("")
   is_swapped = text.cut_text(`{0}`).0.contains(`{1}`)
   (first, second) = if is_swapped { (`{1}`, `{0}`) } else { (`{0}`, `{1}`) }
   [before, rest] = text.split_text(first) else fail Problem.bad_placeholders
