@@ -1,6 +1,6 @@
 import daterange { Definition, DefinitionError, Fields, Locale, Names }
 import ../demo/locales
-import ./helpers { day, with_patterns, with_ranges }
+import ./helpers { day, names, with_patterns, with_ranges }
 
 test "a pattern must have exactly its skeleton's fields" {
   expect with_patterns([("yMd", "M/d")]) fails :bad_pattern("yMd: M/d", :missing(:year))
@@ -83,4 +83,26 @@ test "a list of names that's too long, too short or has a blank is refused, whic
   )
   expect Locale.new(Definition { ..english, weekdays: months }) fails :bad_names("weekdays", 7)
   expect Locale.new(Definition { ..english, am_pm: ["AM"] }) fails :bad_names("am_pm", 2)
+}
+
+test "two months or two weekdays can't have the same long name" {
+  english = locales.english()
+  months = Names { long: names("Jan Feb Ma Apr Ma Jun Jul Aug Sep Oct Nov Dec") }
+  expect Locale.new(Definition { ..english, months }) fails :bad_names("months", 12)
+
+  from_sunday = Names { long: names("Sunday Monday Tuesday Wednesday Thursday Friday Saturday") }
+  shifted = Definition { ..english, standalone_weekdays: from_sunday }
+  expect Locale.new(shifted) fails :bad_names("standalone_weekdays", 7)
+}
+
+test "AM and PM can't be the same, unless no pattern has them" {
+  unused = Definition { ..locales.german(), am_pm: ["-", "-"] }
+  _ = Locale.new(unused)
+
+  used = each(
+    Definition { ..unused, patterns: [("h", "h a")] },
+    Definition { ..unused, ranges: [("h", :half_day, "h a – h a")] },
+  )
+
+  expect Locale.new(used) fails :bad_names("am_pm", 2)
 }
