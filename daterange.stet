@@ -15,7 +15,7 @@ import ./src/rules {
   agree_down_to, are_in_this_year, first_differ_in, is_asked, is_kept, is_needed, midnight, rank,
   weekday_is_enough, width_of,
 }
-import ./src/spelling { phrase_text, states }
+import ./src/spelling { long_names_differ, phrase_text, states }
 import ./src/syntax
 import ./src/words { Words }
 
@@ -83,6 +83,12 @@ FormatError is Shown {
 
 // A Definition that has been checked. Make it once, and use it for any number of dates.
 pub type Locale { catalog: Catalog, words: Words, hour_cycle: HourCycle }
+  // Widening a name has to end at one that tells the ends apart.
+  claim long_names_differ(@words.months, @words.standalone_months)
+  claim long_names_differ(@words.weekdays, @words.standalone_weekdays)
+  claim @words.am_pm[0] != @words.am_pm[1]
+    or ((every pattern in @catalog.patterns { not pattern.skeleton.has(:am_pm) })
+      and every range in @catalog.ranges { not range.skeleton.has(:am_pm) })
 
 pub fn Locale.new(definition: Definition) -> Locale fails DefinitionError {
   // The names, the digits and the clock are the ones that were supplied.

@@ -69,6 +69,19 @@ spec fn nth(names: [Text], position: Int) -> [u8] {
   if 1 <= position <= names.size { names[position - 1].bytes } else { "" }
 }
 
+// Whether no long name, in either form, is also that of another month or weekday.
+pub spec fn long_names_differ(names: Names, standalone: Names) -> Bool {
+  never_mixed_up(names.long, names.long)
+    and never_mixed_up(names.long, standalone.long)
+    and never_mixed_up(standalone.long, standalone.long)
+}
+
+pub spec fn never_mixed_up(names: [Text], others: [Text]) -> Bool {
+  every at, one in names {
+    every other_at, other in others { at == other_at or one != other }
+  }
+}
+
 // Whether the text has this field of this date, in some form.
 pub spec fn states(words: Words, text: [u8], field: Field, when: LocalTime) -> Bool {
   any slot: Slot {
