@@ -10,9 +10,6 @@
 - **Must a shared field be stated once if the locale has no range pattern for it?** That would mean
   guessing the language's word order, so both dates are written in full. A shared day is still
   stated once before two times, unless the locale can't write the date and the time apart.
-- **Should a locale be refused if two of its long names, or its AM and PM, are the same?** Nothing
-  wider could tell such ends apart, so rule 5 depends on them. It's accepted, since a locale on the
-  24-hour clock may never use its AM and PM, and the names are the caller's to choose.
 
 ## Rules that must always hold
 1. A range shares a field only if that field and every larger one agree at both ends.

@@ -79,7 +79,8 @@ The letters are `y`, `M` and `L` (month), `d`, `E` and `ccc` (weekday), `h`, `K`
 `m`, `s` and `a`. Put literal letters in single quotes. An apostrophe is two of them, in a template
 too: `dall''{0} all''{1}`. Eras, quarters, weeks, time zones and `B` aren't supported, so leave those
 patterns out. `Locale.new` refuses, by name, a pattern that has another letter, that doesn't match
-its skeleton, or that would share a field in which the ends differ.
+its skeleton, or that would share a field in which the ends differ. It also refuses a long name that
+stands for two months or two weekdays, and an AM that's the same as PM if any pattern has them.
 
 ## What's proved
 These hold for all four calls, and for every locale, request and pair of ends.
@@ -120,8 +121,9 @@ These hold for all four calls, and for every locale, request and pair of ends.
 - Adjusting a pattern never takes the padding from a minute or a second. They're always padded if
   they were added, or asked for as `:two_digit`.
 - A narrow or short name is never used where it would read the same for two different months, or for
-  two different weekdays without their days. Long names, and AM and PM, are written as supplied, so
-  it's up to the locale to make those differ.
+  two different weekdays without their days.
+- No locale has one long name for two months or two weekdays, or a pattern with an AM that's the
+  same as PM.
 
 ## What's only tested
 - Reading patterns, skeletons and templates. The proofs start from what was read, and show that a

@@ -62,7 +62,8 @@ DefinitionError is Shown {
   fn text(self) -> Text {
     match self {
       :bad_pattern(pattern, problem) => "can't use the pattern {pattern}: {problem}"
-      :bad_names(list, count) => "{list} must have {count} names, and none may be blank"
+      :bad_names(list, count) =>
+        "{list} must have {count} names that can be told apart, and none may be blank"
       :bad_digits => "digits must be ten different characters, from zero to nine"
     }
   }
@@ -105,9 +106,10 @@ pub fn Locale.new(definition: Definition) -> Locale fails DefinitionError {
 
   claim if succeeds { has_patterns_of(result.catalog, definition) }
 
+  catalog = read_catalog(definition)
   Locale {
-    catalog: read_catalog(definition),
-    words: read_words(definition),
+    words: read_words(definition, uses_am_pm: catalog.uses_am_pm()),
+    catalog,
     hour_cycle: definition.hour_cycle,
   }
 }
@@ -396,22 +398,37 @@ fn read_template(text: Str) -> Template fails DefinitionError {
   syntax.read_template(text) catch problem { fail :bad_pattern(text, problem) }
 }
 
-fn read_words(definition: Definition) -> Words fails DefinitionError {
+fn read_words(definition: Definition, uses_am_pm: Bool) -> Words fails DefinitionError {
   Definition { months, weekdays, standalone_months, standalone_weekdays, am_pm, .. } = definition
   digits = definition.digits.char_list()
   if digits.size != 10 or Set.of(digits).size != 10 { fail :bad_digits }
-  if not words.is_full(am_pm, 2) { fail :bad_names("am_pm", 2) }
+  if not words.is_full(am_pm, 2) or (uses_am_pm and am_pm[0] == am_pm[1]) {
+    fail :bad_names("am_pm", 2)
+  }
+
   Words {
     months: checked(months, "months", 12),
-    standalone_months: checked(standalone_months else months, "standalone_months", 12),
+    standalone_months: checked_standalone(standalone_months, months, "standalone_months", 12),
     weekdays: checked(weekdays, "weekdays", 7),
-    standalone_weekdays: checked(standalone_weekdays else weekdays, "standalone_weekdays", 7),
+    standalone_weekdays: checked_standalone(
+      standalone_weekdays,
+      weekdays,
+      "standalone_weekdays",
+      7,
+    ),
     am_pm,
     digits,
   }
 }
 
 fn checked(names: Names, list: Str, count: Int) -> Names fails DefinitionError {
-  if not names.is_complete(count) { fail :bad_names(list, count) }
+  if not names.is_complete(count) or names.clashes_with(names) { fail :bad_names(list, count) }
   names
+}
+
+fn checked_standalone(supplied: Names?, usual: Names, list: Str, count: Int) -> Names
+    fails DefinitionError {
+  names = supplied else usual
+  if usual.clashes_with(names) { fail :bad_names(list, count) }
+  checked(names, list, count)
 }

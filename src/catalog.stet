@@ -52,6 +52,11 @@ pub fn Catalog.new(
   Catalog { patterns, ranges, range_fallback, date_and_time, appends }
 }
 
+pub fn Catalog.uses_am_pm(self) -> Bool {
+  @patterns.any(pattern => pattern.skeleton.has(:am_pm))
+    or @ranges.any(range => range.skeleton.has(:am_pm))
+}
+
 // Returns a phrase for one date, with the wanted fields and no others.
 pub fn Catalog.single(self, wanted: Skeleton) -> Phrase fails NoPattern {
   claim if succeeds { result.is_single(wanted) and result.heeds(wanted) }

@@ -4,7 +4,7 @@ import zone { LocalTime }
 import ./ends { Ends }
 import ./fields { Field, Skeleton, Width }
 import ./phrase { Phrase, Piece, Side, Slot, Symbol }
-import ./spelling { field_text, in_digits, numeral, phrase_text, piece_text }
+import ./spelling { field_text, in_digits, never_mixed_up, numeral, phrase_text, piece_text }
 
 // The names of the months from January, or of the weekdays from Monday. If a list is left empty,
 // the next wider one stands in for it.
@@ -19,6 +19,19 @@ pub fn Names.is_complete(self, count: Int) -> Bool {
 // A blank name would drop its field from the text.
 pub fn is_full(names: [Text], count: Int) -> Bool {
   names.size == count and not names.any(name => name.is_blank())
+}
+
+// Whether a long name of one stands for another month or weekday in the other.
+pub fn Names.clashes_with(self, other: Names) -> Bool {
+  claim result == not never_mixed_up(@long, other.long)
+
+  for at, name in @long {
+    for other_at, other_name in other.long {
+      if at != other_at and name == other_name { return true }
+    }
+  }
+
+  false
 }
 
 spec fn Names.covers(self, index: Int) -> Bool {
