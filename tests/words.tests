@@ -104,3 +104,14 @@ test "short names that look alike become long ones" {
   wanted = Fields { month: each(:narrow, :short) }
   expect locale.range(day("2026-03-03"), day("2026-05-03"), wanted) == "March–May"
 }
+
+test "names are widened if one end's standalone form is the other end's usual one" {
+  english = locales.english()
+  locale = Locale.new(Definition {
+    ..english,
+    ranges: [("MMM", :month, "LLL–MMM")],
+    standalone_months: Names { ..english.months, narrow: names("J F A B M J J A S O N D") },
+  })
+
+  expect locale.range(day("2026-03-03"), day("2026-04-03"), Fields { month: :narrow }) == "Mar–Apr"
+}
