@@ -15,7 +15,7 @@ import ./src/rules {
   agree_down_to, are_in_this_year, first_differ_in, is_asked, is_kept, is_needed, midnight, rank,
   weekday_is_enough, width_of,
 }
-import ./src/spelling { long_names_differ, phrase_text, states }
+import ./src/spelling { long_names_differ, names_differ, phrase_text, states }
 import ./src/syntax
 import ./src/words { Words }
 
@@ -290,6 +290,8 @@ fn Locale.phrase_for(self, ends: Ends, wanted: Fields, today: Date?) -> Phrase f
       }
     }
   }
+
+  claim if succeeds { names_differ(@words, result, ends.start, ends.end) }
 
   claim if succeeds and result.writes_at(:year, :two_digit) {
     wanted.year == :two_digit and ends.end.date.year - ends.start.date.year < 100

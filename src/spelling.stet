@@ -69,6 +69,27 @@ spec fn nth(names: [Text], position: Int) -> [u8] {
   if 1 <= position <= names.size { names[position - 1].bytes } else { "" }
 }
 
+// Whether different months read differently, and so do different weekdays that have no days with
+// them, in whichever form and width the phrase has each end's name.
+pub spec fn names_differ(words: Words, phrase: Phrase, start: LocalTime, end: LocalTime) -> Bool {
+  every first in phrase.pieces {
+    every last in phrase.pieces {
+      if first is :slot(a)
+          and last is :slot(b)
+          and a.side == :start
+          and b.side == :end
+          and a.width.is_name()
+          and b.width.is_name()
+          and a.symbol.field == b.symbol.field
+          and (a.symbol.field == :month
+            or (a.symbol.field == :weekday and not phrase.writes(:day, :start)))
+          and not agree_in(start, end, a.symbol.field) {
+        field_text(words, a.symbol, a.width, start) != field_text(words, b.symbol, b.width, end)
+      }
+    }
+  }
+}
+
 // Whether no long name, in either form, is also that of another month or weekday.
 pub spec fn long_names_differ(names: Names, standalone: Names) -> Bool {
   never_mixed_up(names.long, names.long)
