@@ -39,7 +39,8 @@
   it adds is on the chosen clock.
 - A range widens two-digit years that are 100 or more apart, and narrow or short names that would
   make different ends look alike ("Mar–May", not "M–M"), even ones that the locale's pattern chose.
-  A weekday stays as it is if its day is shown.
+  That's any name which the other end has too, in either form and at any width. A weekday stays as
+  it is if its day is shown.
 - Ends are compared as wall-clock times, to the millisecond. So a range that goes backward on the
   wall clock, as one can when the clocks go back, is refused.
 - Years aren't padded, even by "yyyy", and the year before 1 is written as 0.

@@ -120,8 +120,8 @@ These hold for all four calls, and for every locale, request and pair of ends.
 - A year has two digits only if that was asked for, and the ends' years are under 100 apart.
 - Adjusting a pattern never takes the padding from a minute or a second. They're always padded if
   they were added, or asked for as `:two_digit`.
-- A narrow or short name is never used where it would read the same for two different months, or for
-  two different weekdays without their days.
+- Ends in different months never get the same name for them, in any mix of forms and widths. Nor do
+  ends on different weekdays, unless their days are written. Names are compared byte for byte.
 - No locale has one long name for two months or two weekdays, or a pattern with an AM that's the
   same as PM.
 

@@ -323,6 +323,7 @@ fn Locale.phrase_for(self, ends: Ends, wanted: Fields, today: Date?) -> Phrase f
   }
 
   @words.tell_apart_in(edit phrase, shown, ends)
+  proof spelling.clear_names_differ(@words, phrase, shown, ends)
   phrase
 }
 

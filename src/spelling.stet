@@ -2,7 +2,8 @@
 // symbols in UTS #35, and uses none of the code that it judges.
 
 import zone { LocalTime }
-import ./fields { Field, Width }
+import ./ends { Ends }
+import ./fields { Field, Skeleton, Width }
 import ./phrase { Phrase, Piece, Slot, Symbol }
 import ./rules { agree_down_to }
 import ./words { Names, Words }
@@ -88,6 +89,20 @@ pub spec fn names_differ(words: Words, phrase: Phrase, start: LocalTime, end: Lo
       }
     }
   }
+}
+
+// Two long names differ in any locale, and a narrower one is only left where it's clear.
+pub proof fn clear_names_differ(words: Words, phrase: Phrase, shown: Skeleton, ends: Ends) {
+  require long_names_differ(words.months, words.standalone_months)
+  require long_names_differ(words.weekdays, words.standalone_weekdays)
+  require phrase.writes(:day, :start) == shown.has(:day)
+  require every field: Field {
+    every width: Width {
+      if phrase.writes_at(field, width) { not words.is_ambiguous(field, width, shown, ends) }
+    }
+  }
+
+  claim names_differ(words, phrase, ends.start, ends.end)
 }
 
 // Whether no long name, in either form, is also that of another month or weekday.

@@ -48,6 +48,12 @@ fn Names.at(self, index: Int, width: Width) -> Str {
   @long[index]
 }
 
+fn Names.has_at(self, index: Int, name: Str) -> Bool {
+  proved require @covers(index)
+
+  name == @at(index, :narrow) or name == @at(index, :short) or name == @at(index, :long)
+}
+
 pub data Words {
   months: Names,
   standalone_months: Names,
@@ -108,7 +114,8 @@ spec fn Words.clear_piece(self, piece: Piece, shown: Skeleton, ends: Ends) -> Pi
   :slot(Slot { ..slot, width: @clear_width(slot.symbol.field, slot.width, shown, ends) })
 }
 
-// Whether a narrow or short name would hide how the ends differ.
+// Whether a narrow or short name could hide how the ends differ, by also being a name of the other
+// end. That may be in another form or width, since a pattern such as "LLL–MMMM" can mix them.
 pub spec fn Words.is_ambiguous(
   self,
   field: Field,
@@ -122,7 +129,17 @@ pub spec fn Words.is_ambiguous(
 
   differs and width is :narrow | :short and any symbol: Symbol {
     symbol.field == field
-      and field_text(self, symbol, width, start) == field_text(self, symbol, width, end)
+      and (@can_mean(field_text(self, symbol, width, start), field, end)
+        or @can_mean(field_text(self, symbol, width, end), field, start))
+  }
+}
+
+spec fn Words.can_mean(self, text: [u8], field: Field, when: LocalTime) -> Bool {
+  any symbol: Symbol {
+    symbol.field == field
+      and (text == field_text(self, symbol, :narrow, when)
+        or text == field_text(self, symbol, :short, when)
+        or text == field_text(self, symbol, :long, when))
   }
 }
 
@@ -159,7 +176,21 @@ fn look_alike(names: Names, standalone: Names, a: Int, b: Int, width: Width) -> 
     and standalone.covers(a)
     and standalone.covers(b)
 
-  names.at(a, width) == names.at(b, width) or standalone.at(a, width) == standalone.at(b, width)
+  can_be_taken_for(names, standalone, a, b, width)
+    or can_be_taken_for(names, standalone, b, a, width)
+}
+
+fn can_be_taken_for(names: Names, standalone: Names, a: Int, b: Int, width: Width) -> Bool {
+  proved require names.covers(a)
+    and names.covers(b)
+    and standalone.covers(a)
+    and standalone.covers(b)
+
+  (usual, alone) = (names.at(a, width), standalone.at(a, width))
+  names.has_at(b, usual)
+    or names.has_at(b, alone)
+    or standalone.has_at(b, usual)
+    or standalone.has_at(b, alone)
 }
 
 pub fn Words.fill(self, phrase: Phrase, start: LocalTime, end: LocalTime) -> Text {
