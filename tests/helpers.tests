@@ -1,4 +1,4 @@
-import daterange { Definition, Field, Locale, Unit }
+import daterange { Definition, Field, Locale, Unit, Width }
 import time { Date }
 import zone { LocalTime }
 import ../demo/locales
@@ -11,6 +11,17 @@ pub fn at(text: Str) -> LocalTime {
 }
 
 pub fn names(text: Str) -> List<Text> { text.words().map(word => Text(word)) }
+
+// A symbol at a width, such as "MMM".
+pub fn letters(letter: Str, width: Width) -> Text { letter.repeat(letter_count(width)) }
+
+table letter_count(width: Width) -> Size {
+  :numeric   => 1
+  :two_digit => 2
+  :short     => 3
+  :long      => 4
+  :narrow    => 5
+}
 
 pub fn english() -> Locale { Locale.new(locales.english()) }
 

@@ -1,16 +1,8 @@
 // Checks ranges in locales that have their months as names, as numbers, or as both.
 
-import daterange { Definition, Fields, Locale, Unit, Width }
+import daterange { Definition, Fields, Locale, Width }
 import ../demo/locales
-import ./helpers { at }
-
-table letters(month: Width) -> Str {
-  :numeric   => "M"
-  :two_digit => "MM"
-  :narrow    => "MMMMM"
-  :short     => "MMM"
-  :long      => "MMMM"
-}
+import ./helpers { at, letters }
 
 // What goes with the year and the month, in a request and in a pattern.
 const smaller_fields: List<(Fields, Text)> = [
@@ -21,10 +13,12 @@ const smaller_fields: List<(Fields, Text)> = [
 
 // It has a pattern for one date at each of these widths, and one range pattern.
 fn locale_with(date_months: [Width], range_month: Width, rest: Str) -> Locale {
-  month = letters(range_month)
+  month = letters("M", range_month)
   Locale.new(Definition {
     ..locales.english(),
-    patterns: date_months.map(width => ("y{letters(width)}{rest}", "y {letters(width)} {rest}")),
+    patterns: date_months.map(
+      width => ("y{letters("M", width)}{rest}", "y {letters("M", width)} {rest}")
+    ),
     ranges: [("y{month}{rest}", :day, "y {month} {rest}–{rest}")],
   })
 }
