@@ -45,14 +45,19 @@ test "a range never trades a name for a number, or a number for a name, in order
   expect locale.date_time_range(start, end, wanted).starts_with(locale.date_time(start, wanted))
 }
 
-test "nor does it where only the date by itself has the kind that was asked for" {
+test "where a date and a time are written apart, the date's pattern settles the kind" {
+  (skeleton, pattern, expected) = each(
+    ("yMMMd", "MMM d, y", "Mar 3, 2026, 10 AM – Mar 5, 2026, 11 AM"),
+    ("yMd", "M/d/y", "3/3 10 AM – 3/5 11 AM, 2026"),
+  )
+
   locale = Locale.new(Definition {
     ..locales.english(),
-    patterns: [("yMdh", "M/d/y h a"), ("yMMMd", "MMM d, y"), ("h", "h a")],
+    patterns: [("yMdh", "M/d/y h a"), (skeleton, pattern), ("h", "h a")],
     ranges: [("yMdh", :month, "M/d h a – M/d h a, y")],
   })
 
   wanted = Fields { year: :numeric, month: :short, day: :numeric, hour: :numeric }
   expect locale.date_time_range(at("2026-03-03 10:00:00"), at("2026-03-05 11:00:00"), wanted)
-    == "Mar 3, 2026, 10 AM – Mar 5, 2026, 11 AM"
+    == expected
 }

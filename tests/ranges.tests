@@ -64,6 +64,17 @@ test "a pattern for overnight events doesn't make a one-day event repeat its day
   expect from_ten("2026-03-03 11:00:00", date_and_time, locale) == "March 3, 2026, 10:00–11:00 AM"
 }
 
+test "that pattern is still used for one day if the date and the times can't be written apart" {
+  locale = Locale.new(Definition {
+    ..locales.english(),
+    patterns: [],
+    ranges: [("yMMMdhm", :day, "MMM d, h:mm a – MMM d, h:mm a, y")],
+  })
+
+  expect from_ten("2026-03-03 11:00:00", date_and_time, locale)
+    == "March 3, 10:00 AM – March 3, 11:00 AM, 2026"
+}
+
 test "a day is repeated if the locale only has it in one pattern with the time" {
   locale = with_patterns([("MMMdhm", "MMM d, h:mm a")])
   expect from_ten("2026-03-03 11:00:00", Fields { ..date_and_time, year: none }, locale)
