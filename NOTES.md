@@ -10,6 +10,13 @@
 - **Must a shared field be stated once if the locale has no range pattern for it?** That would mean
   guessing the language's word order, so both dates are written in full. A shared day is still
   stated once before two times, unless the locale can't write the date and the time apart.
+  An appended field could go after a range, as in "March 3–5 (2026)", but for now isn't shared.
+- **Should today's year stay if the locale has no pattern without it?** With only "yMMMd", a call
+  with `today` works for other years, and fails with `:no_pattern` for this one. So a page that
+  worked in December can fail in January. The alternative is to write the year after all.
+- **Should an appended minute or second always be padded?** If it's asked for as `:numeric`, it's
+  written as it would be alone, so the append "{0}:{1}" gives "10:5" unless the locale has the
+  pattern "mm" for "m". Always padding it would turn "+9s" into "+09s".
 
 ## Rules that must always hold
 1. A range shares a field only if that field and every larger one agree at both ends.
@@ -17,7 +24,8 @@
 3. Every field that I ask for is written, or else I get an error.
 4. A year that I ask for is left out only if I said what today is, and both ends are in that year.
 5. A range never hides how its ends differ: a year-long event can't read like a one-day one.
-6. A field that can be shared is stated once, wherever the locale has a way to do that.
+6. A field that can be shared is stated once if the locale has a range pattern for those fields that
+   does so. A shared day is too, if the locale can write the date and the times apart.
 7. A request that the locale has patterns for isn't refused for lack of one.
 
 ## Other rules that a user would notice
@@ -35,6 +43,8 @@
 - A missing list of narrow or short names is replaced by the next wider one.
 - Without a range pattern for its difference, a range uses the one for the next larger difference.
   But ends on one day are first tried as one date with two times, before a pattern for several days.
+  That date has its own closest pattern, even if its month is then a number and not a name.
+- A range pattern is written as the locale has it, even where it repeats a field that agrees.
 - A month that a range adds is a short name. A day that it adds brings its month, and an hour that
   it adds is on the chosen clock.
 - A range widens two-digit years that are 100 or more apart, and narrow or short names that would

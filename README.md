@@ -60,7 +60,8 @@ the locale's clock.
 
 A range adds what it takes to tell its ends apart. With only the month and day wanted, a year-long
 one is "March 3, 2026 – March 3, 2027". So give a locale patterns that have the year, even if you
-never ask for it.
+never ask for it. And if you pass `today`, give it patterns without the year too, or this year's
+dates fail with `:no_pattern`.
 
 ## Locales
 A `Definition` uses the notation of Unicode's CLDR, for the Gregorian calendar.
@@ -74,6 +75,9 @@ A `Definition` uses the notation of Unicode's CLDR, for the Gregorian calendar.
 | `appends` | for a field, how to add it, `{1}`, to a pattern that lacks it, `{0}` | appendItems, with `{2}` written out |
 | `months`, `weekdays` | names from January and from Monday, with optional `standalone_` forms | months, days |
 | `am_pm`, `hour_cycle`, `digits` | the two halves of the day, the usual clock, and zero to nine | |
+
+CLDR has many languages' long dates only in dateFormats, so add those to `patterns` too, as
+"yMMMMd" and "yMMMMEEEEd".
 
 The letters are `y`, `M` and `L` (month), `d`, `E` and `ccc` (weekday), `h`, `K`, `H` and `k` (hour),
 `m`, `s` and `a`. Put literal letters in single quotes. An apostrophe is two of them, in a template
@@ -131,6 +135,8 @@ These hold for all four calls, and for every locale, request and pair of ends.
   good definition, or which error a bad one gets.
 - Which pattern is closest for one date, and that the first wins a tie. Generated locales compare
   the choice for a date with a plain ranking.
+- That a range pattern with the other kind of month is used if none fits, and only where one date
+  would have that kind too.
 - That the literal text and the word order are those of the patterns that were found, and which
   template joins two parts.
 - That the width of a month, day, weekday or hour gets from the request to the text. Choosing it,
@@ -138,7 +144,8 @@ These hold for all four calls, and for every locale, request and pair of ends.
 - Which field `:no_pattern` names, and the wording of some errors.
 
 Other tests read the finished text back, for every set of fields and every way that two ends can
-differ. All that's checked at run time is the caller's definition and request.
+differ. They also check the whole text at generated widths, and compare CLDR's Czech with what ICU
+writes. All that's checked at run time is the caller's definition and request.
 
 The claims are at the top of the functions that they're about, starting in daterange.stet. Their
 terms are defined in src/rules.stet, src/catalog_rules.stet and src/spelling.stet.
