@@ -132,7 +132,8 @@ fn expect_rules(locale: Locale, wanted: Shape, start: LocalTime, end: LocalTime,
   drops_year = is_this_year and asked.size > 1
   precision = asked[asked.size - 1].level
   is_one_date = parts(start)[..precision + 1] == parts(end)[..precision + 1]
-  is_told_by_weekday = asked[0] == :weekday and time.days_between(start.date, end.date) < 7
+  largest = if drops_year and asked[0] == :year { asked[1] } else { asked[0] }
+  is_told_by_weekday = largest == :weekday and time.days_between(start.date, end.date) < 7
 
   expect text.contains("–") == not is_one_date
   if is_one_date {

@@ -31,3 +31,8 @@ test "both years are kept if only one end is in today's" {
 test "the year is kept if it's all that was asked for" {
   expect in_2026("2026-03-03", "2026-03-05", Fields { year: :numeric }) == "2026"
 }
+
+test "a weekday stands for its date once today's year is left out" {
+  wanted = Fields { year: :numeric, weekday: :short }
+  expect in_2026("2026-02-28", "2026-03-02", wanted) == "Sat – Mon"
+}
