@@ -81,10 +81,12 @@ CLDR has many languages' long dates only in dateFormats, so add those to `patter
 
 The letters are `y`, `M` and `L` (month), `d`, `E` and `ccc` (weekday), `h`, `K`, `H` and `k` (hour),
 `m`, `s` and `a`. Put literal letters in single quotes. An apostrophe is two of them, in a template
-too: `dall''{0} all''{1}`. Eras, quarters, weeks, time zones and `B` aren't supported, so leave those
-patterns out. `Locale.new` refuses, by name, a pattern that has another letter, that doesn't match
-its skeleton, or that would share a field in which the ends differ. It also refuses a long name that
-stands for two months or two weekdays, and an AM that's the same as PM if any pattern has them.
+too: `dall''{0} all''{1}`. Eras, quarters, weeks, time zones and `B` aren't supported, so leave
+those patterns out.
+
+`Locale.new` refuses, by name, a pattern that has another letter, that doesn't match its skeleton,
+or that would share a field in which the ends differ. It also refuses a long name that stands for
+two months or two weekdays, and an AM that's the same as PM if any pattern has them.
 
 ## What's proved
 These hold for all four calls, and for every locale, request and pair of ends.

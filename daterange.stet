@@ -291,6 +291,7 @@ fn Locale.phrase_for(self, ends: Ends, wanted: Fields, today: Date?) -> Phrase f
     }
   }
 
+  // Two different months, or weekdays without their days, never get the same name.
   claim if succeeds { names_differ(@words, result, ends.start, ends.end) }
 
   claim if succeeds and result.writes_at(:year, :two_digit) {
