@@ -30,8 +30,12 @@ pub fn german() -> Locale { Locale.new(locales.german()) }
 pub fn japanese() -> Locale { Locale.new(locales.japanese()) }
 
 // English names, with just these patterns.
-pub fn with_patterns(patterns: List<(Text, Text)>, appends: List<(Field, Text)> = []) -> Locale {
-  Locale.new(Definition { ..locales.english(), patterns, appends, ranges: [] })
+pub fn with_patterns(
+  patterns: List<(Text, Text)>,
+  appends: List<(Field, Text)> = [],
+  ranges: List<(Text, Unit, Text)> = [],
+) -> Locale {
+  Locale.new(Definition { ..locales.english(), patterns, appends, ranges })
 }
 
 // English, with just these range patterns.

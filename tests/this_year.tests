@@ -1,5 +1,5 @@
-import daterange { Fields }
-import ./helpers { at, day, english, japanese }
+import daterange { Fields, Locale }
+import ./helpers { at, day, english, japanese, with_patterns }
 
 const long_date = Fields { year: :numeric, month: :long, day: :numeric }
 
@@ -35,4 +35,39 @@ test "the year is kept if it's all that was asked for" {
 test "a weekday stands for its date once today's year is left out" {
   wanted = Fields { year: :numeric, weekday: :short }
   expect in_2026("2026-02-28", "2026-03-02", wanted) == "Sat – Mon"
+}
+
+fn only_with_years() -> Locale {
+  with_patterns([("yMMMd", "MMM d, y")], ranges: [("yMMMd", :day, "MMM d–d, y")])
+}
+
+test "today's year is kept if the locale can't write the rest without it" {
+  (locale, today) = (only_with_years(), day("2027-01-01"))
+  (start, end) = (at("2027-03-03 10:00:00"), at("2027-03-05 11:00:00"))
+  expect locale.range(start.date, end.date, long_date, today) == "March 3–5, 2027"
+  expect locale.date(start.date, long_date, today) == "March 3, 2027"
+  expect locale.date_time_range(start, end, long_date, today) == "March 3–5, 2027"
+  expect locale.date_time(start, long_date, today) == "March 3, 2027"
+}
+
+test "a call that can't be written either way is refused as it would be without today" {
+  today = each(none, day("2027-01-01"))
+  (start, end) = (day("2027-03-03"), day("2027-03-05"))
+  wanted = Fields { ..long_date, weekday: :short }
+  expect only_with_years().range(start, end, wanted, today) fails :no_pattern(:weekday)
+}
+
+test "a range leaves out today's year if it can, even where one date can't" {
+  locale = with_patterns([("yMMMd", "MMM d, y")], ranges: [("MMMd", :day, "MMM d–d")])
+  (start, today) = (day("2027-03-03"), day("2027-01-01"))
+  expect locale.range(start, day("2027-03-05"), long_date, today) == "March 3–5"
+  expect locale.range(start, day("2027-04-05"), long_date, today) == "March 3, 2027 – April 5, 2027"
+}
+
+test "a weekday doesn't stand for its date if today's year has to be kept" {
+  locale = with_patterns([("yMMMEdh", "E, MMM d, y, h a")])
+  wanted = Fields { year: :numeric, weekday: :short, hour: :numeric }
+  (start, end) = (at("2027-03-03 10:00:00"), at("2027-03-05 11:00:00"))
+  expect locale.date_time_range(start, end, wanted, day("2027-01-01"))
+    == "Wed, Mar 3, 2027, 10 AM – Fri, Mar 5, 2027, 11 AM"
 }
