@@ -189,6 +189,31 @@ pub fn Locale.date_time_range(
   @words.fill(phrase, start, end)
 }
 
+// Leaving out the year is a nicety. A call that's refused is refused just the same without `today`.
+pub proof fn today_never_costs_the_answer(
+  locale: Locale,
+  start: LocalTime,
+  end: LocalTime,
+  wanted: Fields,
+  today: Date,
+) {
+  claim if locale.date_time_range(start, end, wanted, today) fails error {
+    locale.date_time_range(start, end, wanted) fails error
+  }
+
+  claim if locale.date_time(start, wanted, today) fails error {
+    locale.date_time(start, wanted) fails error
+  }
+
+  claim if locale.range(start.date, end.date, wanted, today) fails error {
+    locale.range(start.date, end.date, wanted) fails error
+  }
+
+  claim if locale.date(start.date, wanted, today) fails error {
+    locale.date(start.date, wanted) fails error
+  }
+}
+
 // Why a request is refused whatever the locale, if it is.
 spec fn refusal(start: LocalTime, end: LocalTime, wanted: Fields, has_times: Bool) -> FormatError? {
   wants_time = wanted.hour is not none or wanted.minute is not none or wanted.second is not none
