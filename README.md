@@ -60,8 +60,11 @@ the locale's clock.
 
 A range adds what it takes to tell its ends apart. With only the month and day wanted, a year-long
 one is "March 3, 2026 – March 3, 2027". So give a locale patterns that have the year, even if you
-never ask for it. And if you pass `today`, give it patterns without the year too, or this year's
-dates fail with `:no_pattern`.
+never ask for it.
+
+Passing `today` never costs the answer. If the locale can't write a call without the year, it gives
+just what it would without `today`, be that a text or a refusal. So to have the year left out, give
+a locale patterns without it too, such as "MMMd" beside "yMMMd".
 
 ## Locales
 A `Definition` uses the notation of Unicode's CLDR, for the Gregorian calendar.
@@ -95,7 +98,8 @@ These hold for all four calls, and for every locale, request and pair of ends.
 - A field is shared only when it and every larger field agree at both ends.
 - Ends that agree down to the smallest field wanted are one date, with no field added.
 - If the call succeeds, every field that was asked for is written. The one exception is the year,
-  which is left out exactly when both ends are in today's and something else was asked for.
+  which is left out only when both ends are in today's and something else was asked for. Then it
+  always is, if the locale has patterns for the rest (see "When a call is refused").
 - From the largest field that differs down to the smallest that's wanted, the year, month, day,
   hour, minute and second are written for both ends. The one exception is that a weekday stands for
   its date if no other part of the date is to be shown, and the ends are under a week apart.
@@ -118,6 +122,8 @@ These hold for all four calls, and for every locale, request and pair of ends.
 - Apart from those three, it succeeds if a range pattern fits, or if patterns and appends cover the
   fields to be written, either together or as a date and a time. One pattern with just those fields
   is enough. So is an append for each field, with a pattern for "h" if the clock has 12 hours.
+- A call that's refused with `today` gets the same refusal without it. One that can't be written
+  without the year gives just what it would without `today`.
 - No call panics, and nor does `Locale.new`.
 
 **The text**

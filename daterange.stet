@@ -122,7 +122,7 @@ pub fn Locale.date(self, date: Date, wanted: Fields, today: Date? = none) -> Tex
   } else if @date_time(midnight(date), wanted, today) returns text {
     succeeds and result == text
   } else {
-    fails :no_pattern(_)
+    fails :no_pattern(field) and @date_time(midnight(date), wanted, today) fails :no_pattern(field)
   }
 
   @range(date, date, wanted, today)
@@ -136,7 +136,8 @@ pub fn Locale.range(self, start: Date, end: Date, wanted: Fields, today: Date? =
   } else if @date_time_range(midnight(start), midnight(end), wanted, today) returns text {
     succeeds and result == text
   } else {
-    fails :no_pattern(_)
+    fails :no_pattern(field)
+      and @date_time_range(midnight(start), midnight(end), wanted, today) fails :no_pattern(field)
   }
 
   if Skeleton.of(wanted, @hour_cycle).has_time() { fail :needs_time }
@@ -151,7 +152,8 @@ pub fn Locale.date_time(self, when: LocalTime, wanted: Fields, today: Date? = no
   } else if @date_time_range(when, when, wanted, today) returns text {
     succeeds and result == text
   } else {
-    fails :no_pattern(_)
+    fails :no_pattern(field)
+      and @date_time_range(when, when, wanted, today) fails :no_pattern(field)
   }
 
   @date_time_range(when, when, wanted, today)
@@ -170,8 +172,11 @@ pub fn Locale.date_time_range(
     fails error
   } else if @phrase_for(Ends { start, end }, wanted, today) returns phrase {
     succeeds and result == phrase_text(@words, phrase, start, end)
+  } else if @phrase_for(Ends { start, end }, wanted, today: none) returns with_year {
+    succeeds and result == phrase_text(@words, with_year, start, end)
   } else {
-    fails :no_pattern(_)
+    fails :no_pattern(field)
+      and @phrase_for(Ends { start, end }, wanted, today: none) fails :no_pattern(field)
   }
 
   // A reader finds each field that was asked for, as it is at each end, apart from today's year.
@@ -184,7 +189,14 @@ pub fn Locale.date_time_range(
     }
   }
 
-  phrase = @phrase_for(Ends { start, end }, wanted, today)
+  ends = Ends { start, end }
+  phrase = @phrase_for(ends, wanted, today) catch :no_pattern(field) {
+    if today is none { fail :no_pattern(field) }
+
+    // The locale may have these fields only with the year.
+    @phrase_for(ends, wanted, today: none)
+  }
+
   proof spelling.states_what_it_writes(@words, phrase, start, end)
   @words.fill(phrase, start, end)
 }
