@@ -1,0 +1,52 @@
+// Checks the widths of minutes and seconds that an append puts with a larger field.
+
+import daterange { Field, Fields, Locale }
+import ./helpers { at, with_patterns }
+
+const to_the_minute = Fields { hour: :numeric, minute: :numeric, hour_cycle: :h24 }
+const to_the_second = Fields { ..to_the_minute, second: :numeric }
+const colons: List<(Field, Text)> = [(:minute, `{0}:{1}`), (:second, `{0}:{1}`)]
+
+fn five_past_ten(locale: Locale, wanted: Fields) -> Text {
+  locale.date_time(at("2026-03-03 10:05:09"), wanted)
+}
+
+test "a minute that's appended to an hour has two digits, as has a second after a minute" {
+  locale = with_patterns([("H", "H")], colons)
+  expect five_past_ten(locale, to_the_second) == "10:05:09"
+  expect five_past_ten(locale, to_the_minute) == "10:05"
+  expect five_past_ten(locale, Fields { ..to_the_second, hour: none }) == "5:09"
+}
+
+test "they have two digits if it's the larger field that's appended" {
+  hour_first = with_patterns([("ms", "m:s"), ("h", "a h")], [(:hour, `{1}:{0}`)])
+  expect five_past_ten(hour_first, to_the_minute) == "10:05"
+  expect five_past_ten(hour_first, Fields { ..to_the_minute, hour_cycle: :h12 }) == "AM 10:05"
+  expect five_past_ten(hour_first, to_the_second) == "10:05:9"
+
+  minute_first = with_patterns([], [(:minute, `{1}:{0}`)])
+  expect five_past_ten(minute_first, Fields { ..to_the_second, hour: none }) == "5:09"
+}
+
+test "so has a minute whose hour a range added" {
+  (start, end) = (at("2026-03-03 10:05:00"), at("2026-03-03 11:07:00"))
+  wanted = Fields { ..to_the_minute, hour: none }
+  expect with_patterns([("H", "H")], colons).date_time_range(start, end, wanted) == "10:05 – 11:07"
+}
+
+test "a minute with no hour, or a second with no minute, isn't padded" {
+  locale = with_patterns([("H", "H")], colons)
+  expect five_past_ten(locale, Fields { minute: :numeric }) == "5"
+  expect five_past_ten(locale, Fields { ..to_the_second, minute: none }) == "10:9"
+}
+
+test "a pattern that has both fields keeps its widths" {
+  whole = with_patterns([("H", "H"), ("Hms", "H'h' m'm' s's'")], colons)
+  expect five_past_ten(whole, to_the_second) == "10h 5m 9s"
+  expect five_past_ten(with_patterns([("Hm", "H'h' m")], colons), to_the_second) == "10h 5:09"
+}
+
+test "the padding doesn't change which pattern is closest" {
+  locale = with_patterns([("H", "H"), ("mm", "mm"), ("m", "m 'min'")], [(:minute, `{0} h {1}`)])
+  expect five_past_ten(locale, to_the_minute) == "10 h 05 min"
+}
