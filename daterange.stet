@@ -335,12 +335,13 @@ fn Locale.phrase_for(self, ends: Ends, wanted: Fields, today: Date?) -> Phrase f
     wanted.year == :two_digit and ends.end.date.year - ends.start.date.year < 100
   }
 
-  // A minute or a second is padded, unless the caller asked for it as :numeric.
+  // A minute or a second is padded, unless the caller asked for it as :numeric and no append put it
+  // with the next larger field.
   claim if succeeds {
     every field: Field {
       every width: Width {
         if field is :minute | :second and result.writes_at(field, width) {
-          width == :two_digit or width_of(wanted, field) == :numeric
+          width == :two_digit or (width_of(wanted, field) == :numeric and not result.must_pad(field))
         }
       }
     }

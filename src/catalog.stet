@@ -254,6 +254,7 @@ fn Catalog.completed(self, wanted: Skeleton) -> Phrase fails NoPattern {
     if not wanted.has(field) or phrase.writes(field, :start) { continue }
     template = @append_for(field) else fail NoPattern { field }
     phrase = template.join(phrase, @lone(field, wanted))
+    phrase.appended[Int(field)] = true
   }
 
   phrase

@@ -28,7 +28,10 @@ pub data Slot { symbol: Symbol, width: Width, side: Side = :start }
 
 pub type Piece = literal(Text) | slot(Slot)
 
-pub data Phrase { pieces: List<Piece> }
+// `appended` says, for each field, whether an append put it there and not a pattern.
+pub data Phrase { pieces: List<Piece>, appended: [Bool; 8] = [false; 8] }
+
+pub fn Phrase.appends(self, field: Field) -> Bool { @appended[Int(field)] }
 
 pub fn Phrase.writes(self, field: Field, side: Side) -> Bool {
   @pieces.any(piece => piece is :slot(slot) and slot.symbol.field == field and slot.side == side)
@@ -69,14 +72,24 @@ pub spec fn Phrase.writes_at(self, field: Field, width: Width) -> Bool {
 // It has the widths that a locale can't overrule: the year's, and padding on minutes and seconds.
 pub spec fn Phrase.heeds(self, wanted: Skeleton) -> Bool {
   every field: Field {
-    every width: Width {
+    (wanted.has(field) or not @appends(field)) and every width: Width {
       if @writes_at(field, width) {
         wanted.width(field) is some(asked)
+          and (width == :two_digit or not @must_pad(field))
           and if field == :year or (field is :minute | :second and asked == :two_digit) {
             width == asked
           }
       }
     }
+  }
+}
+
+// Whether this is a minute that an append put with an hour, or a second with a minute.
+pub spec fn Phrase.must_pad(self, field: Field) -> Bool {
+  match field {
+    :minute => @appends(:hour) or (@appends(:minute) and @writes(:hour, :start))
+    :second => @appends(:minute) or (@appends(:second) and @writes(:minute, :start))
+    else => false
   }
 }
 
@@ -91,7 +104,9 @@ pub fn Phrase.for_end(self) -> Phrase {
     every width: Width { result.writes_at(field, width) == @writes_at(field, width) }
   }
 
-  Phrase { pieces: @pieces.map(piece => piece.for_end()) }
+  claim result.appended == @appended
+
+  Phrase { pieces: @pieces.map(piece => piece.for_end()), appended: @appended }
 }
 
 fn Piece.for_end(self) -> Piece {
@@ -115,6 +130,8 @@ pub fn Template.join(self, zero: Phrase, one: Phrase) -> Phrase {
     }
   }
 
+  claim every field: Field { result.appends(field) == (zero.appends(field) or one.appends(field)) }
+
   var pieces = List<Piece>()
   pieces.reserve(zero.pieces.size + one.pieces.size + 3)
   pieces.push(:literal(@before))
@@ -122,5 +139,11 @@ pub fn Template.join(self, zero: Phrase, one: Phrase) -> Phrase {
   pieces.push(:literal(@between))
   pieces.extend(if @is_swapped { zero.pieces } else { one.pieces })
   pieces.push(:literal(@after))
-  Phrase { pieces }
+
+  var appended = zero.appended
+  for field in Field.all {
+    if one.appends(field) { appended[Int(field)] = true }
+  }
+
+  Phrase { pieces, appended }
 }

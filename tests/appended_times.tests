@@ -1,6 +1,6 @@
 // Checks the widths of minutes and seconds that an append puts with a larger field.
 
-import daterange { Field, Fields, Locale }
+import daterange { Field, Fields, HourCycle, Locale }
 import ./helpers { at, with_patterns }
 
 const to_the_minute = Fields { hour: :numeric, minute: :numeric, hour_cycle: :h24 }
@@ -49,4 +49,43 @@ test "a pattern that has both fields keeps its widths" {
 test "the padding doesn't change which pattern is closest" {
   locale = with_patterns([("H", "H"), ("mm", "mm"), ("m", "m 'min'")], [(:minute, `{0} h {1}`)])
   expect five_past_ten(locale, to_the_minute) == "10 h 05 min"
+}
+
+fn subset<T: Copy>(items: [T], bits: Int) -> List<T> {
+  var kept = List<T>()
+  for at, item in items {
+    if (bits >> at) % 2 == 1 { kept.push(item) }
+  }
+
+  kept
+}
+
+// Each pattern is one word, such as "H=10;m=5;", so the text shows which fields came together.
+fn one_word(symbols: [Text]) -> (Text, Text) {
+  labeled = symbols.map(symbol => "'{symbol}'={symbol};")
+  (symbols.join(""), labeled.join(""))
+}
+
+test "a numeric minute or second is padded exactly when the next larger field comes from elsewhere" {
+  (hour, hour_cycle) = each((Text("H"), HourCycle.h24), (Text("ha"), HourCycle.h12))
+  symbols: List<Text> = ["d", hour, "m", "s"]
+  patterns = [one_word(subset(symbols, each(1..16)))] + symbols.map(symbol => one_word([symbol]))
+  appendable = subset([Field.day, :hour, :minute, :second], each(0..16))
+  locale = with_patterns(patterns, appendable.map(field => (field, Text(`{0} {1}`))))
+  for bits in 1..16 {
+    asked = subset(symbols, bits)
+    var wanted = Fields { hour_cycle }
+    if asked.has("d") { wanted.day = :numeric }
+    if asked.has(hour) { wanted.hour = :numeric }
+    if asked.has("m") { wanted.minute = :numeric }
+    if asked.has("s") { wanted.second = :numeric }
+
+    text = five_past_ten(locale, wanted) catch :no_pattern(_) { continue }
+    for (larger, symbol, value) in [(hour[..], "m", 5), ("m", "s", 9)] {
+      if not asked.has(symbol) { continue }
+      word = text.words().first_where(word => word.contains("{symbol}=")) else panic("it's written")
+      is_padded = asked.has(larger) and not word.contains("{larger}=")
+      expect word.contains("{symbol}={if is_padded { "0" } else { "" }}{value};")
+    }
+  }
 }
