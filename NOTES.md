@@ -11,9 +11,6 @@
   guessing the language's word order, so both dates are written in full. A shared day is still
   stated once before two times, unless the locale can't write the date and the time apart.
   An appended field could go after a range, as in "March 3–5 (2026)", but for now isn't shared.
-- **Should an appended minute or second always be padded?** If it's asked for as `:numeric`, it's
-  written as it would be alone, so the append "{0}:{1}" gives "10:5" unless the locale has the
-  pattern "mm" for "m". Always padding it would turn "+9s" into "+09s".
 
 ## Rules that must always hold
 1. A range shares a field only if that field and every larger one agree at both ends.
@@ -25,6 +22,7 @@
    does so. A shared day is too, if the locale can write the date and the times apart.
 7. A request that the locale has patterns for isn't refused for lack of one.
 8. Passing `today` never turns an answer into a refusal.
+9. A minute that an append puts with an hour, or a second with a minute, always has two digits.
 
 ## Other rules that a user would notice
 - A pattern with a field that wasn't asked for is never used, and nor is one on the other clock.

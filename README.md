@@ -79,6 +79,10 @@ A `Definition` uses the notation of Unicode's CLDR, for the Gregorian calendar.
 | `months`, `weekdays` | names from January and from Monday, with optional `standalone_` forms | months, days |
 | `am_pm`, `hour_cycle`, `digits` | the two halves of the day, the usual clock, and zero to nine | |
 
+Where an append puts an hour and a minute together, whichever is appended, the minute has two digits:
+"10:05". So has the second, where one puts a minute and a second together. A pattern that has both
+fields keeps its own widths.
+
 CLDR has many languages' long dates only in dateFormats, so add those to `patterns` too, as
 "yMMMMd" and "yMMMMEEEEd".
 
@@ -131,7 +135,8 @@ These hold for all four calls, and for every locale, request and pair of ends.
   definition supplied, and the text is just those and the literal text that was put around them.
 - A year has two digits only if that was asked for, and the ends' years are under 100 apart.
 - Adjusting a pattern never takes the padding from a minute or a second. They're always padded if
-  they were added, or asked for as `:two_digit`.
+  they were added, or asked for as `:two_digit`. So is a minute that an append puts with an hour,
+  and a second that one puts with a minute.
 - Ends in different months never get the same name for them, in any mix of forms and widths. Nor do
   ends on different weekdays, unless their days are written. Names are compared byte for byte.
 - No locale has one long name for two months or two weekdays, or a pattern with an AM that's the
@@ -149,6 +154,7 @@ These hold for all four calls, and for every locale, request and pair of ends.
   template joins two parts.
 - That the width of a month, day, weekday or hour gets from the request to the text. Choosing it,
   adjusting one symbol to it and widening it are each proved, but not the whole path.
+- That an append pads no other minute or second.
 - Which field `:no_pattern` names, and the wording of some errors.
 
 Other tests read the finished text back, for every set of fields and every way that two ends can

@@ -341,7 +341,8 @@ fn Locale.phrase_for(self, ends: Ends, wanted: Fields, today: Date?) -> Phrase f
     every field: Field {
       every width: Width {
         if field is :minute | :second and result.writes_at(field, width) {
-          width == :two_digit or (width_of(wanted, field) == :numeric and not result.must_pad(field))
+          width == :two_digit
+            or (width_of(wanted, field) == :numeric and not result.must_pad(field))
         }
       }
     }

@@ -251,13 +251,31 @@ fn Catalog.completed(self, wanted: Skeleton) -> Phrase fails NoPattern {
       }
     }
 
+    invariant every other: Field {
+      phrase.appends(other)
+        == (Int(other) < at
+          and other != :am_pm
+          and wanted.has(other)
+          and not pattern.skeleton.has(other))
+    }
+
+    invariant phrase.is_part_of(wanted) and phrase.has_asked_widths(wanted)
+
     if not wanted.has(field) or phrase.writes(field, :start) { continue }
     template = @append_for(field) else fail NoPattern { field }
     phrase = template.join(phrase, @lone(field, wanted))
     phrase.appended[Int(field)] = true
   }
 
+  // Five past ten is 10:05, though a minute by itself is 5.
+  if are_put_together(pattern.skeleton, wanted, :hour, :minute) { phrase.pad(:minute) }
+  if are_put_together(pattern.skeleton, wanted, :minute, :second) { phrase.pad(:second) }
   phrase
+}
+
+// Whether both fields are wanted, and it takes an append to get one of them.
+fn are_put_together(offered: Skeleton, wanted: Skeleton, a: Field, b: Field) -> Bool {
+  wanted.has(a) and wanted.has(b) and not (offered.has(a) and offered.has(b))
 }
 
 // Returns a phrase for one of the wanted fields by itself.
@@ -270,6 +288,7 @@ fn Catalog.lone(self, field: Field, wanted: Skeleton) -> Phrase fails NoPattern 
       result.writes(other, :start)
           == (other == field or (other == :am_pm and field == :hour and wanted.has(:am_pm)))
         and not result.writes(other, :end)
+        and not result.appends(other)
     }
   }
 

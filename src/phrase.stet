@@ -71,11 +71,18 @@ pub spec fn Phrase.writes_at(self, field: Field, width: Width) -> Bool {
 
 // It has the widths that a locale can't overrule: the year's, and padding on minutes and seconds.
 pub spec fn Phrase.heeds(self, wanted: Skeleton) -> Bool {
-  every field: Field {
+  @has_asked_widths(wanted) and every field: Field {
     (wanted.has(field) or not @appends(field)) and every width: Width {
+      if @writes_at(field, width) and @must_pad(field) { width == :two_digit }
+    }
+  }
+}
+
+pub spec fn Phrase.has_asked_widths(self, wanted: Skeleton) -> Bool {
+  every field: Field {
+    every width: Width {
       if @writes_at(field, width) {
         wanted.width(field) is some(asked)
-          and (width == :two_digit or not @must_pad(field))
           and if field == :year or (field is :minute | :second and asked == :two_digit) {
             width == asked
           }
@@ -113,6 +120,25 @@ fn Piece.for_end(self) -> Piece {
   if self is :slot(slot) { :slot(Slot { ..slot, side: :end }) } else { self }
 }
 
+// Gives a field two digits.
+pub fn Phrase.pad(edit self, padded: Field) {
+  claim every field: Field {
+    every side: Side { @writes(field, side) == (old self).writes(field, side) }
+  }
+
+  claim every field: Field {
+    every width: Width {
+      if @writes_at(field, width) {
+        if field == padded { width == :two_digit } else { (old self).writes_at(field, width) }
+      }
+    }
+  }
+
+  for edit piece in @pieces {
+    if edit piece is :slot(slot) and slot.symbol.field == padded { slot.width = :two_digit }
+  }
+}
+
 // Puts two phrases together, as "{0} – {1}" does.
 pub data Template { before: Text, between: Text, after: Text, is_swapped: Bool }
 
@@ -130,7 +156,9 @@ pub fn Template.join(self, zero: Phrase, one: Phrase) -> Phrase {
     }
   }
 
-  claim every field: Field { result.appends(field) == (zero.appends(field) or one.appends(field)) }
+  claim every field: Field {
+    result.appends(field) == (zero.appends(field) or one.appends(field))
+  }
 
   var pieces = List<Piece>()
   pieces.reserve(zero.pieces.size + one.pieces.size + 3)

@@ -138,7 +138,7 @@ test "an hour isn't counted on as an append if the locale can't write it by itse
     with_patterns([("ms", "mm:ss"), ("hm", "h:mm a")], [(:hour, `{1} {0}`), (:second, `{0} +{1}s`)])
 
   wanted = Fields { hour: :numeric, minute: :numeric, second: :numeric }
-  expect locale.date_time(at("2026-03-04 18:05:09"), wanted) == "6:05 PM +9s"
+  expect locale.date_time(at("2026-03-04 18:05:09"), wanted) == "6:05 PM +09s"
 }
 
 test "a field that can't be appended is an error, and isn't dropped" {
