@@ -1,0 +1,83 @@
+// Checks ranges in locales where one date gets its year or its month by an append.
+
+import daterange { Field, Fields, Locale, Unit }
+import ./helpers { at, day, with_patterns }
+
+const long_date = Fields { year: :numeric, month: :long, day: :numeric }
+const month_and_day = Fields { month: :long, day: :numeric }
+const year_after: (Field, Text) = (:year, `{0} ({1})`)
+const month_after: (Field, Text) = (:month, `{0} {1}`)
+const days_in_month: (Text, Unit, Text) = ("MMMd", :day, "MMM d–d")
+const days: (Text, Unit, Text) = ("d", :day, "d–d")
+
+// These ranges all start on Tuesday, March 3, 2026.
+fn until(end: Str, wanted: Fields, locale: Locale) -> Text {
+  locale.range(day("2026-03-03"), day(end), wanted)
+}
+
+test "an appended year is stated once, unless the years differ" {
+  locale = with_patterns([("MMMd", "MMM d")], [year_after], [days_in_month])
+  expect until("2026-03-05", long_date, locale) == "March 3–5 (2026)"
+  expect until("2026-04-05", long_date, locale) == "March 3 – April 5 (2026)"
+  expect until("2027-03-05", long_date, locale) == "March 3 (2026) – March 5 (2027)"
+  expect locale.range(day("2026-03-03"), day("2026-03-05"), long_date, day("2026-12-31"))
+    == "March 3–5"
+}
+
+test "an appended month is stated once, unless the months or the years differ" {
+  locale = with_patterns([("d", "d")], [month_after], [days])
+  expect until("2026-03-05", month_and_day, locale) == "3–5 March"
+  expect until("2026-04-05", month_and_day, locale) == "3 March – 5 April"
+
+  with_years = with_patterns([("d", "d")], [month_after, year_after], [days])
+  expect until("2027-03-05", month_and_day, with_years) == "3 (2026) March – 5 (2027) March"
+}
+
+test "the year is appended to the whole before the month is" {
+  locale = with_patterns([("d", "d")], [month_after, year_after], [days, days_in_month])
+  expect until("2026-03-05", long_date, locale) == "3–5 (2026) March"
+  expect until("2026-04-05", long_date, locale) == "3 March – 5 April (2026)"
+}
+
+test "the append isn't used for a field that one date gets from a pattern" {
+  patterns: List<(Text, Text)> = [("MMMd", "MMM d"), ("yMMMd", "MMM d, y")]
+  expect until("2026-03-05", long_date, with_patterns(patterns, [year_after], [days_in_month]))
+    == "March 3, 2026 – March 5, 2026"
+
+  expect until("2026-03-05", long_date, with_patterns([("yd", "y/d")], [year_after, month_after]))
+    == "2026/3 – 2026/5 March"
+}
+
+test "any other appended field stays with its own end" {
+  locale = with_patterns([("MMMd", "MMM d")], [year_after, (:weekday, `{1}, {0}`)], [days_in_month])
+  expect until("2026-03-05", Fields { ..long_date, weekday: :short }, locale)
+    == "Tue, March 3 – Thu, March 5 (2026)"
+}
+
+test "a range pattern for all the fields still comes first" {
+  whole: (Text, Unit, Text) = ("yMMMd", :year, "MMM d, y – MMM d, y")
+  locale = with_patterns([("MMMd", "MMM d")], [year_after], [days_in_month, whole])
+  expect until("2026-03-05", long_date, locale) == "March 3, 2026 – March 5, 2026"
+}
+
+test "the other fields may use a range pattern with the other kind of month" {
+  locale = with_patterns([("MMMd", "MMM d")], [year_after], [days_in_month])
+  expect until("2026-03-05", Fields { ..long_date, month: :numeric }, locale) == "Mar 3–5 (2026)"
+}
+
+test "a range is still refused if one date would be" {
+  locale = with_patterns([], [year_after], [days_in_month])
+  expect until("2026-03-05", long_date, locale) fails :no_pattern(:month)
+}
+
+test "an appended year stays with a day that's stated once, and otherwise goes after the times" {
+  wanted = Fields { ..long_date, hour: :numeric }
+  (start, end) = (at("2026-03-03 10:00:00"), at("2026-03-03 11:00:00"))
+  apart = with_patterns([("MMMd", "MMM d"), ("h", "h a")], [year_after])
+  expect apart.date_time_range(start, end, wanted) == "March 3 (2026), 10 AM – 11 AM"
+  expect apart.date_time_range(start, at("2026-03-05 11:00:00"), wanted)
+    == "March 3, 10 AM – March 5, 11 AM (2026)"
+
+  together = with_patterns([("MMMdh", "MMM d, h a")], [year_after])
+  expect together.date_time_range(start, end, wanted) == "March 3, 10 AM – March 3, 11 AM (2026)"
+}
