@@ -18,8 +18,9 @@
 3. Every field that I ask for is written, or else I get an error.
 4. A year that I ask for is left out only if I said what today is, and both ends are in that year.
 5. A range never hides how its ends differ: a year-long event can't read like a one-day one.
-6. A field that can be shared is stated once if the locale has a range pattern for those fields that
-   does so. A shared day is too, if the locale can write the date and the times apart.
+6. A field that can be shared is stated once, wherever the locale has a way to do that: a range
+   pattern, one date with two times, or an append. A year or month that's appended is stated once
+   when it and every larger field agree at both ends, and never otherwise.
 7. A request that the locale has patterns for isn't refused for lack of one.
 8. Passing `today` never turns an answer into a refusal.
 9. A minute that an append puts with an hour, or a second with a minute, always has two digits.

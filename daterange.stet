@@ -319,6 +319,15 @@ fn Locale.phrase_for(self, ends: Ends, wanted: Fields, today: Date?) -> Phrase f
     }
   }
 
+  // A year or a month that's appended is stated once exactly when it can be shared.
+  claim if succeeds {
+    every field: Field {
+      if field is :year | :month and result.appends(field) {
+        result.writes(field, :end) == not agree_down_to(ends.start, ends.end, field)
+      }
+    }
+  }
+
   // No width makes different ends look alike, whatever the locale's patterns say.
   claim if succeeds {
     every field: Field {

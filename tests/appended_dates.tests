@@ -1,7 +1,8 @@
 // Checks ranges in locales where one date gets its year or its month by an append.
 
 import daterange { Field, Fields, Locale, Unit }
-import ./helpers { at, day, with_patterns }
+import zone { LocalTime }
+import ./helpers { at, day, subset, with_patterns }
 
 const long_date = Fields { year: :numeric, month: :long, day: :numeric }
 const month_and_day = Fields { month: :long, day: :numeric }
@@ -80,4 +81,107 @@ test "an appended year stays with a day that's stated once, and otherwise goes a
 
   together = with_patterns([("MMMdh", "MMM d, h a")], [year_after])
   expect together.date_time_range(start, end, wanted) == "March 3, 10 AM – March 3, 11 AM (2026)"
+}
+
+// The fields of the generated locales below, and an end that first differs from the start in each.
+table Part | field: Field | letter: Str | unit: Unit | end: Str {
+  year     | :year        | "y"         | :year      | "2027-03-03 10:00:00"
+  month    | :month       | "M"         | :month     | "2026-04-03 10:00:00"
+  day      | :day         | "d"         | :day       | "2026-03-05 10:00:00"
+  weekday  | :weekday     | "E"         | :day       | "2026-03-20 11:00:00"
+  hour     | :hour        | "H"         | :hour      | "2026-03-03 11:00:00"
+}
+
+type PartBits = Int where 1 <= it < 32
+
+fn request(parts: [Part]) -> Fields {
+  var fields = Fields { hour_cycle: :h24 }
+  for part in parts {
+    match part {
+      :year => fields.year = :numeric
+      :month => fields.month = :numeric
+      :day => fields.day = :numeric
+      :weekday => fields.weekday = :short
+      :hour => fields.hour = :numeric
+    }
+  }
+
+  fields
+}
+
+fn symbols(parts: [Part], between: Str = "") -> Text {
+  parts.map(part => part.letter).join(between)
+}
+
+// Each append names itself, as in "3/5 +year 2026", so the text shows which were used.
+fn small_locale(singles: [PartBits], ranges: [(PartBits, Part)], appends: PartBits) -> Locale {
+  with_patterns(
+    singles.map(bits => (symbols(subset(Part.all, bits)), symbols(subset(Part.all, bits), "/"))),
+    subset(Part.all, appends).map(part => (part.field, "\{0} +{part.name} \{1}")),
+    ranges.map(((bits, differs)) => {
+      parts = subset(Part.all, bits)
+      unshared = parts.filter(part => Int(part.unit) >= Int(differs.unit))
+      (symbols(parts), differs.unit, "{symbols(parts, "/")}~{symbols(unshared, "/")}")
+    }),
+  )
+}
+
+// What a range should be where no range pattern fits, and it isn't one date with two times.
+fn without_own_pattern(locale: Locale, parts: [Part], start: LocalTime, differs: Part) -> Text {
+  end = at(differs.end)
+  date = locale.date_time(start, request(parts))
+  shared =
+    [Part.year, :month].filter(part => Int(part) < Int(differs) and date.contains("+{part.name}"))
+  if shared.is_empty() { return "{date} – {locale.date_time(end, request(parts))}" }
+
+  var text = locale.date_time_range(start, end, request(parts.filter(part => not shared.has(part))))
+  for part in shared {
+    text.add(" +{part.name} {locale.date_time(start, request([part]))}")
+  }
+
+  text
+}
+
+test "a year or a month is appended once to the whole, just where one date appends it and it's shared" (
+  singles: List<PartBits>,
+  ranges: List<(PartBits, Part)>,
+  appends: PartBits,
+) {
+  locale = small_locale(singles, ranges, appends)
+  start = at("2026-03-03 10:00:00")
+  for differs in Part.all {
+    for bits in 1..32 {
+      parts = subset(Part.all, bits)
+
+      // Other tests cover one date, fields that a range adds, and the other ways to share.
+      finest = parts[parts.size - 1]
+      needed = Part.all.filter(
+        part => part != :weekday and Int(differs.unit) <= Int(part.unit) <= Int(finest.unit)
+      )
+      if needed.is_empty() or not needed.all(part => parts.has(part)) { continue }
+      if ranges.any(range => range.0 == bits and Int(range.1.unit) <= Int(differs.unit)) {
+        continue
+      }
+
+      if differs == :hour and can_write(locale, parts.filter(part => part != :hour)) { continue }
+
+      if not can_write(locale, parts) {
+        expect locale.date_time_range(start, at(differs.end), request(parts)) fails :no_pattern(_)
+        continue
+      }
+
+      text = locale.date_time_range(start, at(differs.end), request(parts))
+      expect text == without_own_pattern(locale, parts, start, differs)
+      for mark in ["+year", "+month"] {
+        if text.contains(mark) {
+          expect locale.date_time(start, request(parts)).contains(mark)
+        }
+      }
+    }
+  }
+}
+
+fn can_write(locale: Locale, parts: [Part]) -> Bool {
+  _ = locale.date_time(at("2026-03-03 10:00:00"), request(parts)) catch _ { return false }
+  true
 }

@@ -1,7 +1,7 @@
 // Checks the widths of minutes and seconds that an append puts with a larger field.
 
 import daterange { Field, Fields, HourCycle, Locale }
-import ./helpers { at, with_patterns }
+import ./helpers { at, subset, with_patterns }
 
 const to_the_minute = Fields { hour: :numeric, minute: :numeric, hour_cycle: :h24 }
 const to_the_second = Fields { ..to_the_minute, second: :numeric }
@@ -49,15 +49,6 @@ test "a pattern that has both fields keeps its widths" {
 test "the padding doesn't change which pattern is closest" {
   locale = with_patterns([("H", "H"), ("mm", "mm"), ("m", "m 'min'")], [(:minute, `{0} h {1}`)])
   expect five_past_ten(locale, to_the_minute) == "10 h 05 min"
-}
-
-fn subset<T: Copy>(items: [T], bits: Int) -> List<T> {
-  var kept = List<T>()
-  for at, item in items {
-    if (bits >> at) % 2 == 1 { kept.push(item) }
-  }
-
-  kept
 }
 
 // Each pattern is one word, such as "H=10;m=5;", so the text shows which fields came together.

@@ -12,6 +12,16 @@ pub fn at(text: Str) -> LocalTime {
 
 pub fn names(text: Str) -> List<Text> { text.words().map(word => Text(word)) }
 
+// The items whose bits are set.
+pub fn subset<T: Copy>(items: [T], bits: Int) -> List<T> {
+  var kept = List<T>()
+  for at, item in items {
+    if (bits >> at) % 2 == 1 { kept.push(item) }
+  }
+
+  kept
+}
+
 // A symbol at a width, such as "MMM".
 pub fn letters(letter: Str, width: Width) -> Text { letter.repeat(letter_count(width)) }
 

@@ -235,8 +235,10 @@ test "each field that can be shared is stated once, for every set of fields and 
         expect values_in(by_pattern, label).size == if is_shared { 1 } else { 2 }
       }
 
-      expect values_in(by_fallback, label).size
-        == if is_one_day and label.level <= Label.day.level { 1 } else { 2 }
+      // A date starts from the pattern for its year, if it has one.
+      is_appended_month = label == :month and labels.has(:year)
+      is_once = (is_one_day and label.level <= Label.day.level) or (is_shared and is_appended_month)
+      expect values_in(by_fallback, label).size == if is_once { 1 } else { 2 }
     }
   }
 }
