@@ -10,7 +10,6 @@
 - **Must a shared field be stated once if the locale has no range pattern for it?** That would mean
   guessing the language's word order, so both dates are written in full. A shared day is still
   stated once before two times, unless the locale can't write the date and the time apart.
-  An appended field could go after a range, as in "March 3–5 (2026)", but for now isn't shared.
 
 ## Rules that must always hold
 1. A range shares a field only if that field and every larger one agree at both ends.
@@ -41,7 +40,12 @@
 - Without a range pattern for its difference, a range uses the one for the next larger difference.
   But ends on one day are first tried as one date with two times, before a pattern for several days.
   That date has its own closest pattern, even if its month is then a number and not a name.
-- A range pattern is written as the locale has it, even where it repeats a field that agrees.
+- A range pattern is written as the locale has it, even where it repeats a field that agrees and
+  that one date would get by an append.
+- A year or a month is only appended to a whole range if the locale can write one date with all of
+  the fields. A range pattern for the other fields isn't enough.
+- The package's own pattern for one field counts as a pattern. So if a date starts from its year or
+  its month alone, and appends the rest, a range doesn't share that field by its append.
 - A month that a range adds is a short name. A day that it adds brings its month, and an hour that
   it adds is on the chosen clock.
 - A range widens two-digit years that are 100 or more apart, and narrow or short names that would

@@ -83,6 +83,10 @@ Where an append puts an hour and a minute together, whichever is appended, the m
 "10:05". So has the second, where one puts a minute and a second together. A pattern that has both
 fields keeps its own widths.
 
+If no range pattern fits, a shared year or month that one date gets by an append is appended once to
+a range of the other fields, the year first: "March 3–5 (2026)". Any other appended field stays with
+its own end. Ends on one day are still one date with two times, where the locale can write that.
+
 CLDR has many languages' long dates only in dateFormats, so add those to `patterns` too, as
 "yMMMMd" and "yMMMMEEEEd".
 
@@ -118,6 +122,8 @@ These hold for all four calls, and for every locale, request and pair of ends.
 - If the ends are on one day and no pattern that fits is meant for one day, the date is stated once,
   provided that the locale can write the date and the times apart. The times then share what their
   own range patterns allow.
+- A year or a month that's written by an append is stated once exactly when it and every larger
+  field agree at both ends.
 
 **When a call is refused**
 - It fails with `:needs_time` exactly when a time is asked of `date` or `range`. Otherwise it fails
@@ -154,6 +160,8 @@ These hold for all four calls, and for every locale, request and pair of ends.
   template joins two parts.
 - That the width of a month, day, weekday or hour gets from the request to the text. Choosing it,
   adjusting one symbol to it and widening it are each proved, but not the whole path.
+- That a range appends to the whole only what one date gets by an append, the year first, and writes
+  the other fields by the usual rules. Generated locales compare the whole text with that recipe.
 - That an append pads no other minute or second.
 - Which field `:no_pattern` names, and the wording of some errors.
 

@@ -60,6 +60,7 @@ pub fn Catalog.uses_am_pm(self) -> Bool {
 // Returns a phrase for one date, with the wanted fields and no others.
 pub fn Catalog.single(self, wanted: Skeleton) -> Phrase fails NoPattern {
   claim if succeeds { result.is_single(wanted) and result.heeds(wanted) }
+  claim if succeeds and wanted.is_writable() { @accounts_for(result, wanted) }
   claim if wanted.is_writable() { succeeds == @can_write(wanted) }
 
   if not @prefers_split(wanted) { return @completed(wanted) }
@@ -78,6 +79,7 @@ fn Catalog.prefers_split(self, wanted: Skeleton) -> Bool {
 
 fn Catalog.date_with_time(self, wanted: Skeleton) -> Phrase fails NoPattern {
   claim if succeeds { result.is_single(wanted) and result.heeds(wanted) }
+  claim if succeeds and wanted.is_writable() { @accounts_for(result, wanted) }
   claim if wanted.is_writable() {
     succeeds == (@can_complete(wanted.date_part()) and @can_complete(wanted.time_part()))
   }
@@ -89,6 +91,7 @@ fn Catalog.date_with_time(self, wanted: Skeleton) -> Phrase fails NoPattern {
 // Returns a phrase for two ends that agree in every field that's larger than `difference`.
 pub fn Catalog.range(self, wanted: Skeleton, difference: Unit) -> Phrase fails NoPattern {
   claim if succeeds { result.is_range(wanted, difference) and result.heeds(wanted) }
+  claim if succeeds { result.shares_appends(difference) }
 
   // Whatever it can write as one date, it can write as a range.
   claim if wanted.is_writable() and @can_write(wanted) { succeeds }
@@ -112,6 +115,7 @@ pub fn Catalog.range(self, wanted: Skeleton, difference: Unit) -> Phrase fails N
 
 fn Catalog.unsplit_range(self, wanted: Skeleton, difference: Unit) -> Phrase fails NoPattern {
   claim if succeeds { result.is_range(wanted, difference) and result.heeds(wanted) }
+  claim if succeeds { result.shares_appends(difference) }
   claim if @has_range(wanted, difference) or (wanted.is_writable() and @can_write(wanted)) {
     succeeds
   }
@@ -121,7 +125,7 @@ fn Catalog.unsplit_range(self, wanted: Skeleton, difference: Unit) -> Phrase fai
   }
 
   if @by_range_pattern(wanted, difference) is some(phrase) { return phrase }
-  @by_other_kind_of_month(wanted, difference) else @both_in_full(wanted)
+  @by_other_kind_of_month(wanted, difference) else @from_one_date(wanted, difference)
 }
 
 fn Catalog.date_with_times(self, wanted: Skeleton, difference: Unit) -> Phrase fails NoPattern {
@@ -147,12 +151,79 @@ fn Catalog.date_with_times(self, wanted: Skeleton, difference: Unit) -> Phrase f
   @date_and_time.join(@unsplit_range(wanted.time_part(), difference), date)
 }
 
-fn Catalog.both_in_full(self, wanted: Skeleton) -> Phrase fails NoPattern {
-  claim if succeeds { result.is_range(wanted, :year) and result.heeds(wanted) }
+// Writes both dates in full. But if one date appends a year or a month that can be shared, this
+// starts again with just the other fields, and appends those to the whole range.
+fn Catalog.from_one_date(self, wanted: Skeleton, difference: Unit) -> Phrase fails NoPattern {
+  claim if succeeds { result.is_range(wanted, difference) and result.heeds(wanted) }
+  claim if succeeds { result.shares_appends(difference) }
   claim if wanted.is_writable() { succeeds == @can_write(wanted) }
 
-  phrase = @single(wanted)
-  @range_fallback.join(phrase, phrase.for_end())
+  var rest = wanted
+  loop {
+    decreases Field.all.count(field => rest.has(field))
+    invariant @can_restore(rest, wanted, difference)
+    invariant if wanted.is_writable() {
+      rest.is_writable() and @can_write(rest) == @can_write(wanted)
+    }
+
+    date = @single(rest)
+    fewer = without_shared_appends(rest, date, difference)
+    if fewer.has_same_fields(rest) { return @append_shared(@both_in_full(date), wanted) }
+
+    proof if wanted.is_writable() { rest_can_be_written(self, date, rest, fewer) }
+    rest = fewer
+    found = @by_range_pattern(rest, difference) else @by_other_kind_of_month(rest, difference)
+    if found is some(range) { return @append_shared(range, wanted) }
+  }
+}
+
+fn Catalog.both_in_full(self, date: Phrase) -> Phrase { @range_fallback.join(date, date.for_end()) }
+
+fn without_shared_appends(fields: Skeleton, date: Phrase, difference: Unit) -> Skeleton {
+  claim every field: Field {
+    result.width(field)
+      == if field is :year | :month and date.appends(field) and Int(field.unit) < Int(difference) {
+        none
+      } else {
+        fields.width(field)
+      }
+  }
+
+  var rest = fields
+  for field in [Field.year, :month] {
+    if date.appends(field) and field.unit.is_larger_than(difference) { rest.set(field, none) }
+  }
+
+  rest
+}
+
+// Appends the year and then the month to a whole range, each if it's wanted and not there yet.
+fn Catalog.append_shared(self, take range: Phrase, wanted: Skeleton) -> Phrase fails NoPattern {
+  claim if succeeds {
+    every field: Field {
+      spec is_added =
+        field is :year | :month and wanted.has(field) and not (old range).writes(field, :start)
+      result.writes(field, :start) == ((old range).writes(field, :start) or is_added)
+        and result.writes(field, :end) == (old range).writes(field, :end)
+        and result.appends(field) == ((old range).appends(field) or is_added)
+    }
+  }
+
+  claim if succeeds and (old range).heeds(wanted) { result.heeds(wanted) }
+  claim succeeds == every field: Field {
+    if field is :year | :month and wanted.has(field) and not (old range).writes(field, :start) {
+      @can_add(field, wanted)
+    }
+  }
+
+  var phrase = range
+  for field in [Field.year, :month] {
+    if wanted.has(field) and not phrase.writes(field, :start) {
+      phrase = @append(phrase, field, wanted)
+    }
+  }
+
+  phrase
 }
 
 fn Catalog.by_range_pattern(self, wanted: Skeleton, difference: Unit) -> Phrase? {
@@ -233,6 +304,10 @@ fn suits(range: RangePattern, wanted: Skeleton, difference: Unit) -> Bool {
 // Starts from the closest pattern, and appends each field that it lacks.
 fn Catalog.completed(self, wanted: Skeleton) -> Phrase fails NoPattern {
   claim if succeeds { result.is_single(wanted) and result.heeds(wanted) }
+  claim if succeeds and (wanted.has(:hour) or not wanted.has(:am_pm)) {
+    @has_base_for(result, wanted)
+  }
+
   claim if wanted.has(:hour) or not wanted.has(:am_pm) { succeeds == @can_complete(wanted) }
 
   pattern = @closest(wanted)
@@ -262,9 +337,7 @@ fn Catalog.completed(self, wanted: Skeleton) -> Phrase fails NoPattern {
     invariant phrase.is_part_of(wanted) and phrase.has_asked_widths(wanted)
 
     if not wanted.has(field) or phrase.writes(field, :start) { continue }
-    template = @append_for(field) else fail NoPattern { field }
-    phrase = template.join(phrase, @lone(field, wanted))
-    phrase.appended[Int(field)] = true
+    phrase = @append(phrase, field, wanted)
   }
 
   // Five past ten is 10:05, though a minute by itself is 5.
@@ -276,6 +349,29 @@ fn Catalog.completed(self, wanted: Skeleton) -> Phrase fails NoPattern {
 // Whether both fields are wanted, and it takes an append to get one of them.
 fn are_put_together(offered: Skeleton, wanted: Skeleton, a: Field, b: Field) -> Bool {
   wanted.has(a) and wanted.has(b) and not (offered.has(a) and offered.has(b))
+}
+
+fn Catalog.append(self, phrase: Phrase, field: Field, wanted: Skeleton) -> Phrase fails NoPattern {
+  proved require wanted.has(field)
+  claim succeeds == (field != :am_pm and @can_add(field, wanted))
+  claim if succeeds {
+    every other: Field {
+      result.writes(other, :start)
+          == (phrase.writes(other, :start)
+            or other == field
+            or (other == :am_pm and field == :hour and wanted.has(:am_pm)))
+        and result.writes(other, :end) == phrase.writes(other, :end)
+        and result.appends(other) == (phrase.appends(other) or other == field)
+    }
+  }
+
+  claim if succeeds and phrase.has_asked_widths(wanted) { result.has_asked_widths(wanted) }
+  claim if succeeds and phrase.heeds(wanted) and not field.is_time() { result.heeds(wanted) }
+
+  template = @append_for(field) else fail NoPattern { field }
+  var joined = template.join(phrase, @lone(field, wanted))
+  joined.appended[Int(field)] = true
+  joined
 }
 
 // Returns a phrase for one of the wanted fields by itself.

@@ -23,6 +23,19 @@ spec fn Catalog.completes(self, offered: Skeleton, wanted: Skeleton) -> Bool {
   }
 }
 
+// Whether it can write these fields from a pattern that has none of those that the phrase appends.
+pub spec fn Catalog.accounts_for(self, phrase: Phrase, wanted: Skeleton) -> Bool {
+  @has_base_for(phrase, wanted)
+    or (@has_base_for(phrase, wanted.date_part()) and @can_complete(wanted.time_part()))
+}
+
+spec fn Catalog.has_base_for(self, phrase: Phrase, wanted: Skeleton) -> Bool {
+  any pattern in @patterns {
+    @completes(pattern.skeleton, wanted)
+      and every field: Field { not (phrase.appends(field) and pattern.skeleton.has(field)) }
+  }
+}
+
 // It has no field that wasn't asked for, and isn't on the other clock.
 spec fn is_usable(offered: Skeleton, wanted: Skeleton) -> Bool {
   offered.is_subset_of(wanted)
@@ -59,6 +72,17 @@ pub spec fn Catalog.must_share(self, wanted: Skeleton, difference: Unit, field: 
     and @can_complete(wanted.date_part())
     and (@has_range(times, difference) or @can_write(times))
     and (field is :year | :month | :day | :weekday or @ranges_share(times, difference, field))
+}
+
+// Whether `rest` is what's wanted, apart from a year or a month that can be shared and appended.
+spec fn Catalog.can_restore(self, rest: Skeleton, wanted: Skeleton, difference: Unit) -> Bool {
+  every field: Field {
+    rest.width(field) == wanted.width(field)
+      or (field is :year | :month
+        and not rest.has(field)
+        and Int(field.unit) < Int(difference)
+        and if wanted.is_writable() { @can_add(field, wanted) })
+  }
 }
 
 pub spec fn Catalog.has_range(self, wanted: Skeleton, difference: Unit) -> Bool {
@@ -113,4 +137,18 @@ pub proof fn appends_are_enough(catalog: Catalog, wanted: Skeleton) {
   require catalog.has_lone_12_hour() or not wanted.has(:am_pm)
 
   claim catalog.can_write(wanted)
+}
+
+// A date's pattern still does for it once an appended year or month is taken away.
+proof fn rest_can_be_written(catalog: Catalog, date: Phrase, wanted: Skeleton, rest: Skeleton) {
+  require wanted.is_writable() and catalog.accounts_for(date, wanted)
+  require every field: Field {
+    rest.has(field) == wanted.has(field)
+      or (field is :year | :month and date.appends(field) and not rest.has(field))
+  }
+
+  claim catalog.can_write(rest) and rest.is_writable()
+  claim every field: Field {
+    if wanted.has(field) and not rest.has(field) { catalog.can_add(field, wanted) }
+  }
 }

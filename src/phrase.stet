@@ -63,6 +63,15 @@ pub spec fn Phrase.is_range(self, fields: Skeleton, difference: Unit) -> Bool {
   }
 }
 
+// It doesn't repeat an appended year or month that's larger than `difference`.
+pub spec fn Phrase.shares_appends(self, difference: Unit) -> Bool {
+  every field: Field {
+    if field is :year | :month and @appends(field) and field.unit.is_larger_than(difference) {
+      not @writes(field, :end)
+    }
+  }
+}
+
 pub spec fn Phrase.writes_at(self, field: Field, width: Width) -> Bool {
   any piece in @pieces {
     piece is :slot(slot) and slot.symbol.field == field and slot.width == width

@@ -229,15 +229,18 @@ test "each field that can be shared is stated once, for every set of fields and 
         or labels.has(label)
         or not (Int(difference) <= label.level <= finest)
     )
+
+    // Of a year and a month, a date starts from the one whose pattern is listed first, and appends
+    // the other. The year's is first, unless the range adds a short month along with a day.
+    adds_month = not (is_one_day or labels.has(:month) or labels.has(:day))
+    appended: Label? = if adds_month { :year } else if labels.has(:year) { :month } else { none }
     for label in labels {
       is_shared = label.level < Int(difference)
       if is_whole {
         expect values_in(by_pattern, label).size == if is_shared { 1 } else { 2 }
       }
 
-      // A date starts from the pattern for its year, if it has one.
-      is_appended_month = label == :month and labels.has(:year)
-      is_once = (is_one_day and label.level <= Label.day.level) or (is_shared and is_appended_month)
+      is_once = (is_one_day and label.level <= Label.day.level) or (is_shared and label == appended)
       expect values_in(by_fallback, label).size == if is_once { 1 } else { 2 }
     }
   }
