@@ -1,15 +1,7 @@
 # Notes
 
 ## Open questions about the spec
-- **Do March 3, 2026 and March 3, 2027 "look the same" when only the month and day are wanted?**
-  Writing "March 3" would share a month and a day whose year differs, which the spec forbids. So
-  "the chosen precision" is taken to be the smallest field wanted. Ends that differ in a larger
-  field are a range, and that field is added: "March 3, 2026 – March 3, 2027".
-- **Are times of day included?** The spec speaks of a shared day, which only a range of times can
-  have. So hours, minutes and seconds are included. Time zones, eras, quarters and weeks aren't.
-- **Must a shared field be stated once if the locale has no range pattern for it?** That would mean
-  guessing the language's word order, so both dates are written in full. A shared day is still
-  stated once before two times, unless the locale can't write the date and the time apart.
+None.
 
 ## Rules that must always hold
 1. A range shares a field only if that field and every larger one agree at both ends.
@@ -25,6 +17,14 @@
 9. A minute that an append puts with an hour, or a second with a minute, always has two digits.
 
 ## Other rules that a user would notice
+- The spec's "chosen precision" is the smallest field wanted. Ends that differ in a larger field are
+  a range, and that field is added: "March 3, 2026 – March 3, 2027".
+- Hours, minutes and seconds are included. Time zones, eras, quarters and weeks aren't.
+- With neither a range pattern nor an append, both dates are written in full, since sharing would
+  mean guessing the word order. A shared day is still stated once before two times, unless the
+  locale can't write the date and the time apart.
+- A definition is refused if a template has a placeholder inside quotes, if one long name stands for
+  two months or two weekdays, or if a pattern has an AM that's the same as PM.
 - A pattern with a field that wasn't asked for is never used, and nor is one on the other clock.
 - The closest pattern needs the fewest fields appended (the weekday aside), then keeps the month a
   name or a number as asked, then has the weekday, and then has the nearest widths. The first wins

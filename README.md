@@ -59,8 +59,8 @@ In `Fields`, the `year`, `day`, `hour`, `minute` and `second` are `:numeric` or 
 the locale's clock.
 
 A range adds what it takes to tell its ends apart. With only the month and day wanted, a year-long
-one is "March 3, 2026 – March 3, 2027". So give a locale patterns that have the year, even if you
-never ask for it.
+one is "March 3, 2026 – March 3, 2027". So give a locale patterns or an append for the year, even
+if you never ask for it.
 
 Passing `today` never costs the answer. If the locale can't write a call without the year, it gives
 just what it would without `today`, be that a text or a refusal. So to have the year left out, give
@@ -79,9 +79,9 @@ A `Definition` uses the notation of Unicode's CLDR, for the Gregorian calendar.
 | `months`, `weekdays` | names from January and from Monday, with optional `standalone_` forms | months, days |
 | `am_pm`, `hour_cycle`, `digits` | the two halves of the day, the usual clock, and zero to nine | |
 
-Where an append puts an hour and a minute together, whichever is appended, the minute has two digits:
-"10:05". So has the second, where one puts a minute and a second together. A pattern that has both
-fields keeps its own widths.
+Where an append puts an hour and a minute together, whichever is appended, the minute has two
+digits: "10:05". So has the second, where one puts a minute and a second together. A pattern that
+has both fields keeps its own widths.
 
 If no range pattern fits, a shared year or month that one date gets by an append is appended once to
 a range of the other fields, the year first: "March 3–5 (2026)". Any other appended field stays with
@@ -163,6 +163,8 @@ These hold for all four calls, and for every locale, request and pair of ends.
 - That a range appends to the whole only what one date gets by an append, the year first, and writes
   the other fields by the usual rules. Generated locales compare the whole text with that recipe.
 - That an append pads no other minute or second.
+- That a phrase's record of its appended fields, which the claims about appends go by, is complete.
+  Making it and joining two phrases are proved to keep it, but not the whole path.
 - Which field `:no_pattern` names, and the wording of some errors.
 
 Other tests read the finished text back, for every set of fields and every way that two ends can
