@@ -1,7 +1,8 @@
 # Notes
 
 ## Open questions about the spec
-None.
+- Should a list template with {1} before {0} be refused? It's checked like other templates, so it's
+  accepted and followed. The runs still reach it in order, but its text has the later ones first.
 
 ## Rules that must always hold
 1. A range shares a field only if that field and every larger one agree at both ends.
@@ -15,6 +16,12 @@ None.
 7. A request that the locale has patterns for isn't refused for lack of one.
 8. Passing `today` never turns an answer into a refusal.
 9. A minute that an append puts with an hour, or a second with a minute, always has two digits.
+10. A list names exactly the days, months or years that I gave, each once and in order, however I
+    ordered, split or repeated them.
+11. A year or month is stated once for several runs only if it and every larger field agree
+    throughout them.
+12. Every field that I ask for is written for every run, or I get an error. Only today's year may go,
+    and only if the whole list is in it.
 
 ## Other rules that a user would notice
 - The spec's "chosen precision" is the smallest field wanted. Ends that differ in a larger field are
@@ -55,3 +62,12 @@ None.
 - Ends are compared as wall-clock times, to the millisecond. So a range that goes backward on the
   wall clock, as one can when the clocks go back, is refused.
 - Years aren't padded, even by "yyyy", and the year before 1 is written as 0.
+- A list's names are compared at the ends of its runs, after merging. A month or a weekday that's
+  only inside a run widens nothing. A name that a frame or a pattern chose widens like any other.
+- Only a frame states a field once for several runs. An appended year or month stays with its run.
+- A frame is only used with the kind of month that was wanted, even in a locale whose dates all have
+  the other kind.
+- A frame's pattern has no braces but its {0}, even in quotes. Its skeleton may have a time field,
+  though it then fits no list.
+- A list that's refused for lack of a pattern names the field that its first unwritable run lacks,
+  outside any frame.
