@@ -7,7 +7,7 @@ must not panic
 import time { Date, TimeOfDay }
 import zone { LocalTime }
 import ./src/catalog { Catalog, NoPattern }
-import ./src/ends { Ends }
+import ./src/ends { Ends, at_midnight }
 import ./src/fields { Skeleton }
 import ./src/pattern { Pattern, RangePattern }
 import ./src/phrase { Phrase, Template }
@@ -402,10 +402,6 @@ fn Locale.fields_for(self, ends: Ends, wanted: Fields, today: Date?) -> Skeleton
   asked = Skeleton.of(wanted, hour_cycle)
   needed = ends.fields_to_show(ends.without_this_year(asked, today), hour_cycle)
   @words.tell_apart(needed, ends)
-}
-
-fn at_midnight(date: Date) -> LocalTime {
-  LocalTime { date, time: TimeOfDay { hour: 0, minute: 0, second: 0, ms: 0 } }
 }
 
 fn read_catalog(definition: Definition) -> Catalog fails DefinitionError {

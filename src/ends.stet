@@ -1,6 +1,6 @@
 // Compares the two ends of a range, to decide which fields it needs and which of them it can share.
 
-import time { Date }
+import time { Date, TimeOfDay }
 import zone { LocalTime }
 import ./fields { Field, HourCycle, Skeleton, Unit }
 import ./rules { first_differ_in }
@@ -74,4 +74,8 @@ fn Ends.is_told_by_weekday(self, wanted: Skeleton) -> Bool {
   wanted.has(:weekday)
     and not (wanted.has(:year) or wanted.has(:month) or wanted.has(:day))
     and time.days_between(@start.date, @end.date) < 7
+}
+
+pub fn at_midnight(date: Date) -> LocalTime {
+  LocalTime { date, time: TimeOfDay { hour: 0, minute: 0, second: 0, ms: 0 } }
 }
