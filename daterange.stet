@@ -9,12 +9,15 @@ import zone { LocalTime }
 import ./src/catalog { Catalog, NoPattern }
 import ./src/ends { Ends, at_midnight }
 import ./src/fields { Skeleton }
+import ./src/joiner { Joiner }
+import ./src/layout { Layout, Planner }
 import ./src/pattern { Pattern, RangePattern }
 import ./src/phrase { Phrase, Template }
 import ./src/rules {
   agree_down_to, are_in_this_year, first_differ_in, is_asked, is_kept, is_needed, midnight, rank,
   weekday_is_enough, width_of,
 }
+import ./src/runs { ends_of, merge }
 import ./src/spelling { long_names_differ, names_differ, phrase_text, states }
 import ./src/syntax
 import ./src/words { Words }
@@ -26,6 +29,7 @@ pub type NameWidth = fields.NameWidth
 pub type NumberWidth = fields.NumberWidth
 pub type Unit = fields.Unit
 pub type Width = fields.Width
+pub type DateRange = runs.DateRange
 pub type Names = words.Names
 pub type Problem = syntax.Problem
 
@@ -51,7 +55,14 @@ pub data Definition {
   am_pm: List<Text>,
   hour_cycle: HourCycle,
   digits: Text = "0123456789",
+  // Without these, a list of several runs is an error.
+  list_templates: ListTemplates? = none,
 }
+
+// Each joins an item, {0}, to what follows it, {1}. A list of two items uses `two`. In a longer
+// one, `end` joins the last two, `middle` puts each earlier one before those, and `start` the
+// first.
+pub data ListTemplates { two: Text, start: Text, middle: Text, end: Text }
 
 pub type DefinitionError =
   | bad_pattern(pattern: Text, problem: Problem)
@@ -69,7 +80,13 @@ DefinitionError is Shown {
   }
 }
 
-pub type FormatError = no_fields | needs_time | ends_before_start | no_pattern(Field)
+pub type FormatError =
+  | no_fields
+  | needs_time
+  | ends_before_start
+  | no_pattern(Field)
+  | empty_list
+  | no_list_templates
 
 FormatError is Shown {
   fn text(self) -> Text {
@@ -78,12 +95,14 @@ FormatError is Shown {
       :needs_time => "a time of day was asked for, but only a date was given"
       :ends_before_start => "the range ends before it starts"
       :no_pattern(field) => "the locale has no pattern that writes the {field.name} with the rest"
+      :empty_list => "the list has no dates"
+      :no_list_templates => "the locale has no templates to join a list of dates"
     }
   }
 }
 
 // A Definition that has been checked. Make it once, and use it for any number of dates.
-pub type Locale { catalog: Catalog, words: Words, hour_cycle: HourCycle }
+pub type Locale { catalog: Catalog, words: Words, hour_cycle: HourCycle, joiner: Joiner? }
   // Widening a name has to end at one that tells the ends apart.
   claim long_names_differ(@words.months, @words.standalone_months)
   claim long_names_differ(@words.weekdays, @words.standalone_weekdays)
@@ -111,6 +130,7 @@ pub fn Locale.new(definition: Definition) -> Locale fails DefinitionError {
     words: read_words(definition, uses_am_pm: catalog.uses_am_pm()),
     catalog,
     hour_cycle: definition.hour_cycle,
+    joiner: definition.list_templates.map(templates => read_joiner(templates)),
   }
 }
 
@@ -199,6 +219,28 @@ pub fn Locale.date_time_range(
 
   proof spelling.states_what_it_writes(@words, phrase, start, end)
   @words.fill(phrase, start, end)
+}
+
+// Writes ranges of dates as one phrase, such as "March 3–5, 10, and 12, 2027". They may come in any
+// order, and those that overlap or are adjacent in the smallest field wanted are merged into a run.
+pub fn Locale.list(self, ranges: [DateRange], wanted: Fields, today: Date? = none) -> Text
+    fails FormatError {
+  asked = Skeleton.of(wanted, @hour_cycle)
+  if asked.has_time() { fail :needs_time }
+  if asked.is_empty() { fail :no_fields }
+  if ranges.is_empty() { fail :empty_list }
+  if ranges.any(range => range.end < range.start) { fail :ends_before_start }
+
+  runs = merge(ranges, asked)
+  if runs is [run] { return @range(run.start, run.end, wanted, today) }
+
+  joiner = @joiner else fail :no_list_templates
+  layout = @layout_for(runs, wanted, today) catch :no_pattern(field) {
+    if today is none { fail :no_pattern(field) }
+    @layout_for(runs, wanted, today: none)
+  }
+
+  layout.write(@words, joiner)
 }
 
 // Leaving out the year is a nicety. A call that's refused is refused just the same without `today`.
@@ -376,6 +418,18 @@ fn Locale.phrase_for(self, ends: Ends, wanted: Fields, today: Date?) -> Phrase f
   phrase
 }
 
+// Makes every decision about what's written for a list of several runs, and where.
+fn Locale.layout_for(self, runs: [DateRange], wanted: Fields, today: Date?) -> Layout
+    fails FormatError {
+  proved require runs.size > 0
+
+  whole = DateRange { start: runs[0].start, end: runs[runs.size - 1].end }
+  shown = @fields_for(ends_of(whole), wanted, today)
+  Planner { catalog: @catalog }.lay_out(runs, shown) catch NoPattern { field } {
+    fail :no_pattern(field)
+  }
+}
+
 // Returns the fields to write, which are those that were asked for and those that a range adds.
 fn Locale.fields_for(self, ends: Ends, wanted: Fields, today: Date?) -> Skeleton {
   // Nothing is added that a reader doesn't need.
@@ -440,6 +494,15 @@ spec fn has_patterns_of(catalog: Catalog, definition: Definition) -> Bool {
       RangePattern.read(entry.0, entry.1, entry.2) returns range and catalog.ranges[at] == range
     })
     and every at, entry in definition.appends { catalog.appends[at].0 == entry.0 }
+}
+
+fn read_joiner(templates: ListTemplates) -> Joiner fails DefinitionError {
+  Joiner {
+    two: read_template(templates.two),
+    start: read_template(templates.start),
+    middle: read_template(templates.middle),
+    end: read_template(templates.end),
+  }
 }
 
 fn read_template(text: Str) -> Template fails DefinitionError {

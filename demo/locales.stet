@@ -1,6 +1,6 @@
 // Sample locales, for the demo and the tests. Copy one to start your own.
 
-import daterange { Definition, Names }
+import daterange { Definition, ListTemplates, Names }
 
 fn names(text: Str) -> List<Text> { text.words().map(word => Text(word)) }
 
@@ -54,6 +54,12 @@ pub fn english() -> Definition {
     },
     am_pm: ["AM", "PM"],
     hour_cycle: :h12,
+    list_templates: ListTemplates {
+      two: `{0} and {1}`,
+      start: `{0}, {1}`,
+      middle: `{0}, {1}`,
+      end: `{0}, and {1}`,
+    },
   }
 }
 
@@ -95,6 +101,12 @@ pub fn german() -> Definition {
     },
     am_pm: ["AM", "PM"],
     hour_cycle: :h24,
+    list_templates: ListTemplates {
+      two: `{0} und {1}`,
+      start: `{0}, {1}`,
+      middle: `{0}, {1}`,
+      end: `{0} und {1}`,
+    },
   }
 }
 
@@ -130,5 +142,11 @@ pub fn japanese() -> Definition {
     },
     am_pm: ["午前", "午後"],
     hour_cycle: :h24,
+    list_templates: ListTemplates {
+      two: `{0}、{1}`,
+      start: `{0}、{1}`,
+      middle: `{0}、{1}`,
+      end: `{0}、{1}`,
+    },
   }
 }

@@ -7,7 +7,9 @@ import ./fields { Skeleton }
 // Both ends are included, so one date is a range that ends on the day that it starts.
 pub data DateRange { start: Date, end: Date }
 
-pub fn DateRange.ends(self) -> Ends { Ends { start: at_midnight(@start), end: at_midnight(@end) } }
+pub fn ends_of(range: DateRange) -> Ends {
+  Ends { start: at_midnight(range.start), end: at_midnight(range.end) }
+}
 
 // Sorts the ranges, and merges those that overlap or are adjacent in the smallest field wanted.
 pub fn merge(ranges: [DateRange], wanted: Skeleton) -> List<DateRange> {

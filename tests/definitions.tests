@@ -1,4 +1,4 @@
-import daterange { Definition, DefinitionError, Fields, Locale, Names }
+import daterange { Definition, DefinitionError, Fields, ListTemplates, Locale, Names }
 import ../demo/locales
 import ./helpers { day, names, with_patterns, with_ranges }
 
@@ -36,6 +36,20 @@ test "a template that would drop one of its parts is refused" {
   )
 
   expect with_patterns([], [(:year, `{0}`)]) fails :bad_pattern(_, :bad_placeholders)
+}
+
+test "each list template is checked like any other template" {
+  good = ListTemplates { two: `{0} {1}`, start: `{0} {1}`, middle: `{0} {1}`, end: `{0} {1}` }
+  bad: Text = each(`{0}`, `{0} {1} {1}`, `'{0}' {1}`, `{0} {1} {2}`)
+  list_templates = each(
+    ListTemplates { ..good, two: bad },
+    ListTemplates { ..good, start: bad },
+    ListTemplates { ..good, middle: bad },
+    ListTemplates { ..good, end: bad },
+  )
+
+  expect Locale.new(Definition { ..locales.english(), list_templates }) fails error
+    and error == :bad_pattern(bad, :bad_placeholders)
 }
 
 test "a template's apostrophes aren't silently lost" {

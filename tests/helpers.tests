@@ -1,4 +1,4 @@
-import daterange { Definition, Field, Locale, Unit, Width }
+import daterange { DateRange, Definition, Field, Locale, Unit, Width }
 import time { Date }
 import zone { LocalTime }
 import ../demo/locales
@@ -8,6 +8,18 @@ pub fn day(text: Str) -> Date { Date.read(text) else panic("that's a date") }
 // Takes "2026-03-03 10:05:00".
 pub fn at(text: Str) -> LocalTime {
   LocalTime.read(text.replace(" ", "T")) else panic("that's a time")
+}
+
+// Takes "03-03/03-05 2028-01-04". A date with no year is in 2027.
+pub fn dates(text: Str) -> List<DateRange> {
+  text.words().map(word => {
+    (start, end) = word.cut('/')
+    DateRange { start: day_in_2027(start), end: day_in_2027(end else start) }
+  })
+}
+
+fn day_in_2027(text: Str) -> Date {
+  if text.size == 5 { day("2027-{text}") } else { day(text) }
 }
 
 pub fn names(text: Str) -> List<Text> { text.words().map(word => Text(word)) }
