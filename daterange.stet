@@ -11,6 +11,7 @@ import ./src/ends { Ends, at_midnight }
 import ./src/fields { Skeleton }
 import ./src/joiner { Joiner }
 import ./src/layout { Layout, Planner }
+import ./src/look_alikes { LookAlikes }
 import ./src/pattern { Pattern, RangePattern }
 import ./src/phrase { Phrase, Template }
 import ./src/rules {
@@ -59,9 +60,8 @@ pub data Definition {
   list_templates: ListTemplates? = none,
 }
 
-// Each joins an item, {0}, to what follows it, {1}. A list of two items uses `two`. In a longer
-// one, `end` joins the last two, `middle` puts each earlier one before those, and `start` the
-// first.
+// Each joins an item, {0}, to what follows it, {1}. Two items use `two`. With more, `end` joins the
+// last two, `middle` puts each earlier one before those, and `start` the first.
 pub data ListTemplates { two: Text, start: Text, middle: Text, end: Text }
 
 pub type DefinitionError =
@@ -425,7 +425,9 @@ fn Locale.layout_for(self, runs: [DateRange], wanted: Fields, today: Date?) -> L
 
   whole = DateRange { start: runs[0].start, end: runs[runs.size - 1].end }
   shown = @fields_for(ends_of(whole), wanted, today)
-  Planner { catalog: @catalog }.lay_out(runs, shown) catch NoPattern { field } {
+  look_alikes = LookAlikes.among(runs.flat_map(run => [run.start, run.end]), @words, shown)
+  planner = Planner { catalog: @catalog, look_alikes }
+  planner.lay_out(runs, look_alikes.tell_apart(shown)) catch NoPattern { field } {
     fail :no_pattern(field)
   }
 }

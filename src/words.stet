@@ -1,5 +1,6 @@
 // A locale's names and digits, which turn a phrase into text.
 
+import time { Date }
 import zone { LocalTime }
 import ./ends { Ends }
 import ./fields { Field, Skeleton, Width }
@@ -168,6 +169,31 @@ fn widen(names: Names, standalone: Names, a: Int, b: Int, width: Width) -> Width
 
   if a == b or not look_alike(names, standalone, a, b, width) { return width }
   if look_alike(names, standalone, a, b, :short) { :long } else { :short }
+}
+
+// Whether the months of any two of these dates differ, but look alike at this width.
+pub fn Words.confuses_months(self, dates: [Date], width: Width) -> Bool {
+  var used = [false; 12]
+  for date in dates { used[date.month - 1] = true }
+  any_look_alike(@months, @standalone_months, used, width)
+}
+
+pub fn Words.confuses_weekdays(self, dates: [Date], width: Width) -> Bool {
+  var used = [false; 7]
+  for date in dates { used[date.weekday() - 1] = true }
+  any_look_alike(@weekdays, @standalone_weekdays, used, width)
+}
+
+fn any_look_alike(names: Names, standalone: Names, used: [Bool], width: Width) -> Bool {
+  proved require names.covers(used.size - 1) and standalone.covers(used.size - 1)
+
+  for a in 0..used.size {
+    for b in 0..a {
+      if used[a] and used[b] and look_alike(names, standalone, a, b, width) { return true }
+    }
+  }
+
+  false
 }
 
 fn look_alike(names: Names, standalone: Names, a: Int, b: Int, width: Width) -> Bool {
