@@ -12,7 +12,7 @@ import ./src/fields { Skeleton }
 import ./src/joiner { Joiner }
 import ./src/layout { Layout, Planner }
 import ./src/look_alikes { LookAlikes }
-import ./src/pattern { Pattern, RangePattern }
+import ./src/pattern { Frame, Pattern, RangePattern }
 import ./src/phrase { Phrase, Template }
 import ./src/rules {
   agree_down_to, are_in_this_year, first_differ_in, is_asked, is_kept, is_needed, midnight, rank,
@@ -58,6 +58,9 @@ pub data Definition {
   digits: Text = "0123456789",
   // Without these, a list of several runs is an error.
   list_templates: ListTemplates? = none,
+  // A skeleton, :day or :month, and a pattern that states the larger fields once around several
+  // runs of a list, {0}, such as ("yMMMd", :day, "MMM {0}, y").
+  frames: List<(Text, Unit, Text)> = [],
 }
 
 // Each joins an item, {0}, to what follows it, {1}. Two items use `two`. With more, `end` joins the
@@ -475,12 +478,19 @@ fn read_catalog(definition: Definition) -> Catalog fails DefinitionError {
     }
   })
 
+  frames = definition.frames.map(((skeleton, unit, text)) => {
+    Frame.read(skeleton, unit, text) catch problem {
+      fail DefinitionError.bad_pattern("{skeleton} by {unit.name}: {text}", problem)
+    }
+  })
+
   Catalog.new(
     patterns,
     ranges,
     range_fallback: read_template(definition.range_fallback),
     date_and_time: read_template(definition.date_and_time),
     appends: definition.appends.map(((field, text)) => (field, read_template(text))),
+    frames,
   )
 }
 

@@ -3,7 +3,7 @@
 part catalog_rules
 
 import ./fields { Field, Skeleton, Unit, Width }
-import ./pattern { Pattern, RangePattern }
+import ./pattern { Frame, Pattern, RangePattern }
 import ./phrase { Phrase, Slot, Template }
 
 pub type Catalog {
@@ -12,6 +12,7 @@ pub type Catalog {
   range_fallback: Template,
   date_and_time: Template,
   pub readonly appends: List<(Field, Template)>,
+  pub readonly frames: List<Frame>,
 }
   claim every field: Field { field == :am_pm or has_lone(@patterns, field) }
 
@@ -35,9 +36,12 @@ pub fn Catalog.new(
   take range_fallback: Template,
   take date_and_time: Template,
   take appends: List<(Field, Template)>,
+  take frames: List<Frame>,
 ) -> Catalog {
   claim (old supplied).is_prefix_of(result.patterns)
-  claim result.ranges == old ranges and result.appends == old appends
+  claim result.ranges == old ranges
+    and result.appends == old appends
+    and result.frames == old frames
 
   var patterns = supplied
   for at, slot in lone_fields {
@@ -49,7 +53,7 @@ pub fn Catalog.new(
     }
   }
 
-  Catalog { patterns, ranges, range_fallback, date_and_time, appends }
+  Catalog { patterns, ranges, range_fallback, date_and_time, appends, frames }
 }
 
 pub fn Catalog.uses_am_pm(self) -> Bool {

@@ -112,6 +112,16 @@ pub fn Skeleton.time_part(self) -> Skeleton {
   @filter(field => field.is_time())
 }
 
+// The fields that a frame by this unit states.
+pub fn Skeleton.above(self, unit: Unit) -> Skeleton {
+  @filter(field => field.unit.is_larger_than(unit))
+}
+
+// The fields that it leaves for its contents.
+pub fn Skeleton.down_from(self, unit: Unit) -> Skeleton {
+  @filter(field => not field.unit.is_larger_than(unit))
+}
+
 // An hour keeps its AM or PM.
 pub fn Skeleton.only(self, kept: Field) -> Skeleton {
   @filter(field => field == kept or (field == :am_pm and kept == :hour))

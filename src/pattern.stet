@@ -71,6 +71,31 @@ pub fn RangePattern.adjusted_to(self, wanted: Skeleton) -> Phrase {
   adjust(@phrase, @skeleton, wanted)
 }
 
+// A pattern that states the fields above `unit` once, around a list that has the others.
+pub type Frame {
+  pub readonly skeleton: Skeleton,
+  pub readonly unit: Unit,
+  phrase: Phrase,
+  // How many of the phrase's pieces come before the list.
+  pub readonly gap: Size,
+}
+
+pub fn Frame.read(skeleton_text: Str, unit: Unit, text: Str) -> Frame {
+  if unit is not :day | :month { fail Problem.bad_frame_unit }
+  skeleton = syntax.read_skeleton(skeleton_text)
+  (phrase, gap) = syntax.read_frame(text)
+  if skeleton.above(unit).is_empty() { fail Problem.nothing_shared }
+  if skeleton.down_from(unit).is_empty() { fail Problem.nothing_left }
+  for field in Field.all {
+    if phrase.writes(field, :start) and not field.unit.is_larger_than(unit) {
+      fail Problem.cannot_share(field)
+    }
+  }
+
+  check_fields(phrase, skeleton.above(unit))
+  Frame { skeleton, unit, phrase, gap }
+}
+
 // Patterns are chosen by their skeletons, so one that doesn't match would lose or leak a field.
 fn check_fields(phrase: Phrase, skeleton: Skeleton) {
   claim if succeeds {

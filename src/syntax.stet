@@ -14,6 +14,11 @@ pub type Problem =
   | not_repeated(Field)
   | wrong_hour_cycle
   | bad_placeholders
+  | bad_frame_placeholder
+  | bad_frame_unit
+  | cannot_share(Field)
+  | nothing_shared
+  | nothing_left
 
 Problem is Shown {
   fn text(self) -> Text {
@@ -28,6 +33,11 @@ Problem is Shown {
       :wrong_hour_cycle => "its hour isn't on the same clock as its skeleton's"
       :bad_placeholders =>
         "it must have \{0} and \{1} once each, outside quotes, and no other braces"
+      :bad_frame_placeholder => "it must have \{0} once, outside quotes, and no other braces"
+      :bad_frame_unit => "a frame must be by day or by month"
+      :cannot_share(field) => "it has the {field.name}, in which its dates may differ"
+      :nothing_shared => "its skeleton has no field for it to share"
+      :nothing_left => "its skeleton leaves no field for \{0}"
     }
   }
 }
@@ -96,6 +106,28 @@ pub fn read_template(template: Str) -> Template {
   [between, after] = rest.split_text(second) else fail Problem.bad_placeholders
   if text.count(`{`) != 2 or text.count(`}`) != 2 { fail Problem.bad_placeholders }
   Template { before, between, after, is_swapped }
+}
+
+// Reads a frame's pattern, such as "MMM {0}, y". Also returns how many pieces come before the {0}.
+pub fn read_frame(pattern: Str) -> (Phrase, Size) {
+  claim if succeeds { result.1 <= result.0.pieces.size }
+
+  is_quoted = split_quotes(pattern).any(run => run.is_quoted and run.text.contains(`{`))
+  if is_quoted or pattern.count(`{`) != 1 or pattern.count(`}`) != 1 {
+    fail Problem.bad_frame_placeholder
+  }
+
+  [left, right] = pattern.split_text(`{0}`) else fail Problem.bad_frame_placeholder
+  (before, after) = (read_pattern(left), read_pattern(right))
+  phrase = Phrase { pieces: before.pieces + after.pieces }
+  for field in Field.all {
+    if phrase.writes(field, :end)
+        or (before.writes(field, :start) and after.writes(field, :start)) {
+      fail Problem.repeated(field)
+    }
+  }
+
+  (phrase, before.pieces.size)
 }
 
 fn slot_for(letter: Char, count: Int) -> Slot? {

@@ -60,6 +60,11 @@ pub fn with_patterns(
   Locale.new(Definition { ..locales.english(), patterns, appends, ranges })
 }
 
+// English, with just these frames.
+pub fn with_frames(frames: List<(Text, Unit, Text)>) -> Locale {
+  Locale.new(Definition { ..locales.english(), frames })
+}
+
 // English, with just these range patterns.
 pub fn with_ranges(ranges: List<(Text, Unit, Text)>) -> Locale {
   Locale.new(Definition { ..locales.english(), ranges })
