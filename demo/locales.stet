@@ -60,6 +60,13 @@ pub fn english() -> Definition {
       middle: `{0}, {1}`,
       end: `{0}, and {1}`,
     },
+    frames: [
+      ("yMMMd", :day, `MMM {0}, y`),
+      ("MMMd", :day, `MMM {0}`),
+      ("yMMMd", :month, `{0}, y`),
+      ("yMMMEd", :month, `{0}, y`),
+      ("yMMM", :month, `{0} y`),
+    ],
   }
 }
 
@@ -73,6 +80,7 @@ pub fn german() -> Definition {
       ("Md", "dd.MM."),
       ("MMMd", "d. MMM"),
       ("MMMEd", "E, d. MMM"),
+      ("d", "d."),
       ("H", "HH 'Uhr'"),
       ("Hm", "HH:mm"),
     ],
@@ -83,6 +91,7 @@ pub fn german() -> Definition {
       ("yMMMd", :month, "d. MMM – d. MMM y"),
       ("yMMMd", :day, "d.–d. MMM y"),
       ("MMMd", :day, "d.–d. MMM"),
+      ("d", :day, "d.–d."),
       ("H", :hour, "HH–HH 'Uhr'"),
       ("Hm", :hour, "HH:mm–HH:mm 'Uhr'"),
     ],
@@ -107,6 +116,7 @@ pub fn german() -> Definition {
       middle: `{0}, {1}`,
       end: `{0} und {1}`,
     },
+    frames: [("yMMMd", :day, `{0} MMM y`), ("MMMd", :day, `{0} MMM`), ("yMMMd", :month, `{0} y`)],
   }
 }
 
@@ -148,5 +158,6 @@ pub fn japanese() -> Definition {
       middle: `{0}、{1}`,
       end: `{0}、{1}`,
     },
+    frames: [("yMMMd", :day, `y年M月{0}`), ("MMMd", :day, `M月{0}`), ("yMMMd", :month, `y年{0}`)],
   }
 }

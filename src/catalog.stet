@@ -305,6 +305,19 @@ fn suits(range: RangePattern, wanted: Skeleton, difference: Unit) -> Bool {
   not difference.is_larger_than(range.difference) and can_stand_in(range.skeleton, wanted)
 }
 
+// Returns the frame with the nearest widths, of those by this unit that have just these fields.
+pub fn Catalog.closest_frame(self, wanted: Skeleton, unit: Unit) -> read Frame? {
+  best = try @frames.find_min_by(frame => {
+    if fits(frame, wanted, unit) { (false, distance(frame.skeleton, wanted)) } else { (true, 0) }
+  })
+
+  if fits(@frames[best], wanted, unit) { @frames[best] } else { none }
+}
+
+fn fits(frame: Frame, wanted: Skeleton, unit: Unit) -> Bool {
+  frame.unit == unit and can_stand_in(frame.skeleton, wanted)
+}
+
 // Starts from the closest pattern, and appends each field that it lacks.
 fn Catalog.completed(self, wanted: Skeleton) -> Phrase fails NoPattern {
   claim if succeeds { result.is_single(wanted) and result.heeds(wanted) }

@@ -1,21 +1,76 @@
-// Decides how each run of a list is written.
+// Groups the runs of a list into frames, and decides how each run is written.
 
+import time { Date }
 import ./catalog { Catalog, NoPattern }
-import ./fields { Skeleton }
+import ./ends { at_midnight }
+import ./fields { Skeleton, Unit }
 import ./joiner { Joiner }
 import ./look_alikes { LookAlikes }
 import ./phrase { Phrase }
 import ./runs { DateRange, ends_of }
 import ./words { Words }
 
+// Runs are grouped by year, and then by month. A group with a frame is one item of the list around
+// it. A group without one adds its own items to that list.
+pub data Layout { years: List<YearGroup> }
+pub data YearGroup { framing: Framing?, months: List<MonthGroup> }
+pub data MonthGroup { framing: Framing?, entries: List<Entry> }
 pub data Entry { run: DateRange, phrase: Phrase }
 
-pub data Layout { entries: List<Entry> }
+// A frame's phrase, the date that fills it, and how many of its pieces come before the contents.
+pub data Framing { phrase: Phrase, date: Date, gap: Size } where gap <= phrase.pieces.size
 
 pub data Planner { catalog: read Catalog, look_alikes: LookAlikes }
 
 pub fn Planner.lay_out(self, runs: [DateRange], fields: Skeleton) -> Layout fails NoPattern {
-  Layout { entries: runs.map(run => @entry(run, fields)) }
+  Layout { years: runs.chunks_by(run => year_of(run)).map(year => @year_group(year, fields)) }
+}
+
+fn Planner.year_group(self, runs: [DateRange], fields: Skeleton) -> YearGroup fails NoPattern {
+  if @framed_month(runs, fields) is some(month) {
+    return YearGroup { framing: none, months: [month] }
+  }
+
+  @framed_year(runs, fields) else YearGroup { framing: none, months: @month_groups(runs, fields) }
+}
+
+fn Planner.framed_year(self, runs: [DateRange], fields: Skeleton) -> YearGroup? {
+  framing = try @framing(runs, fields, :month)
+  months = @month_groups(runs, fields.down_from(:month)) catch NoPattern { .. } { return none }
+  YearGroup { framing, months }
+}
+
+fn Planner.month_groups(self, runs: [DateRange], fields: Skeleton) -> List<MonthGroup>
+    fails NoPattern {
+  runs.chunks_by(run => month_of(run)).map(month => @month_group(month, fields))
+}
+
+fn Planner.month_group(self, runs: [DateRange], fields: Skeleton) -> MonthGroup fails NoPattern {
+  @framed_month(runs, fields) else MonthGroup { framing: none, entries: @entries(runs, fields) }
+}
+
+fn Planner.framed_month(self, runs: [DateRange], fields: Skeleton) -> MonthGroup? {
+  framing = try @framing(runs, fields, :day)
+  entries = @entries(runs, fields.down_from(:day)) catch NoPattern { .. } { return none }
+  MonthGroup { framing, entries }
+}
+
+// A frame by day is for several runs in one month, and a frame by month for several in one year.
+fn Planner.framing(self, runs: [DateRange], fields: Skeleton, unit: Unit) -> Framing? {
+  if runs.size < 2 { return none }
+  date = runs[0].start
+  if not runs.all(run => agree_above(date, run.start, unit) and agree_above(date, run.end, unit)) {
+    return none
+  }
+
+  frame = try @catalog.closest_frame(fields, unit)
+  var phrase = frame.adjusted_to(fields)
+  @look_alikes.tell_apart_in(edit phrase)
+  Framing { phrase, date, gap: frame.gap }
+}
+
+fn Planner.entries(self, runs: [DateRange], fields: Skeleton) -> List<Entry> fails NoPattern {
+  runs.map(run => @entry(run, fields))
 }
 
 fn Planner.entry(self, run: DateRange, fields: Skeleton) -> Entry fails NoPattern {
@@ -29,8 +84,37 @@ fn Planner.entry(self, run: DateRange, fields: Skeleton) -> Entry fails NoPatter
   Entry { run, phrase }
 }
 
+fn agree_above(a: Date, b: Date, unit: Unit) -> Bool {
+  a.year == b.year and (unit == :month or a.month == b.month)
+}
+
+// The year that a run lies wholly in, if there is one.
+fn year_of(run: DateRange) -> Int? {
+  if run.start.year == run.end.year { run.start.year } else { none }
+}
+
+fn month_of(run: DateRange) -> (Int, Int)? {
+  if run.start.month == run.end.month { (try year_of(run), run.start.month) } else { none }
+}
+
 pub fn Layout.write(self, words: Words, joiner: Joiner) -> Text {
-  joiner.join(@entries.map(entry => entry.write(words)))
+  joiner.join(@years.flat_map(year => year.items(words, joiner)))
+}
+
+fn YearGroup.items(self, words: Words, joiner: Joiner) -> List<Text> {
+  enclose(@months.flat_map(month => month.items(words, joiner)), @framing, words, joiner)
+}
+
+fn MonthGroup.items(self, words: Words, joiner: Joiner) -> List<Text> {
+  enclose(@entries.map(entry => entry.write(words)), @framing, words, joiner)
+}
+
+fn enclose(take items: List<Text>, framing: Framing?, words: Words, joiner: Joiner) -> List<Text> {
+  Framing { phrase, date, gap } = framing else return items
+  when = at_midnight(date)
+  before = words.fill(Phrase { pieces: phrase.pieces[..gap] }, when, when)
+  after = words.fill(Phrase { pieces: phrase.pieces[gap..] }, when, when)
+  [before + joiner.join(items) + after]
 }
 
 fn Entry.write(self, words: Words) -> Text {

@@ -96,6 +96,8 @@ pub fn Frame.read(skeleton_text: Str, unit: Unit, text: Str) -> Frame {
   Frame { skeleton, unit, phrase, gap }
 }
 
+pub fn Frame.adjusted_to(self, wanted: Skeleton) -> Phrase { adjust(@phrase, @skeleton, wanted) }
+
 // Patterns are chosen by their skeletons, so one that doesn't match would lose or leak a field.
 fn check_fields(phrase: Phrase, skeleton: Skeleton) {
   claim if succeeds {

@@ -51,13 +51,13 @@ pub fn german() -> Locale { Locale.new(locales.german()) }
 
 pub fn japanese() -> Locale { Locale.new(locales.japanese()) }
 
-// English names, with just these patterns.
+// English names, with just these patterns, and no frames.
 pub fn with_patterns(
   patterns: List<(Text, Text)>,
   appends: List<(Field, Text)> = [],
   ranges: List<(Text, Unit, Text)> = [],
 ) -> Locale {
-  Locale.new(Definition { ..locales.english(), patterns, appends, ranges })
+  Locale.new(Definition { ..locales.english(), patterns, appends, ranges, frames: [] })
 }
 
 // English, with just these frames.

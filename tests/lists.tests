@@ -2,11 +2,11 @@
 
 import daterange { Definition, Fields, FormatError, ListTemplates, Locale }
 import ../demo/locales
-import ./helpers { dates, day, english, with_patterns }
+import ./helpers { dates, day, english, with_frames, with_patterns }
 
 const long_date = Fields { year: :numeric, month: :long, day: :numeric }
 
-fn unframed() -> Locale { english() }
+fn unframed() -> Locale { with_frames([]) }
 
 fn without_templates() -> Locale {
   Locale.new(Definition { ..locales.english(), list_templates: none })
