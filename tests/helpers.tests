@@ -22,6 +22,18 @@ fn day_in_2027(text: Str) -> Date {
   if text.size == 5 { day("2027-{text}") } else { day(text) }
 }
 
+pub type Few = Int where 0 <= it < 8
+
+// A range to generate. These often overlap or touch, and some cross the end of a month or a year.
+pub data Span { near: Few, offset: Few, length: Few }
+
+pub fn Span.range(self) -> DateRange {
+  near = dates("03-01 03-09 03-26 05-10 12-18 12-27 2028-02-25 2127-03-01")[@near].start
+  start = near.plus_days(@offset) else panic("that's a date")
+  end = start.plus_days([0, 0, 0, 0, 1, 1, 3, 35][@length]) else panic("that's a date")
+  DateRange { start, end }
+}
+
 pub fn names(text: Str) -> List<Text> { text.words().map(word => Text(word)) }
 
 // The items whose bits are set.
