@@ -1,12 +1,13 @@
 # daterange
 A Stet package that writes dates and date ranges from a locale's own patterns. You say which fields
 matter. It finds the closest pattern, adjusts the widths, and states a shared year, month or day
-only once: "March 3–5", "3.–5. März 2027", "3月3日 19:00～21:30".
+only once: "March 3–5", "3.–5. März 2027", "3月3日 19:00～21:30". It writes lists of dates too:
+"March 3–5, 10, and 12, 2027".
 
 Add it to a project with `stet add PATH/TO/daterange local/daterange`.
 
 ```stet
-import local/daterange { Definition, Fields, Locale, Names }
+import local/daterange { DateRange, Definition, Fields, ListTemplates, Locale, Names }
 import time { Date }
 
 fn names(text: Str) -> List<Text> { text.words().map(word => Text(word)) }
@@ -18,6 +19,7 @@ fn main() {
       ("MMMd", :day, "MMM d–d"),
       ("yMMMd", :day, "MMM d–d, y"),
       ("yMMMd", :month, "MMM d – MMM d, y"),
+      ("d", :day, "d–d"),
     ],
     range_fallback: `{0} – {1}`,
     date_and_time: `{1}, {0}`,
@@ -27,6 +29,13 @@ fn main() {
     weekdays: Names { long: names("Monday Tuesday Wednesday Thursday Friday Saturday Sunday") },
     am_pm: ["AM", "PM"],
     hour_cycle: :h12,
+    list_templates: ListTemplates {
+      two: `{0} and {1}`,
+      start: `{0}, {1}`,
+      middle: `{0}, {1}`,
+      end: `{0}, and {1}`,
+    },
+    frames: [("yMMMd", :day, `MMM {0}, y`), ("MMMd", :day, `MMM {0}`), ("yMMMd", :month, `{0}, y`)],
   })
 
   wanted = Fields { year: :numeric, month: :long, day: :numeric }
@@ -36,6 +45,10 @@ fn main() {
   Console.print(english.date(start, wanted))  // March 3, 2027
   Console.print(english.range(start, end, wanted))  // March 3–5, 2027
   Console.print(english.range(start, end, wanted, today))  // March 3–5
+
+  encore = Date { year: 2027, month: 3, day: 10 }
+  shows = [DateRange { start, end }, DateRange { start: encore, end: encore }]
+  Console.print(english.list(shows, wanted))  // March 3–5 and 10, 2027
 }
 ```
 
@@ -49,10 +62,12 @@ German and Japanese locales to copy.
 | `locale.range(start, end, wanted)` | a range of them, with both ends included |
 | `locale.date_time(when, wanted)` | a `zone.LocalTime` |
 | `locale.date_time_range(start, end, wanted)` | a range of those |
+| `locale.list(ranges, wanted)` | a list of `DateRange`s, as one phrase (see "Lists") |
 
 Each takes `today` as an optional last argument, and then leaves out the year if both ends are in
 today's. Each can fail with `:no_fields`, `:needs_time` (a time was asked of a `Date`),
-`:ends_before_start` or `:no_pattern(field)`.
+`:ends_before_start` or `:no_pattern(field)`. A list can also fail with `:empty_list` or
+`:no_list_templates`.
 
 In `Fields`, the `year`, `day`, `hour`, `minute` and `second` are `:numeric` or `:two_digit`, the
 `weekday` is `:narrow`, `:short` or `:long`, and the `month` is any of those. `hour_cycle` overrides
@@ -66,6 +81,29 @@ Passing `today` never costs the answer. If the locale can't write a call without
 just what it would without `today`, be that a text or a refusal. So to have the year left out, give
 a locale patterns without it too, such as "MMMd" beside "yMMMd".
 
+## Lists
+`list` sorts its ranges, and merges those that overlap or are adjacent in the smallest field wanted:
+days (for a weekday too), months or years. What's left are its *runs*. A single run is written just
+as `range` would write it. Several need the locale's `list_templates`.
+
+The fields are chosen once, as for a range from the list's first day to its last. That decides the
+added fields, today's year and two-digit years. A name widens throughout the list if any two ends of
+runs would look alike: "J, M, and S 2027", but "Jan, Mar, May, and Sep 2027".
+
+A *frame* states a year or a month once around two or more neighboring runs, and is one item of the
+list around it. For each longest stretch of runs that lie wholly in one year:
+
+1. If it lies in one month, it gets a frame by day: "March 3 and 10, 2027".
+2. Otherwise, or failing that, it gets a frame by month: "March 3 and May 5, 2027".
+3. Within that frame, or failing that without it, each longest stretch that lies wholly in one month
+   gets a frame by day: "March 3 and 10, April 7 and 14, and May 5, 2027".
+
+A frame fails if none fits, or if the locale can't write its contents. Each run is written as a
+range, with every field that no frame around it states.
+
+The first refusal that applies is given: `:needs_time`, `:no_fields`, `:empty_list`,
+`:ends_before_start` (for any range), `:no_list_templates`, `:no_pattern(field)`.
+
 ## Locales
 A `Definition` uses the notation of Unicode's CLDR, for the Gregorian calendar.
 
@@ -78,6 +116,8 @@ A `Definition` uses the notation of Unicode's CLDR, for the Gregorian calendar.
 | `appends` | for a field, how to add it, `{1}`, to a pattern that lacks it, `{0}` | appendItems, with `{2}` written out |
 | `months`, `weekdays` | names from January and from Monday, with optional `standalone_` forms | months, days |
 | `am_pm`, `hour_cycle`, `digits` | the two halves of the day, the usual clock, and zero to nine | |
+| `list_templates` | `two` joins two items. With more, `end` joins the last two, `middle` puts each earlier one before those, and `start` the first | listPatterns |
+| `frames` | a skeleton, `:day` or `:month`, and a pattern with `{0}` for a list of the other fields | |
 
 Where an append puts an hour and a minute together, whichever is appended, the minute has two
 digits: "10:05". So has the second, where one puts a minute and a second together. A pattern that
@@ -86,6 +126,12 @@ has both fields keeps its own widths.
 If no range pattern fits, a shared year or month that one date gets by an append is appended once to
 a range of the other fields, the year first: "March 3–5 (2026)". Any other appended field stays with
 its own end. Ends on one day are still one date with two times, where the locale can write that.
+
+A frame by day has just its skeleton's year and month, whichever it has, and a frame by month has
+just the year. Either must share a field and leave one for `{0}`, or `Locale.new` refuses it. It
+fits if its skeleton has just the fields to be written, with the month a name or a number as wanted.
+The nearest widths win, and then the first. So give a frame for "MMMd" beside the one for "yMMMd",
+to use inside a frame by month, or once today's year is left out.
 
 CLDR has many languages' long dates only in dateFormats, so add those to `patterns` too, as
 "yMMMMd" and "yMMMMEEEEd".

@@ -1,6 +1,6 @@
 // An events page, in three languages.
 
-import daterange { Fields, Locale }
+import daterange { DateRange, Fields, Locale }
 import time { Date, TimeOfDay }
 import zone { LocalTime }
 import ./locales
@@ -26,4 +26,14 @@ fn print_events(locale: Locale, today: Date) {
   start = LocalTime { date: opening, time: TimeOfDay { hour: 19, minute: 0, second: 0, ms: 0 } }
   end = LocalTime { date: opening, time: TimeOfDay { hour: 21, minute: 30, second: 0, ms: 0 } }
   Console.print("Concert: {locale.date_time_range(start, end, days_and_times, today)}")
+
+  performances = [in_march(3, 5), in_march(10, 10), in_march(12, 12)]
+  Console.print("Play: {locale.list(performances, days, today)}")
+}
+
+fn in_march(first: time.Day, last: time.Day) -> DateRange {
+  DateRange {
+    start: Date { year: 2027, month: 3, day: first },
+    end: Date { year: 2027, month: 3, day: last },
+  }
 }
