@@ -124,6 +124,7 @@ pub fn Locale.new(definition: Definition) -> Locale fails DefinitionError {
       and result.words.am_pm == definition.am_pm
       and result.words.digits == definition.digits.char_list()
       and result.hour_cycle == definition.hour_cycle
+      and (result.joiner is none) == (definition.list_templates is none)
   }
 
   claim if succeeds { has_patterns_of(result.catalog, definition) }
@@ -234,7 +235,7 @@ pub fn Locale.list(self, ranges: [DateRange], wanted: Fields, today: Date? = non
   if ranges.is_empty() { fail :empty_list }
   if ranges.any(range => range.end < range.start) { fail :ends_before_start }
 
-  runs = merge(ranges, asked)
+  runs = merge(ranges, wanted)
   if runs is [run] { return @range(run.start, run.end, wanted, today) }
 
   joiner = @joiner else fail :no_list_templates
@@ -494,16 +495,21 @@ fn read_catalog(definition: Definition) -> Catalog fails DefinitionError {
   )
 }
 
-// Whether it has each pattern and append of the definition, as it was read and in the same order.
+// Whether it has each pattern, frame and append of the definition, as it was read and in the same
+// order.
 spec fn has_patterns_of(catalog: Catalog, definition: Definition) -> Bool {
   catalog.patterns.size >= definition.patterns.size
     and catalog.ranges.size == definition.ranges.size
+    and catalog.frames.size == definition.frames.size
     and catalog.appends.size == definition.appends.size
     and (every at, entry in definition.patterns {
       Pattern.read(entry.0, entry.1) returns pattern and catalog.patterns[at] == pattern
     })
     and (every at, entry in definition.ranges {
       RangePattern.read(entry.0, entry.1, entry.2) returns range and catalog.ranges[at] == range
+    })
+    and (every at, entry in definition.frames {
+      Frame.read(entry.0, entry.1, entry.2) returns frame and catalog.frames[at] == frame
     })
     and every at, entry in definition.appends { catalog.appends[at].0 == entry.0 }
 }

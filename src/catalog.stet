@@ -307,6 +307,16 @@ fn suits(range: RangePattern, wanted: Skeleton, difference: Unit) -> Bool {
 
 // Returns the frame with the nearest widths, of those by this unit that have just these fields.
 pub fn Catalog.closest_frame(self, wanted: Skeleton, unit: Unit) -> read Frame? {
+  claim (result is not none) == @has_frame(wanted, unit)
+  claim if result is some(best) { @frames.has(best) and can_frame(best, wanted, unit) }
+  claim if result is some(best) {
+    every other in @frames {
+      if can_frame(other, wanted, unit) {
+        width_gap(best.skeleton, wanted) <= width_gap(other.skeleton, wanted)
+      }
+    }
+  }
+
   best = try @frames.find_min_by(frame => {
     if fits(frame, wanted, unit) { (false, distance(frame.skeleton, wanted)) } else { (true, 0) }
   })
@@ -315,6 +325,11 @@ pub fn Catalog.closest_frame(self, wanted: Skeleton, unit: Unit) -> read Frame? 
 }
 
 fn fits(frame: Frame, wanted: Skeleton, unit: Unit) -> Bool {
+  claim result == can_frame(frame, wanted, unit)
+  claim if result {
+    distance(frame.skeleton, wanted) == width_gap(frame.skeleton, wanted)
+  }
+
   frame.unit == unit and can_stand_in(frame.skeleton, wanted)
 }
 

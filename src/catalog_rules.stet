@@ -108,6 +108,19 @@ spec fn applies(range: RangePattern, wanted: Skeleton, difference: Unit) -> Bool
   }
 }
 
+pub spec fn Catalog.has_frame(self, wanted: Skeleton, unit: Unit) -> Bool {
+  any frame in @frames { can_frame(frame, wanted, unit) }
+}
+
+// It's by this unit, and has just the wanted fields, each a name or a number as wanted.
+spec fn can_frame(frame: Frame, wanted: Skeleton, unit: Unit) -> Bool {
+  frame.unit == unit and every field: Field {
+    frame.skeleton.has(field) == wanted.has(field)
+      and (frame.skeleton.width(field) is some(:numeric | :two_digit))
+        == (wanted.width(field) is some(:numeric | :two_digit))
+  }
+}
+
 // How many steps of width there are between two skeletons.
 spec fn width_gap(offered: Skeleton, wanted: Skeleton) -> Int {
   Field.all.sum(field => {

@@ -114,11 +114,19 @@ pub fn Skeleton.time_part(self) -> Skeleton {
 
 // The fields that a frame by this unit states.
 pub fn Skeleton.above(self, unit: Unit) -> Skeleton {
+  claim every field: Field {
+    result.width(field) == if Int(field.unit) < Int(unit) { @width(field) } else { none }
+  }
+
   @filter(field => field.unit.is_larger_than(unit))
 }
 
 // The fields that it leaves for its contents.
 pub fn Skeleton.down_from(self, unit: Unit) -> Skeleton {
+  claim every field: Field {
+    result.width(field) == if Int(field.unit) < Int(unit) { none } else { @width(field) }
+  }
+
   @filter(field => not field.unit.is_larger_than(unit))
 }
 

@@ -79,8 +79,11 @@ pub type Frame {
   // How many of the phrase's pieces come before the list.
   pub readonly gap: Size,
 }
+  claim @phrase.is_single(@skeleton.above(@unit)) and @gap <= @phrase.pieces.size
 
 pub fn Frame.read(skeleton_text: Str, unit: Unit, text: Str) -> Frame {
+  claim if succeeds { result.unit == unit }
+
   if unit is not :day | :month { fail Problem.bad_frame_unit }
   skeleton = syntax.read_skeleton(skeleton_text)
   (phrase, gap) = syntax.read_frame(text)
@@ -96,7 +99,12 @@ pub fn Frame.read(skeleton_text: Str, unit: Unit, text: Str) -> Frame {
   Frame { skeleton, unit, phrase, gap }
 }
 
-pub fn Frame.adjusted_to(self, wanted: Skeleton) -> Phrase { adjust(@phrase, @skeleton, wanted) }
+pub fn Frame.adjusted_to(self, wanted: Skeleton) -> Phrase {
+  claim result.is_single(@skeleton.above(@unit)) and @gap <= result.pieces.size
+  claim if @skeleton.is_subset_of(wanted) { result.heeds(wanted) }
+
+  adjust(@phrase, @skeleton, wanted)
+}
 
 // Patterns are chosen by their skeletons, so one that doesn't match would lose or leak a field.
 fn check_fields(phrase: Phrase, skeleton: Skeleton) {
@@ -118,6 +126,7 @@ fn check_fields(phrase: Phrase, skeleton: Skeleton) {
 }
 
 fn adjust(phrase: Phrase, offered: Skeleton, wanted: Skeleton) -> Phrase {
+  claim result.pieces.size == phrase.pieces.size
   claim every field: Field {
     every side: Side { result.writes(field, side) == phrase.writes(field, side) }
   }

@@ -5,6 +5,7 @@ import time { Date, TimeOfDay }
 import zone { LocalTime }
 import ./ends { Ends }
 import ./fields { Field, Fields, HourCycle, Skeleton, Unit, Width }
+import ./runs { DateRange }
 
 // From the year, 0, down to the second.
 pub spec fn rank(field: Field) -> Int {
@@ -126,5 +127,30 @@ pub spec fn first_differ_in(ends: Ends, shown: Skeleton, unit: Unit) -> Bool {
           agree_down_to(ends.start, ends.end, larger)
         }
       }
+  }
+}
+
+// Counts days, months or years, whichever is the smallest that's wanted.
+pub spec fn ordinal(date: Date, wanted: Fields) -> Int {
+  if is_asked(wanted, :h24, :day) or is_asked(wanted, :h24, :weekday) {
+    time.epoch_day(date)
+  } else if is_asked(wanted, :h24, :month) {
+    12 * date.year + date.month
+  } else {
+    date.year
+  }
+}
+
+pub proof fn ordinals_are_in_order(a: Date, b: Date, wanted: Fields) {
+  about ordinal(a, wanted), ordinal(b, wanted)
+  claim if a <= b { ordinal(a, wanted) <= ordinal(b, wanted) }
+
+  time.epoch_day_is_monotonic(b, a)
+}
+
+// Whether the day, month or year with this ordinal is in one of the ranges.
+pub spec fn is_named(number: Int, ranges: [DateRange], wanted: Fields) -> Bool {
+  any range in ranges {
+    ordinal(range.start, wanted) <= number <= ordinal(range.end, wanted)
   }
 }

@@ -1,5 +1,3 @@
-import ./fields { Fields }
-
 const days = Fields { day: :numeric }
 const months = Fields { year: :numeric, month: :long }
 const years = Fields { year: :numeric }
@@ -13,7 +11,7 @@ fn merged(text: Str, wanted: Fields) -> Text {
     DateRange { start: date(start), end: date(end else start) }
   })
 
-  merge(ranges, Skeleton.of(wanted, :h24))
+  merge(ranges, wanted)
     .map(run => if run.start == run.end { "{run.start}" } else { "{run.start}/{run.end}" })
     .join(" ")
 }

@@ -111,6 +111,9 @@ pub fn read_template(template: Str) -> Template {
 // Reads a frame's pattern, such as "MMM {0}, y". Also returns how many pieces come before the {0}.
 pub fn read_frame(pattern: Str) -> (Phrase, Size) {
   claim if succeeds { result.1 <= result.0.pieces.size }
+  claim if succeeds {
+    every field: Field { not result.0.writes(field, :end) }
+  }
 
   is_quoted = split_quotes(pattern).any(run => run.is_quoted and run.text.contains(`{`))
   if is_quoted or pattern.count(`{`) != 1 or pattern.count(`}`) != 1 {
