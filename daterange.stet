@@ -425,13 +425,69 @@ fn Locale.phrase_for(self, ends: Ends, wanted: Fields, today: Date?) -> Phrase f
 // Makes every decision about what's written for a list of several runs, and where.
 fn Locale.layout_for(self, runs: [DateRange], wanted: Fields, today: Date?) -> Layout
     fails FormatError {
-  proved require runs.size > 0
+  proved require runs.size > 0 and every run in runs {
+    runs[0].start <= run.start <= run.end <= runs[runs.size - 1].end
+  }
+
+  // The fields are chosen as for a range from the first day to the last.
+  spec first = midnight(runs[0].start)
+  spec last = midnight(runs[runs.size - 1].end)
+  spec chosen = @fields_for(Ends { start: first, end: last }, wanted, today)
+
+  // It has each run once and in order. Each has those fields once, itself or in a frame around it,
+  // and a field is only shared where it and every larger field agree.
+  claim if succeeds { result.runs() == runs and result.is_faithful(chosen) }
+
+  // No field is dropped, apart from today's year if the whole list is in it.
+  claim every field: Field {
+    if is_asked(wanted, @hour_cycle, field) and not chosen.has(field) {
+      field == :year and every run in runs {
+        are_in_this_year(midnight(run.start), midnight(run.end), today)
+      }
+    }
+  }
+
+  // No difference is hidden: down to the smallest field wanted, a year, a month or a day is only
+  // left out if it's the same all through the list, or weekdays stand for their dates.
+  claim every field: Field {
+    every finest: Field {
+      if field is :year | :month | :day
+          and is_asked(wanted, @hour_cycle, finest)
+          and rank(field) <= rank(finest)
+          and not chosen.has(field) {
+        weekday_is_enough(first, last, wanted, today) or every run in runs {
+          agree_down_to(first, midnight(run.start), field)
+            and agree_down_to(first, midnight(run.end), field)
+        }
+      }
+    }
+  }
+
+  // No name makes any two ends look alike, whatever the locale's patterns and frames say.
+  claim if succeeds {
+    every field: Field {
+      every width: Width {
+        if result.writes_at(field, width) {
+          not @words.confuses(runs.flat_map(run => [run.start, run.end]), field, width, chosen)
+        }
+      }
+    }
+  }
+
+  claim if succeeds and result.writes_at(:year, :two_digit) {
+    wanted.year == :two_digit and last.date.year - first.date.year < 100
+  }
+
+  // It can write a list wherever it could write one date with those fields.
+  claim succeeds or fails :no_pattern(_)
+  claim if chosen.is_writable() and @catalog.can_write(chosen) { succeeds }
 
   whole = DateRange { start: runs[0].start, end: runs[runs.size - 1].end }
   shown = @fields_for(ends_of(whole), wanted, today)
   look_alikes = LookAlikes.among(runs.flat_map(run => [run.start, run.end]), @words, shown)
-  planner = Planner { catalog: @catalog, look_alikes }
-  planner.lay_out(runs, look_alikes.tell_apart(shown)) catch NoPattern { field } {
+  widened = look_alikes.tell_apart(shown)
+  proof catalog.widths_are_no_obstacle(@catalog, shown, widened)
+  Planner { catalog: @catalog, look_alikes }.lay_out(runs, widened) catch NoPattern { field } {
     fail :no_pattern(field)
   }
 }

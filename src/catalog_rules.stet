@@ -152,6 +152,13 @@ pub proof fn appends_are_enough(catalog: Catalog, wanted: Skeleton) {
   claim catalog.can_write(wanted)
 }
 
+// Widths don't decide whether fields can be written.
+pub proof fn widths_are_no_obstacle(catalog: Catalog, wanted: Skeleton, widened: Skeleton) {
+  require every field: Field { widened.has(field) == wanted.has(field) }
+
+  claim if catalog.can_write(wanted) { catalog.can_write(widened) }
+}
+
 // A date's pattern still does for it once an appended year or month is taken away.
 proof fn rest_can_be_written(catalog: Catalog, date: Phrase, wanted: Skeleton, rest: Skeleton) {
   require wanted.is_writable() and catalog.accounts_for(date, wanted)

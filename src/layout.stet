@@ -1,12 +1,15 @@
 // Groups the runs of a list into frames, and decides how each run is written.
 
+part layout_rules
+
 import time { Date }
 import ./catalog { Catalog, NoPattern }
 import ./ends { at_midnight }
-import ./fields { Skeleton, Unit }
+import ./fields { Field, Skeleton, Unit, Width }
 import ./joiner { Joiner }
 import ./look_alikes { LookAlikes }
 import ./phrase { Phrase }
+import ./rules { agree_down_to, midnight }
 import ./runs { DateRange, ends_of }
 import ./words { Words }
 
@@ -23,10 +26,36 @@ pub data Framing { phrase: Phrase, date: Date, gap: Size } where gap <= phrase.p
 pub data Planner { catalog: read Catalog, look_alikes: LookAlikes }
 
 pub fn Planner.lay_out(self, runs: [DateRange], fields: Skeleton) -> Layout fails NoPattern {
-  Layout { years: runs.chunks_by(run => year_of(run)).map(year => @year_group(year, fields)) }
+  claim if succeeds { result.runs() == runs and result.is_faithful(fields) }
+  claim if fields.is_writable() and @catalog.can_write(fields) { succeeds }
+  claim if succeeds {
+    every field: Field {
+      every width: Width {
+        if result.writes_at(field, width) { @allows(fields, field, width) }
+      }
+    }
+  }
+
+  stretches = runs.chunks_by(run => year_of(run))
+  years = stretches.map(stretch => @year_group(stretch, fields))
+  proof flat_map_same(years, year => runs_in(year.months), stretches, stretch => stretch)
+  Layout { years }
 }
 
 fn Planner.year_group(self, runs: [DateRange], fields: Skeleton) -> YearGroup fails NoPattern {
+  claim if succeeds {
+    runs_in(result.months) == runs and result.is_faithful(fields)
+  }
+
+  claim if fields.is_writable() and @catalog.can_write(fields) { succeeds }
+  claim if succeeds {
+    every field: Field {
+      every width: Width {
+        if result.writes_at(field, width) { @allows(fields, field, width) }
+      }
+    }
+  }
+
   if @framed_month(runs, fields) is some(month) {
     return YearGroup { framing: none, months: [month] }
   }
@@ -35,21 +64,71 @@ fn Planner.year_group(self, runs: [DateRange], fields: Skeleton) -> YearGroup fa
 }
 
 fn Planner.framed_year(self, runs: [DateRange], fields: Skeleton) -> YearGroup? {
+  claim if result is some(year) { runs_in(year.months) == runs and year.is_faithful(fields) }
+  claim if result is some(year) {
+    every field: Field {
+      every width: Width {
+        if year.writes_at(field, width) { @allows(fields, field, width) }
+      }
+    }
+  }
+
   framing = try @framing(runs, fields, :month)
   months = @month_groups(runs, fields.down_from(:month)) catch NoPattern { .. } { return none }
+  prove every month in months {
+    every entry in month.entries { runs.has(entry.run) }
+  } by {
+    entries_are_listed(months)
+  }
+
   YearGroup { framing, months }
 }
 
 fn Planner.month_groups(self, runs: [DateRange], fields: Skeleton) -> List<MonthGroup>
     fails NoPattern {
-  runs.chunks_by(run => month_of(run)).map(month => @month_group(month, fields))
+  claim if succeeds {
+    runs_in(result) == runs and every month in result { month.is_faithful(fields, none) }
+  }
+
+  claim if fields.is_writable() and @catalog.can_write(fields) { succeeds }
+  claim if succeeds {
+    every field: Field {
+      every width: Width {
+        if result.any(month => month.writes_at(field, width)) { @allows(fields, field, width) }
+      }
+    }
+  }
+
+  stretches = runs.chunks_by(run => month_of(run))
+  months = stretches.map(stretch => @month_group(stretch, fields))
+  proof flat_map_same(months, month => month.runs(), stretches, stretch => stretch)
+  months
 }
 
 fn Planner.month_group(self, runs: [DateRange], fields: Skeleton) -> MonthGroup fails NoPattern {
+  claim if succeeds { result.runs() == runs and result.is_faithful(fields, none) }
+  claim if fields.is_writable() and @catalog.can_write(fields) { succeeds }
+  claim if succeeds {
+    every field: Field {
+      every width: Width {
+        if result.writes_at(field, width) { @allows(fields, field, width) }
+      }
+    }
+  }
+
   @framed_month(runs, fields) else MonthGroup { framing: none, entries: @entries(runs, fields) }
 }
 
 fn Planner.framed_month(self, runs: [DateRange], fields: Skeleton) -> MonthGroup? {
+  claim if result is some(month) { month.runs() == runs and month.is_faithful(fields, none) }
+  claim if result is some(month) {
+    every field: Field {
+      every width: Width {
+        if month.writes_at(field, width) { @allows(fields, field, width) }
+      }
+    }
+  }
+
   framing = try @framing(runs, fields, :day)
   entries = @entries(runs, fields.down_from(:day)) catch NoPattern { .. } { return none }
   MonthGroup { framing, entries }
@@ -57,6 +136,21 @@ fn Planner.framed_month(self, runs: [DateRange], fields: Skeleton) -> MonthGroup
 
 // A frame by day is for several runs in one month, and a frame by month for several in one year.
 fn Planner.framing(self, runs: [DateRange], fields: Skeleton, unit: Unit) -> Framing? {
+  proved require unit is :day | :month
+  claim if result is not none {
+    runs.size >= 2
+      and (every run in runs { is_true_of(result, run) })
+      and every field: Field { is_framed(result, field) == fields.above(unit).has(field) }
+  }
+
+  claim if result is some(frame) {
+    every field: Field {
+      every width: Width {
+        if frame.phrase.writes_at(field, width) { @allows(fields, field, width) }
+      }
+    }
+  }
+
   if runs.size < 2 { return none }
   date = runs[0].start
   if not runs.all(run => agree_above(date, run.start, unit) and agree_above(date, run.end, unit)) {
@@ -74,6 +168,16 @@ fn Planner.entries(self, runs: [DateRange], fields: Skeleton) -> List<Entry> fai
 }
 
 fn Planner.entry(self, run: DateRange, fields: Skeleton) -> Entry fails NoPattern {
+  claim if succeeds { result.run == run and result.is_faithful(fields, none, none) }
+  claim if fields.is_writable() and @catalog.can_write(fields) { succeeds }
+  claim if succeeds {
+    every field: Field {
+      every width: Width {
+        if result.phrase.writes_at(field, width) { @allows(fields, field, width) }
+      }
+    }
+  }
+
   var phrase = if ends_of(run).first_unshared(fields) is some(unit) {
     @catalog.range(fields, unit)
   } else {

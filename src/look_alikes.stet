@@ -2,7 +2,7 @@
 
 import time { Date }
 import ./fields { Field, Skeleton, Width }
-import ./phrase { Phrase }
+import ./phrase { Phrase, Side }
 import ./words { Words }
 
 // Which names can't be told apart. It's worked out once, since a list may be long.
@@ -14,13 +14,17 @@ pub type LookAlikes {
 }
 
 pub fn LookAlikes.among(dates: [Date], words: Words, shown: Skeleton) -> LookAlikes {
-  // Where the day of the month is shown, it already tells weekdays apart.
-  lacks_day = not shown.has(:day)
+  claim every field: Field {
+    every width: Width {
+      result.has(field, width) == words.confuses(dates, field, width, shown)
+    }
+  }
+
   LookAlikes {
-    narrow_months: words.confuses_months(dates, :narrow),
-    short_months: words.confuses_months(dates, :short),
-    narrow_weekdays: lacks_day and words.confuses_weekdays(dates, :narrow),
-    short_weekdays: lacks_day and words.confuses_weekdays(dates, :short),
+    narrow_months: words.has_look_alikes(dates, :month, :narrow, shown),
+    short_months: words.has_look_alikes(dates, :month, :short, shown),
+    narrow_weekdays: words.has_look_alikes(dates, :weekday, :narrow, shown),
+    short_weekdays: words.has_look_alikes(dates, :weekday, :short, shown),
   }
 }
 
@@ -35,6 +39,10 @@ pub fn LookAlikes.has(self, field: Field, width: Width) -> Bool {
 }
 
 pub fn LookAlikes.tell_apart(self, shown: Skeleton) -> Skeleton {
+  claim every field: Field {
+    result.width(field) == shown.width(field).map(width => @clear_width(field, width))
+  }
+
   var widened = shown
   for field in [Field.month, :weekday] {
     width = shown.width(field) else continue
@@ -46,12 +54,33 @@ pub fn LookAlikes.tell_apart(self, shown: Skeleton) -> Skeleton {
 
 // A pattern or a frame may keep a narrower name than was asked for.
 pub fn LookAlikes.tell_apart_in(self, edit phrase: Phrase) {
+  claim phrase.pieces.size == (old phrase).pieces.size
+  claim every field: Field {
+    every side: Side {
+      phrase.writes(field, side) == (old phrase).writes(field, side)
+    }
+  }
+
+  claim every field: Field {
+    every width: Width {
+      if phrase.writes_at(field, width) {
+        not @has(field, width)
+          and (field is :month | :weekday or (old phrase).writes_at(field, width))
+      }
+    }
+  }
+
   for edit piece in phrase.pieces {
     if edit piece is :slot(slot) { slot.width = @clear_width(slot.symbol.field, slot.width) }
   }
 }
 
 fn LookAlikes.clear_width(self, field: Field, width: Width) -> Width {
+  // A name is only widened as far as it takes.
+  claim not @has(field, result)
+  claim result == width or (@has(field, width) and Int(result) > Int(width))
+  claim if result == :long and width != :long { @has(field, :short) }
+
   if not @has(field, width) { return width }
   if @has(field, :short) { :long } else { :short }
 }

@@ -5,6 +5,7 @@ import zone { LocalTime }
 import ./ends { Ends }
 import ./fields { Field, Skeleton, Width }
 import ./phrase { Phrase, Piece, Side, Slot, Symbol }
+import ./rules { midnight }
 import ./spelling { field_text, in_digits, never_mixed_up, numeral, phrase_text, piece_text }
 
 // The names of the months from January, or of the weekdays from Monday. If a list is left empty,
@@ -171,26 +172,93 @@ fn widen(names: Names, standalone: Names, a: Int, b: Int, width: Width) -> Width
   if look_alike(names, standalone, a, b, :short) { :long } else { :short }
 }
 
-// Whether the months of any two of these dates differ, but look alike at this width.
-pub fn Words.confuses_months(self, dates: [Date], width: Width) -> Bool {
-  var used = [false; 12]
-  for date in dates { used[date.month - 1] = true }
-  any_look_alike(@months, @standalone_months, used, width)
-}
-
-pub fn Words.confuses_weekdays(self, dates: [Date], width: Width) -> Bool {
-  var used = [false; 7]
-  for date in dates { used[date.weekday() - 1] = true }
-  any_look_alike(@weekdays, @standalone_weekdays, used, width)
-}
-
-fn any_look_alike(names: Names, standalone: Names, used: [Bool], width: Width) -> Bool {
-  proved require names.covers(used.size - 1) and standalone.covers(used.size - 1)
-
-  for a in 0..used.size {
-    for b in 0..a {
-      if used[a] and used[b] and look_alike(names, standalone, a, b, width) { return true }
+// Whether some two of these dates would look alike, as the ends of a range.
+pub spec fn Words.confuses(
+  self,
+  dates: [Date],
+  field: Field,
+  width: Width,
+  shown: Skeleton,
+) -> Bool {
+  any a in dates {
+    any b in dates {
+      @is_ambiguous(field, width, shown, Ends { start: midnight(a), end: midnight(b) })
     }
+  }
+}
+
+// Finds that out without comparing every two dates, since a list may be long.
+pub fn Words.has_look_alikes(
+  self,
+  dates: [Date],
+  field: Field,
+  width: Width,
+  shown: Skeleton,
+) -> Bool {
+  claim result == @confuses(dates, field, width, shown)
+
+  proof dates_look_alike(self, field, width, shown)
+  if width is not :narrow | :short { return false }
+  match field {
+    :month => any_look_alike(@months, @standalone_months, dates.map(date => date.month - 1), width)
+    :weekday if not shown.has(:day) =>
+      any_look_alike(@weekdays, @standalone_weekdays, dates.map(date => date.weekday() - 1), width)
+    else => false
+  }
+}
+
+proof fn dates_look_alike(words: Words, field: Field, width: Width, shown: Skeleton) {
+  claim every a: Date {
+    every b: Date {
+      words.is_ambiguous(field, width, shown, Ends { start: midnight(a), end: midnight(b) })
+        == (width is :narrow | :short and match field {
+          :month =>
+            are_confused(words.months, words.standalone_months, a.month - 1, b.month - 1, width)
+          :weekday if not shown.has(:day) => are_confused(
+            words.weekdays,
+            words.standalone_weekdays,
+            a.weekday() - 1,
+            b.weekday() - 1,
+            width,
+          )
+          else => false
+        })
+    }
+  }
+}
+
+spec fn are_confused(names: Names, standalone: Names, a: Int, b: Int, width: Width) -> Bool {
+  a != b
+    and names.covers(a)
+    and names.covers(b)
+    and standalone.covers(a)
+    and standalone.covers(b)
+    and look_alike(names, standalone, a, b, width)
+}
+
+fn any_look_alike(names: Names, standalone: Names, indexes: [Int], width: Width) -> Bool {
+  proved require every index in indexes { names.covers(index) and standalone.covers(index) }
+  claim result == any a in indexes {
+    any b in indexes { are_confused(names, standalone, a, b, width) }
+  }
+
+  var distinct = List<Int>()
+  for at, index in indexes {
+    invariant every kept in distinct { indexes.has(kept) }
+    invariant every done in indexes[..at] { distinct.has(done) }
+
+    distinct.push_unique(index)
+  }
+
+  for a in distinct {
+    for b in distinct {
+      if a != b and look_alike(names, standalone, a, b, width) { return true }
+    }
+  }
+
+  prove every index in indexes { distinct.has(index) }
+  prove every a in distinct {
+    every b in distinct { not are_confused(names, standalone, a, b, width) }
   }
 
   false

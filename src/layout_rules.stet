@@ -1,0 +1,79 @@
+// What a layout tells a reader. These terms use none of the code that makes one.
+
+part of layout
+
+pub spec fn Layout.runs(self) -> [DateRange] { @years.flat_map(year => runs_in(year.months)) }
+
+spec fn runs_in(months: [MonthGroup]) -> [DateRange] { months.flat_map(month => month.runs()) }
+
+spec fn MonthGroup.runs(self) -> [DateRange] { @entries.map(entry => entry.run) }
+
+// Whether each run has just these fields, each stated in one place, and truly.
+pub spec fn Layout.is_faithful(self, fields: Skeleton) -> Bool {
+  every year in @years { year.is_faithful(fields) }
+}
+
+spec fn YearGroup.is_faithful(self, fields: Skeleton) -> Bool {
+  every month in @months { month.is_faithful(fields, @framing) }
+}
+
+spec fn MonthGroup.is_faithful(self, fields: Skeleton, outer: Framing?) -> Bool {
+  every entry in @entries { entry.is_faithful(fields, outer, @framing) }
+}
+
+spec fn Entry.is_faithful(self, fields: Skeleton, outer: Framing?, inner: Framing?) -> Bool {
+  is_true_of(outer, @run) and is_true_of(inner, @run) and every field: Field {
+    spec is_own = @phrase.writes(field, :start)
+    one_if(is_framed(outer, field)) + one_if(is_framed(inner, field)) + one_if(is_own)
+        == one_if(fields.has(field))
+      and (@phrase.writes(field, :end) == is_own
+        or (is_own and agree_down_to(midnight(@run.start), midnight(@run.end), field)))
+  }
+}
+
+spec fn one_if(is_so: Bool) -> Int {
+  if is_so { 1 } else { 0 }
+}
+
+spec fn is_framed(framing: Framing?, field: Field) -> Bool {
+  framing is some(frame)
+    and (frame.phrase.writes(field, :start) or frame.phrase.writes(field, :end))
+}
+
+// A frame only states a year or a month that agrees throughout the run, as every larger field does.
+spec fn is_true_of(framing: Framing?, run: DateRange) -> Bool {
+  frame = framing else return true
+  every field: Field {
+    if is_framed(framing, field) {
+      field is :year | :month
+        and agree_down_to(midnight(frame.date), midnight(run.start), field)
+        and agree_down_to(midnight(frame.date), midnight(run.end), field)
+    }
+  }
+}
+
+// Whether any frame or run has this field at this width.
+pub spec fn Layout.writes_at(self, field: Field, width: Width) -> Bool {
+  any year in @years { year.writes_at(field, width) }
+}
+
+spec fn YearGroup.writes_at(self, field: Field, width: Width) -> Bool {
+  (@framing is some(frame) and frame.phrase.writes_at(field, width))
+    or any month in @months { month.writes_at(field, width) }
+}
+
+spec fn MonthGroup.writes_at(self, field: Field, width: Width) -> Bool {
+  (@framing is some(frame) and frame.phrase.writes_at(field, width))
+    or any entry in @entries { entry.phrase.writes_at(field, width) }
+}
+
+// No name may look like another, and the year is as wide as was chosen.
+pub spec fn Planner.allows(self, fields: Skeleton, field: Field, width: Width) -> Bool {
+  not @look_alikes.has(field, width) and if field == :year { fields.width(field) == width }
+}
+
+proof fn entries_are_listed(months: [MonthGroup]) {
+  claim every month in months {
+    every entry in month.entries { runs_in(months).has(entry.run) }
+  }
+}
