@@ -229,6 +229,31 @@ pub fn Locale.date_time_range(
 // order, and those that overlap or are adjacent in the smallest field wanted are merged into a run.
 pub fn Locale.list(self, ranges: [DateRange], wanted: Fields, today: Date? = none) -> Text
     fails FormatError {
+  // The text is just the layout that was chosen for the runs, so the claims of `merge` and
+  // `layout_for` hold of it.
+  claim if list_refusal(ranges, wanted) is some(error) {
+    fails error
+  } else if merge(ranges, wanted) returns runs {
+    if runs is [run] {
+      if @range(run.start, run.end, wanted, today) returns text {
+        succeeds and result == text
+      } else {
+        fails :no_pattern(field)
+          and @range(run.start, run.end, wanted, today) fails :no_pattern(field)
+      }
+    } else if @joiner is some(joiner) {
+      if @layout_for(runs, wanted, today) returns layout {
+        succeeds and result == layout.text(@words, joiner)
+      } else if @layout_for(runs, wanted, today: none) returns with_year {
+        succeeds and result == with_year.text(@words, joiner)
+      } else {
+        fails :no_pattern(field) and @layout_for(runs, wanted, today: none) fails :no_pattern(field)
+      }
+    } else {
+      fails :no_list_templates
+    }
+  }
+
   asked = Skeleton.of(wanted, @hour_cycle)
   if asked.has_time() { fail :needs_time }
   if asked.is_empty() { fail :no_fields }
@@ -272,12 +297,34 @@ pub proof fn today_never_costs_the_answer(
   }
 }
 
+pub proof fn today_never_costs_the_list(
+  locale: Locale,
+  ranges: [DateRange],
+  wanted: Fields,
+  today: Date,
+) {
+  claim if locale.list(ranges, wanted, today) fails error {
+    locale.list(ranges, wanted) fails error
+  }
+}
+
 // Why a request is refused whatever the locale, if it is.
 spec fn refusal(start: LocalTime, end: LocalTime, wanted: Fields, has_times: Bool) -> FormatError? {
   wants_time = wanted.hour is not none or wanted.minute is not none or wanted.second is not none
   if wants_time and not has_times { return :needs_time }
   if every field: Field { not is_asked(wanted, :h24, field) } { return :no_fields }
   if (start.date, start.time) > (end.date, end.time) { :ends_before_start } else { none }
+}
+
+// The same for a list.
+spec fn list_refusal(ranges: [DateRange], wanted: Fields) -> FormatError? {
+  if wanted.hour is not none or wanted.minute is not none or wanted.second is not none {
+    return :needs_time
+  }
+
+  if every field: Field { not is_asked(wanted, :h24, field) } { return :no_fields }
+  if ranges.size == 0 { return :empty_list }
+  if any range in ranges { range.start > range.end } { :ends_before_start } else { none }
 }
 
 // Makes every decision about what's written, and for which end.

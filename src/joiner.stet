@@ -7,12 +7,59 @@ pub data Joiner { two: Template, start: Template, middle: Template, end: Templat
 // Each template joins one item, {0}, to all that follow it, {1}. Nesting them would copy the text
 // once for each item, so this writes what comes before each {1}, and then what comes after it.
 pub fn Joiner.join(self, items: [Text]) -> Text {
+  claim result == @joined(items)
+
   var text = ""
   last = items.last() else return text
-  for at in 0..items.size - 1 { text.add(opening(@template_at(at, items.size), items[at])) }
+  for at in 0..items.size - 1 {
+    invariant text + @nested(items, at) + @closings(items, at) == @nested(items, 0)
+
+    text.add(opening(@template_at(at, items.size), items[at]))
+  }
+
   text.add(last)
-  for at in reverse 0..items.size - 1 { text.add(closing(@template_at(at, items.size), items[at])) }
+  for at in reverse 0..items.size - 1 {
+    invariant text + @closings(items, at) == @nested(items, 0)
+
+    text.add(closing(@template_at(at, items.size), items[at]))
+  }
+
   text
+}
+
+// What a list should read as.
+pub spec fn Joiner.joined(self, items: [[u8]]) -> [u8] { @nested(items, 0) }
+
+// The items from this position on.
+spec fn Joiner.nested(self, items: [[u8]], at: Int) -> [u8] {
+  decreases max(items.size - at, 0)
+
+  if not 0 <= at < items.size { return "" }
+  if at == items.size - 1 { return items[at] }
+  template = if items.size == 2 {
+    @two
+  } else if at == 0 {
+    @start
+  } else if at < items.size - 2 {
+    @middle
+  } else {
+    @end
+  }
+
+  (zero, one) = (items[at], @nested(items, at + 1))
+  if template.is_swapped {
+    template.before.bytes + one + template.between.bytes + zero + template.after.bytes
+  } else {
+    template.before.bytes + zero + template.between.bytes + one + template.after.bytes
+  }
+}
+
+// What's left to write for the first few items, once those that follow them are written.
+spec fn Joiner.closings(self, items: [[u8]], count: Int) -> [u8] {
+  if not 0 < count <= items.size { return "" }
+  template = @template_at(count - 1, items.size)
+  own = if template.is_swapped { template.between.bytes + items[count - 1] } else { "" }
+  own + template.after.bytes + @closings(items, count - 1)
 }
 
 fn Joiner.template_at(self, at: Size, count: Size) -> read Template {

@@ -11,6 +11,7 @@ import ./look_alikes { LookAlikes }
 import ./phrase { Phrase }
 import ./rules { agree_down_to, midnight }
 import ./runs { DateRange, ends_of }
+import ./spelling { phrase_text, piece_text }
 import ./words { Words }
 
 // Runs are grouped by year, and then by month. A group with a frame is one item of the list around
@@ -202,18 +203,28 @@ fn month_of(run: DateRange) -> (Int, Int)? {
 }
 
 pub fn Layout.write(self, words: Words, joiner: Joiner) -> Text {
-  joiner.join(@years.flat_map(year => year.items(words, joiner)))
+  claim result == @text(words, joiner)
+
+  items = @years.flat_map(year => year.items(words, joiner))
+  prove items == @years.flat_map(year => year.texts(words, joiner))
+  joiner.join(items)
 }
 
 fn YearGroup.items(self, words: Words, joiner: Joiner) -> List<Text> {
+  claim result == @texts(words, joiner)
+
   enclose(@months.flat_map(month => month.items(words, joiner)), @framing, words, joiner)
 }
 
 fn MonthGroup.items(self, words: Words, joiner: Joiner) -> List<Text> {
+  claim result == @texts(words, joiner)
+
   enclose(@entries.map(entry => entry.write(words)), @framing, words, joiner)
 }
 
 fn enclose(take items: List<Text>, framing: Framing?, words: Words, joiner: Joiner) -> List<Text> {
+  claim result == framed_texts((old items), framing, words, joiner)
+
   Framing { phrase, date, gap } = framing else return items
   when = at_midnight(date)
   before = words.fill(Phrase { pieces: phrase.pieces[..gap] }, when, when)
@@ -222,6 +233,8 @@ fn enclose(take items: List<Text>, framing: Framing?, words: Words, joiner: Join
 }
 
 fn Entry.write(self, words: Words) -> Text {
+  claim result == @text(words)
+
   ends = ends_of(@run)
   words.fill(@phrase, ends.start, ends.end)
 }

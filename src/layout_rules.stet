@@ -72,6 +72,31 @@ pub spec fn Planner.allows(self, fields: Skeleton, field: Field, width: Width) -
   not @look_alikes.has(field, width) and if field == :year { fields.width(field) == width }
 }
 
+// What a layout should read as: its phrases, filled from their own dates, and joined as lists.
+pub spec fn Layout.text(self, words: Words, joiner: Joiner) -> [u8] {
+  joiner.joined(@years.flat_map(year => year.texts(words, joiner)))
+}
+
+spec fn YearGroup.texts(self, words: Words, joiner: Joiner) -> [[u8]] {
+  framed_texts(@months.flat_map(month => month.texts(words, joiner)), @framing, words, joiner)
+}
+
+spec fn MonthGroup.texts(self, words: Words, joiner: Joiner) -> [[u8]] {
+  framed_texts(@entries.map(entry => entry.text(words)), @framing, words, joiner)
+}
+
+spec fn Entry.text(self, words: Words) -> [u8] {
+  phrase_text(words, @phrase, midnight(@run.start), midnight(@run.end))
+}
+
+spec fn framed_texts(items: [[u8]], framing: Framing?, words: Words, joiner: Joiner) -> [[u8]] {
+  Framing { phrase, date, gap } = framing else return items
+  when = midnight(date)
+  before = phrase.pieces[..gap].flat_map(piece => piece_text(words, piece, when, when))
+  after = phrase.pieces[gap..].flat_map(piece => piece_text(words, piece, when, when))
+  [before + joiner.joined(items) + after]
+}
+
 proof fn entries_are_listed(months: [MonthGroup]) {
   claim every month in months {
     every entry in month.entries { runs_in(months).has(entry.run) }
