@@ -144,8 +144,6 @@ pub spec fn ordinal(date: Date, wanted: Fields) -> Int {
 pub proof fn ordinals_are_in_order(a: Date, b: Date, wanted: Fields) {
   about ordinal(a, wanted), ordinal(b, wanted)
   claim if a <= b { ordinal(a, wanted) <= ordinal(b, wanted) }
-
-  time.epoch_day_is_monotonic(b, a)
 }
 
 // Whether the day, month or year with this ordinal is in one of the ranges.

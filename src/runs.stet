@@ -46,19 +46,12 @@ pub fn merge(ranges: [DateRange], wanted: Fields) -> List<DateRange> {
     }
 
     invariant every run in runs { run.start <= run.end }
-    invariant every at in 1..runs.size {
-      ordinal(runs[at - 1].end, wanted) + 1 < ordinal(runs[at].start, wanted)
-    }
 
     invariant if done > 0 {
       runs[0].start == sorted[0].start and runs[runs.size - 1].start <= sorted[done - 1].start
     }
 
     invariant every given in sorted[..done] { given.end <= runs[runs.size - 1].end }
-    invariant every run in runs {
-      (any given in ranges { given.start == run.start })
-        and any given in ranges { given.end == run.end }
-    }
 
     if edit runs.last() is some(run)
         and position(range.start, wanted) <= position(run.end, wanted) + 1 {

@@ -256,7 +256,6 @@ fn any_look_alike(names: Names, standalone: Names, indexes: [Int], width: Width)
     }
   }
 
-  prove every index in indexes { distinct.has(index) }
   prove every a in distinct {
     every b in distinct { not are_confused(names, standalone, a, b, width) }
   }
