@@ -146,7 +146,8 @@ or that would share a field in which the ends differ. It also refuses a long nam
 two months or two weekdays, and an AM that's the same as PM if any pattern has them.
 
 ## What's proved
-These hold for all four calls, and for every locale, request and pair of ends.
+These hold for every locale and request. All but the last group are about the four calls that write
+one date or one range.
 
 **Which fields are written**
 - A field is shared only when it and every larger field agree at both ends.
@@ -194,10 +195,31 @@ These hold for all four calls, and for every locale, request and pair of ends.
 - No locale has one long name for two months or two weekdays, or a pattern with an AM that's the
   same as PM.
 
+**Lists**
+- The runs name exactly the days, months or years that were given, each once and in order, and no
+  two of them are adjacent. A single run gives just what `range` does.
+- With several runs, each is written once and in that order. Each has the fields of a range from the
+  first day to the last, and gets each field from one place: itself, or one frame around it.
+- A frame only states a year or a month, and only if it and every larger field agree throughout its
+  runs. A run only shares a field if it and every larger one agree at its two ends.
+- Every field that was asked for is written for every run. Only today's year may go, and only if the
+  whole list is in it. Down to the smallest field wanted, a year, month or day that isn't the same
+  all through the list is written too, unless weekdays stand for their dates within one week.
+- No narrow or short name is used if it would make any two ends look alike. A year has two digits
+  only if that was asked for, and the first and last years are under 100 apart.
+- The search for a frame finds one that fits if there is one, and one with the nearest widths.
+- The text is just the runs and the frames, each filled from its own dates, and joined by the
+  locale's four templates, each in its place.
+- The refusals come in the order given above, each exactly when it applies, except that
+  `:no_pattern` is only proved not to come for several runs if the locale can write one date with
+  their fields. A list that can't be written without the year gives what it would without `today`.
+- `list` never panics.
+
 ## What's only tested
-- Reading patterns, skeletons and templates. The proofs start from what was read, and show that a
-  locale keeps each pattern and each field's append. They don't show that `Locale.new` accepts a
-  good definition, or which error a bad one gets.
+- Reading patterns, skeletons, frames and templates. The proofs start from what was read, and show
+  that a locale keeps each pattern, each frame and each field's append. They don't show that
+  `Locale.new` accepts a good definition, or which error a bad one gets, or that it keeps the four
+  list templates apart.
 - Which pattern is closest for one date, and that the first wins a tie. Generated locales compare
   the choice for a date with a plain ranking.
 - That a range pattern with the other kind of month is used if none fits, and only where one date
@@ -211,6 +233,12 @@ These hold for all four calls, and for every locale, request and pair of ends.
 - That an append pads no other minute or second.
 - That a phrase's record of its appended fields, which the claims about appends go by, is complete.
   Making it and joining two phrases are proved to keep it, but not the whole path.
+- Which stretches of a list get which frames, that a frame is used wherever the rules call for one,
+  and that the first wins a tie. Generated locales compare the whole text with a slow model.
+- That a run in a list is worded as its range would be, and that a list's names are no wider than
+  they need to be.
+- That ordering, splitting or repeating a list's ranges leaves its text the same.
+- Speed. test/long_list.stet writes 100,000 separate dates, which takes about 0.1 s.
 - Which field `:no_pattern` names, and the wording of some errors.
 
 Other tests read the finished text back, for every set of fields and every way that two ends can
@@ -218,4 +246,5 @@ differ. They also check the whole text at generated widths, and compare CLDR's C
 writes. All that's checked at run time is the caller's definition and request.
 
 The claims are at the top of the functions that they're about, starting in daterange.stet. Their
-terms are defined in src/rules.stet, src/catalog_rules.stet and src/spelling.stet.
+terms are defined in src/rules.stet, src/catalog_rules.stet, src/layout_rules.stet and
+src/spelling.stet.
