@@ -1,13 +1,14 @@
 # Notes
 
 ## Open questions about the spec
-- Should a list template with {1} before {0} be refused? It's checked like other templates, so it's
-  accepted and followed. The runs still reach it in order, but its text has the later ones first.
+- Should `omit_zero_minute` also write 19:00:00 as "7 PM" when the second is wanted? That would drop
+  a field that was asked for (rule 3), so for now the choice does nothing then: "7:00:00 PM".
 
 ## Rules that must always hold
 1. A range shares a field only if that field and every larger one agree at both ends.
 2. Two ends that agree down to the smallest field wanted are written as one date.
-3. Every field that I ask for is written, or else I get an error.
+3. Every field that I ask for is written, or else I get an error. Only the year (rule 4) and the
+   minute (rule 13) may be left out.
 4. A year that I ask for is left out only if I said what today is, and both ends are in that year.
 5. A range never hides how its ends differ: a year-long event can't read like a one-day one.
 6. A field that can be shared is stated once, wherever the locale has a way to do that: a range
@@ -22,6 +23,9 @@
     throughout them.
 12. Every field that I ask for is written for every run, or I get an error. Only today's year may go,
     and only if the whole list is in it.
+13. A minute that I ask for is left out only if I chose `omit_zero_minute`, and it's zero at both
+    ends.
+14. A list's text has its runs in order, in every locale that's accepted.
 
 ## Other rules that a user would notice
 - The spec's "chosen precision" is the smallest field wanted. Ends that differ in a larger field are
@@ -61,9 +65,14 @@
   it is if its day is shown.
 - Ends are compared as wall-clock times, to the millisecond. So a range that goes backward on the
   wall clock, as one can when the clocks go back, is refused.
+- With `omit_zero_minute`, a locale that can't write the hour without the minute keeps ":00"
+  (rule 7). One that can only do so with today's year keeps the year, and drops the minute.
+- A minute is zero whatever its seconds are, so 19:00:45 is on the hour if they aren't wanted.
 - Years aren't padded, even by "yyyy", and the year before 1 is written as 0.
 - A list's names are compared at the ends of its runs, after merging. A month or a weekday that's
   only inside a run widens nothing. A name that a frame or a pattern chose widens like any other.
+- A list template with {1} before {0} is refused. A `range_fallback` may have that order, and then
+  puts a run's end before its start in a list too.
 - Only a frame states a field once for several runs. An appended year or month stays with its run.
 - A frame is only used with the kind of month that was wanted, even in a locale whose dates all have
   the other kind.
