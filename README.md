@@ -116,7 +116,7 @@ A `Definition` uses the notation of Unicode's CLDR, for the Gregorian calendar.
 | `appends` | for a field, how to add it, `{1}`, to a pattern that lacks it, `{0}` | appendItems, with `{2}` written out |
 | `months`, `weekdays` | names from January and from Monday, with optional `standalone_` forms | months, days |
 | `am_pm`, `hour_cycle`, `digits` | the two halves of the day, the usual clock, and zero to nine | |
-| `list_templates` | `two` joins two items. With more, `end` joins the last two, `middle` puts each earlier one before those, and `start` the first | listPatterns |
+| `list_templates` | `two` joins two items. With more, `end` joins the last two, `middle` puts each earlier one before those, and `start` the first. Each must have `{0}` before `{1}` | listPatterns |
 | `frames` | a skeleton, `:day` or `:month`, and a pattern with `{0}` for a list of the other fields | |
 
 Where an append puts an hour and a minute together, whichever is appended, the minute has two
@@ -143,7 +143,9 @@ those patterns out.
 
 `Locale.new` refuses, by name, a pattern that has another letter, that doesn't match its skeleton,
 or that would share a field in which the ends differ. It also refuses a long name that stands for
-two months or two weekdays, and an AM that's the same as PM if any pattern has them.
+two months or two weekdays, and an AM that's the same as PM if any pattern has them. A list template
+with `{1}` before `{0}` is refused as `:list_out_of_order`, since it would write "March 10 and 3".
+Other templates may have `{1}` first.
 
 ## What's proved
 These hold for every locale and request. All but the last group are about the four calls that write

@@ -9,7 +9,7 @@ import zone { LocalTime }
 import ./src/catalog { Catalog, NoPattern }
 import ./src/ends { Ends, at_midnight }
 import ./src/fields { Skeleton }
-import ./src/joiner { Joiner }
+import ./src/joiner { InOrder, Joiner }
 import ./src/layout { Layout, Planner }
 import ./src/look_alikes { LookAlikes }
 import ./src/pattern { Frame, Pattern, RangePattern }
@@ -63,8 +63,9 @@ pub data Definition {
   frames: List<(Text, Unit, Text)> = [],
 }
 
-// Each joins an item, {0}, to what follows it, {1}. Two items use `two`. With more, `end` joins the
-// last two, `middle` puts each earlier one before those, and `start` the first.
+// Each joins an item, {0}, to what follows it, {1}, and must have them in that order. Two items use
+// `two`. With more, `end` joins the last two, `middle` puts each earlier one before those, and
+// `start` the first.
 pub data ListTemplates { two: Text, start: Text, middle: Text, end: Text }
 
 pub type DefinitionError =
@@ -619,11 +620,17 @@ spec fn has_patterns_of(catalog: Catalog, definition: Definition) -> Bool {
 
 fn read_joiner(templates: ListTemplates) -> Joiner fails DefinitionError {
   Joiner {
-    two: read_template(templates.two),
-    start: read_template(templates.start),
-    middle: read_template(templates.middle),
-    end: read_template(templates.end),
+    two: read_list_template(templates.two),
+    start: read_list_template(templates.start),
+    middle: read_list_template(templates.middle),
+    end: read_list_template(templates.end),
   }
+}
+
+fn read_list_template(text: Str) -> InOrder fails DefinitionError {
+  template = read_template(text)
+  if template.is_swapped { fail :bad_pattern(text, :list_out_of_order) }
+  template
 }
 
 fn read_template(text: Str) -> Template fails DefinitionError {

@@ -2,7 +2,10 @@
 
 import ./phrase { Template }
 
-pub data Joiner { two: Template, start: Template, middle: Template, end: Template }
+// Its {0} comes before its {1}, so that a list stays in order.
+pub type InOrder = Template where not it.is_swapped
+
+pub data Joiner { two: InOrder, start: InOrder, middle: InOrder, end: InOrder }
 
 // Each template joins one item, {0}, to all that follow it, {1}. Nesting them would copy the text
 // once for each item, so this writes what comes before each {1}, and then what comes after it.
@@ -14,14 +17,15 @@ pub fn Joiner.join(self, items: [Text]) -> Text {
   for at in 0..items.size - 1 {
     invariant text + @nested(items, at) + @closings(items, at) == @nested(items, 0)
 
-    text.add(opening(@template_at(at, items.size), items[at]))
+    template = @template_at(at, items.size)
+    text.add(template.before + items[at] + template.between)
   }
 
   text.add(last)
   for at in reverse 0..items.size - 1 {
     invariant text + @closings(items, at) == @nested(items, 0)
 
-    text.add(closing(@template_at(at, items.size), items[at]))
+    text.add(@template_at(at, items.size).after)
   }
 
   text
@@ -47,31 +51,17 @@ spec fn Joiner.nested(self, items: [[u8]], at: Int) -> [u8] {
   }
 
   (zero, one) = (items[at], @nested(items, at + 1))
-  if template.is_swapped {
-    template.before.bytes + one + template.between.bytes + zero + template.after.bytes
-  } else {
-    template.before.bytes + zero + template.between.bytes + one + template.after.bytes
-  }
+  template.before.bytes + zero + template.between.bytes + one + template.after.bytes
 }
 
 // What's left to write for the first few items, once those that follow them are written.
 spec fn Joiner.closings(self, items: [[u8]], count: Int) -> [u8] {
   if not 0 < count <= items.size { return "" }
-  template = @template_at(count - 1, items.size)
-  own = if template.is_swapped { template.between.bytes + items[count - 1] } else { "" }
-  own + template.after.bytes + @closings(items, count - 1)
+  @template_at(count - 1, items.size).after.bytes + @closings(items, count - 1)
 }
 
 fn Joiner.template_at(self, at: Size, count: Size) -> read Template {
   if count == 2 { return @two }
   if at == count - 2 { return @end }
   if at == 0 { @start } else { @middle }
-}
-
-fn opening(template: Template, item: Str) -> Text {
-  if template.is_swapped { template.before } else { template.before + item + template.between }
-}
-
-fn closing(template: Template, item: Str) -> Text {
-  if template.is_swapped { template.between + item + template.after } else { template.after }
 }

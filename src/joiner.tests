@@ -18,10 +18,7 @@ test "each template is used in its own place" {
   expect joined("a b c d e") == "start(a middle(b middle(c end(d e))))"
 }
 
-fn Template.around(self, zero: Str, one: Str) -> Text {
-  (first, second) = if @is_swapped { (one, zero) } else { (zero, one) }
-  "{@before}{first}{@between}{second}{@after}"
-}
+fn Template.around(self, zero: Str, one: Str) -> Text { "{@before}{zero}{@between}{one}{@after}" }
 
 test "any templates give what nesting them would" (joiner: Joiner, items: List<Text>) {
   if items.size < 3 {

@@ -19,6 +19,7 @@ pub type Problem =
   | cannot_share(Field)
   | nothing_shared
   | nothing_left
+  | list_out_of_order
 
 Problem is Shown {
   fn text(self) -> Text {
@@ -38,6 +39,7 @@ Problem is Shown {
       :cannot_share(field) => "it has the {field.name}, in which its dates may differ"
       :nothing_shared => "its skeleton has no field for it to share"
       :nothing_left => "its skeleton leaves no field for \{0}"
+      :list_out_of_order => "it has \{1} before \{0}, which would write a list out of order"
     }
   }
 }

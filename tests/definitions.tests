@@ -1,6 +1,6 @@
 import daterange { Definition, DefinitionError, Fields, ListTemplates, Locale, Names }
 import ../demo/locales
-import ./helpers { day, names, with_patterns, with_ranges }
+import ./helpers { dates, day, names, with_patterns, with_ranges }
 
 test "a pattern must have exactly its skeleton's fields" {
   expect with_patterns([("yMd", "M/d")]) fails :bad_pattern("yMd: M/d", :missing(:year))
@@ -50,6 +50,33 @@ test "each list template is checked like any other template" {
 
   expect Locale.new(Definition { ..locales.english(), list_templates }) fails error
     and error == :bad_pattern(bad, :bad_placeholders)
+}
+
+test "a list template with its second item first is refused" {
+  english = locales.english()
+  good = english.list_templates else panic("English has them")
+  (bad, list_templates) = each(
+    (`{1} and {0}`, ListTemplates { ..good, two: `{1} and {0}` }),
+    (`{1}, {0}`, ListTemplates { ..good, start: `{1}, {0}` }),
+    (`{1}, {0}`, ListTemplates { ..good, middle: `{1}, {0}` }),
+    (`{1}, {0}`, ListTemplates { ..good, end: `{1}, {0}` }),
+  )
+
+  expect Locale.new(Definition { ..english, list_templates }) fails error
+    and error == :bad_pattern(bad, :list_out_of_order)
+
+  expect "{DefinitionError.bad_pattern(bad, :list_out_of_order)}"
+    == "can't use the pattern {bad}: it has \{1} before \{0}, which would write a list out of order"
+}
+
+test "other templates may have their second part first" {
+  english = locales.english()
+  expect english.date_and_time == `{1}, {0}` and english.appends == [(:weekday, `{1}, {0}`)]
+  _ = Locale.new(english)
+
+  backward = Locale.new(Definition { ..english, range_fallback: `to {1} from {0}` })
+  expect backward.list(dates("05-05 03-30/04-02"), Fields { month: :long, day: :numeric })
+    == "to April 2 from March 30 and May 5"
 }
 
 test "a template's apostrophes aren't silently lost" {

@@ -25,13 +25,13 @@ test "each of a definition's templates is used in its own place" {
     two: `{0} 'or' {1}`,
     start: `either {0}: {1}.`,
     middle: `{0}; {1}`,
-    end: `({1} after {0})`,
+    end: `({0} before {1})`,
   }
 
   locale = Locale.new(Definition { ..locales.english(), list_templates })
   expect locale.list(dates("03-01 03-03"), Fields { day: :numeric }) == "1 or 3"
   expect locale.list(dates("03-01 03-03 03-05 03-07"), Fields { day: :numeric })
-    == "either 1: 3; (7 after 5)."
+    == "either 1: 3; (5 before 7)."
 }
 
 test "a single run is written as its range is, and needs no templates" {
