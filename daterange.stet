@@ -192,38 +192,15 @@ pub fn Locale.date_time_range(
   wanted: Fields,
   today: Date? = none,
 ) -> Text fails FormatError {
-  // The text is just the phrase that was chosen, so the claims of `phrase_for` hold of it.
-  claim if refusal(start, end, wanted, has_times: true) is some(error) {
-    fails error
-  } else if @phrase_for(Ends { start, end }, wanted, today) returns phrase {
-    succeeds and result == phrase_text(@words, phrase, start, end)
-  } else if @phrase_for(Ends { start, end }, wanted, today: none) returns with_year {
-    succeeds and result == phrase_text(@words, with_year, start, end)
-  } else {
-    fails :no_pattern(field)
-      and @phrase_for(Ends { start, end }, wanted, today: none) fails :no_pattern(field)
-  }
-
-  // A reader finds each field that was asked for, as it is at each end, apart from today's year.
-  claim if succeeds {
-    every field: Field {
-      if is_asked(wanted, @hour_cycle, field)
-          and not (field == :year and are_in_this_year(start, end, today)) {
-        states(@words, result, field, start) and states(@words, result, field, end)
-      }
+  ends = Ends { start, end }
+  if ends.can_omit_minute(wanted) {
+    return @write(start, end, Fields { ..wanted, minute: none }, today) catch :no_pattern(_) {
+      // The locale may have the hour only with the minute.
+      @write(start, end, wanted, today)
     }
   }
 
-  ends = Ends { start, end }
-  phrase = @phrase_for(ends, wanted, today) catch :no_pattern(field) {
-    if today is none { fail :no_pattern(field) }
-
-    // The locale may have these fields only with the year.
-    @phrase_for(ends, wanted, today: none)
-  }
-
-  proof spelling.states_what_it_writes(@words, phrase, start, end)
-  @words.fill(phrase, start, end)
+  @write(start, end, wanted, today)
 }
 
 // Writes ranges of dates as one phrase, such as "March 3–5, 10, and 12, 2027". They may come in any
@@ -326,6 +303,43 @@ spec fn list_refusal(ranges: [DateRange], wanted: Fields) -> FormatError? {
   if every field: Field { not is_asked(wanted, :h24, field) } { return :no_fields }
   if ranges.size == 0 { return :empty_list }
   if any range in ranges { range.start > range.end } { :ends_before_start } else { none }
+}
+
+// Writes each field that's wanted, even a zero minute. Only today's year may be left out.
+fn Locale.write(self, start: LocalTime, end: LocalTime, wanted: Fields, today: Date?) -> Text
+    fails FormatError {
+  // The text is just the phrase that was chosen, so the claims of `phrase_for` hold of it.
+  claim if refusal(start, end, wanted, has_times: true) is some(error) {
+    fails error
+  } else if @phrase_for(Ends { start, end }, wanted, today) returns phrase {
+    succeeds and result == phrase_text(@words, phrase, start, end)
+  } else if @phrase_for(Ends { start, end }, wanted, today: none) returns with_year {
+    succeeds and result == phrase_text(@words, with_year, start, end)
+  } else {
+    fails :no_pattern(field)
+      and @phrase_for(Ends { start, end }, wanted, today: none) fails :no_pattern(field)
+  }
+
+  // A reader finds each field that was asked for, as it is at each end, apart from today's year.
+  claim if succeeds {
+    every field: Field {
+      if is_asked(wanted, @hour_cycle, field)
+          and not (field == :year and are_in_this_year(start, end, today)) {
+        states(@words, result, field, start) and states(@words, result, field, end)
+      }
+    }
+  }
+
+  ends = Ends { start, end }
+  phrase = @phrase_for(ends, wanted, today) catch :no_pattern(field) {
+    if today is none { fail :no_pattern(field) }
+
+    // The locale may have these fields only with the year.
+    @phrase_for(ends, wanted, today: none)
+  }
+
+  proof spelling.states_what_it_writes(@words, phrase, start, end)
+  @words.fill(phrase, start, end)
 }
 
 // Makes every decision about what's written, and for which end.

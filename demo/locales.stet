@@ -133,6 +133,7 @@ pub fn japanese() -> Definition {
       ("MMMEd", "M月d日(E)"),
       ("d", "d日"),
       ("hm", "aK:mm"),
+      ("H", "H時"),
       ("Hm", "H:mm"),
     ],
     ranges: [

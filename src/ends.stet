@@ -2,7 +2,7 @@
 
 import time { Date, TimeOfDay }
 import zone { LocalTime }
-import ./fields { Field, HourCycle, Skeleton, Unit }
+import ./fields { Field, Fields, HourCycle, Skeleton, Unit }
 import ./rules { first_differ_in }
 
 pub data Ends { start: LocalTime, end: LocalTime }
@@ -38,6 +38,16 @@ pub fn Ends.without_this_year(self, wanted: Skeleton, today: Date?) -> Skeleton 
   var rest = wanted
   rest.set(:year, none)
   if rest.is_empty() { wanted } else { rest }
+}
+
+// A second that's wanted has to be written, and would be misread without its minute.
+pub fn Ends.can_omit_minute(self, wanted: Fields) -> Bool {
+  wanted.omit_zero_minute
+    and wanted.hour is not none
+    and wanted.minute is not none
+    and wanted.second is none
+    and @start.time.minute == 0
+    and @end.time.minute == 0
 }
 
 // Adds what a reader needs to tell the ends apart, which is every field from the largest that

@@ -41,6 +41,8 @@ pub data Fields {
   second: NumberWidth? = none,
   // If this is none, the locale decides. Hours on a 12-hour clock always come with AM or PM.
   hour_cycle: HourCycle? = none,
+  // Writes "7–9 PM" for "7:00–9:00 PM", if the minute is zero at both ends and no second is wanted.
+  omit_zero_minute: Bool = false,
 }
 
 // A set of fields with their widths, in no order. It has `am_pm` if its hour is on a 12-hour clock.

@@ -1,0 +1,107 @@
+// Checks the choice to leave out a minute that's zero at both ends.
+
+import daterange { Fields, Locale }
+import ./helpers { at, dates, day, english, german, japanese, with_patterns }
+
+const clock_time = Fields { hour: :numeric, minute: :numeric, omit_zero_minute: true }
+const day_and_time = Fields { ..clock_time, month: :long, day: :numeric }
+const date_and_time = Fields { ..day_and_time, year: :numeric }
+
+// Takes two times of March 3, 2027.
+fn between(start: Str, end: Str, wanted: Fields = clock_time, locale: Locale = english()) -> Text {
+  locale.date_time_range(at("2027-03-03 {start}"), at("2027-03-03 {end}"), wanted)
+}
+
+test "whole hours are written without their minutes, but only by choice" {
+  seven = at("2027-03-03 19:00:00")
+  expect between("19:00:00", "21:00:00") == "7–9 PM"
+  expect english().date_time(seven, clock_time) == "7 PM"
+
+  usual = Fields { hour: :numeric, minute: :numeric }
+  expect between("19:00:00", "21:00:00", usual) == "7:00–9:00 PM"
+  expect english().date_time(seven, usual) == "7:00 PM"
+}
+
+test "both ends keep their minutes if either has one" {
+  expect between("19:00:00", "21:30:00") == "7:00–9:30 PM"
+  expect between("19:30:00", "21:00:00") == "7:30–9:00 PM"
+  expect between("19:00:00", "19:45:00") == "7:00–7:45 PM"
+  expect between("19:30:00", "21:30:00") == "7:30–9:30 PM"
+  expect english().date_time(at("2027-03-03 19:01:00"), clock_time) == "7:01 PM"
+}
+
+test "the date, the clock and today work as usual" {
+  expect between("10:00:00", "14:00:00", day_and_time) == "March 3, 10 AM – 2 PM"
+  expect between("19:00:00", "21:00:00", Fields { ..clock_time, hour_cycle: :h24 }) == "19 – 21"
+
+  (start, end) = (at("2027-03-03 19:00:00"), at("2027-03-05 21:00:00"))
+  expect english().date_time_range(start, end, date_and_time)
+    == "March 3, 2027, 7 PM – March 5, 2027, 9 PM"
+
+  expect english().date_time_range(start, end, date_and_time, day("2027-01-07"))
+    == "March 3, 7 PM – March 5, 9 PM"
+
+  expect english().date_time_range(at("2027-03-03 22:00:00"), at("2027-03-04 01:00:00"), clock_time)
+    == "Mar 3, 10 PM – Mar 4, 1 AM"
+}
+
+test "each locale writes whole hours by its own patterns" {
+  expect between("19:00:00", "21:00:00", day_and_time, german()) == "3. März, 19–21 Uhr"
+  expect between("19:00:00", "21:00:00", day_and_time, japanese()) == "3月3日 19時～21時"
+  expect between("19:00:00", "21:30:00", day_and_time, german()) == "3. März, 19:00–21:30 Uhr"
+  expect between("19:00:00", "21:30:00", day_and_time, japanese()) == "3月3日 19:00～21:30"
+}
+
+test "the choice only matters if both the hour and the minute are wanted" {
+  hour = Fields { hour: :numeric, omit_zero_minute: each(true, false) }
+  expect between("19:30:00", "21:45:00", hour) == "7–9 PM"
+
+  days = Fields { month: :long, day: :numeric, omit_zero_minute: true }
+  expect english().range(day("2027-03-03"), day("2027-03-05"), days) == "March 3–5"
+  expect english().list(dates("03-03 03-10"), days) == "March 3 and 10"
+
+  // The second range adds its hour, which wasn't wanted.
+  minute = Fields { ..clock_time, hour: none }
+  expect between("19:00:00", "19:00:00", minute) == "0"
+  expect between("19:00:00", "21:00:00", minute) == "7:00–9:00 PM"
+}
+
+test "a second that's wanted is written, and so is its minute" {
+  wanted = Fields { ..clock_time, second: :numeric }
+  expect between("19:00:00", "21:00:00", wanted) == "7:00:00 PM – 9:00:00 PM"
+  expect between("19:00:10", "19:00:50", wanted) == "7:00:10 PM – 7:00:50 PM"
+}
+
+test "a second that isn't wanted makes no difference" {
+  expect between("19:00:10", "21:00:50") == "7–9 PM"
+  expect between("19:00:10", "19:00:50") == "7 PM"
+}
+
+test "the minute is kept if the locale can't write the hour without it" {
+  on_12_hours = Fields { ..clock_time, hour_cycle: :h12 }
+  expect between("19:00:00", "21:00:00", on_12_hours, japanese()) == "午後7:00～9:00"
+
+  locale = with_patterns([("MMMdhm", "MMM d, h:mm a"), ("yMMMdhm", "MMM d, y, h:mm a")])
+  expect locale.date_time(at("2027-03-03 19:00:00"), date_and_time, day("2027-01-07"))
+    == "March 3, 7:00 PM"
+}
+
+test "today's year is kept if the hour can't be written without it" {
+  locale = with_patterns([("MMMdhm", "MMM d, h:mm a"), ("yMMMdh", "MMM d, y, h a")])
+  expect locale.date_time(at("2027-03-03 19:00:00"), date_and_time, day("2027-01-07"))
+    == "March 3, 2027, 7 PM"
+}
+
+test "whole hours need no pattern with the minute" {
+  expect between("19:00:00", "21:00:00", locale: with_patterns([("h", "h a")])) == "7 PM – 9 PM"
+}
+
+test "a call is refused as it would be without the choice" {
+  wanted = Fields { ..clock_time, omit_zero_minute: each(true, false) }
+  expect english().date(day("2027-03-03"), wanted) fails :needs_time
+  expect english().list(dates("03-03 03-10"), wanted) fails :needs_time
+  expect between("21:00:00", "19:00:00", wanted) fails :ends_before_start
+  expect between("19:00:50", "19:00:10", wanted) fails :ends_before_start
+  expect between("19:00:00", "21:00:00", wanted, with_patterns([])) fails :no_pattern(:hour)
+  expect english().date(day("2027-03-03"), Fields { omit_zero_minute: true }) fails :no_fields
+}
