@@ -178,6 +178,35 @@ test "the rules hold for any locale" (
   expect_rules(locale, wanted, start, end, today?.when().date)
 }
 
+test "in any locale, just a zero minute is left out, and the rest follows the rules" (
+  singles: List<Shape>,
+  ranges: List<Shape>,
+  shape: Shape,
+  a: Choice,
+  b: Choice,
+  today_choice: Choice?,
+) {
+  locale = labeled_locale(singles, ranges)
+  today = today_choice?.when().date
+  for bits in 0..32 {
+    [hour, minute, second, a_minute, b_minute] = flags(bits)[..5] else panic("five flags")
+    (start, end) = in_order(Choice { ..a, minute: a_minute }, Choice { ..b, minute: b_minute })
+    var asked = shape
+    asked.has[Int(Label.hour)] = hour
+    asked.has[Int(Label.minute)] = minute
+    asked.has[Int(Label.second)] = second
+    if asked.labels().is_empty() { continue }
+
+    var written = copy asked
+    if hour and not (second or a_minute or b_minute) { written.has[Int(Label.minute)] = false }
+    chosen = Fields { ..asked.fields(), omit_zero_minute: true }
+    expect locale.date_time_range(start, end, chosen, today)
+      == locale.date_time_range(start, end, written.fields(), today)
+
+    expect_rules(locale, written, start, end, today)
+  }
+}
+
 fn choice_from(bits: Int) -> Choice {
   [year, month, day, is_pm, hour, minute, second] = flags(bits)[..7] else panic("seven flags")
   Choice { year, month, day, is_pm, hour, minute, second }

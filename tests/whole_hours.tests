@@ -1,7 +1,7 @@
 // Checks the choice to leave out a minute that's zero at both ends.
 
 import daterange { Fields, Locale }
-import ./helpers { at, dates, day, english, german, japanese, with_patterns }
+import ./helpers { at, dates, day, english, german, japanese, subset, with_patterns }
 
 const clock_time = Fields { hour: :numeric, minute: :numeric, omit_zero_minute: true }
 const day_and_time = Fields { ..clock_time, month: :long, day: :numeric }
@@ -104,4 +104,33 @@ test "a call is refused as it would be without the choice" {
   expect between("19:00:50", "19:00:10", wanted) fails :ends_before_start
   expect between("19:00:00", "21:00:00", wanted, with_patterns([])) fails :no_pattern(:hour)
   expect english().date(day("2027-03-03"), Fields { omit_zero_minute: true }) fails :no_fields
+}
+
+const few_patterns: List<(Text, Text)> = [
+  ("h", "h a"),
+  ("hm", "h:mm a"),
+  ("MMMd", "MMM d"),
+  ("yMMMd", "MMM d, y"),
+  ("MMMdh", "MMM d h a"),
+  ("MMMdhm", "MMM d h:mm a"),
+  ("yMMMdh", "MMM d y h a"),
+  ("yMMMdhm", "MMM d y h:mm a"),
+]
+
+test "however few its patterns, a locale writes the hour if it can, and else what it did before" {
+  wanted = each(clock_time, day_and_time, date_and_time)
+  today = each(none, day("2027-01-07"))
+  start = at("2027-03-03 19:00:00")
+  end = each(start, at("2027-03-03 21:00:00"), at("2027-03-05 21:00:00"))
+  for bits in 0..256 {
+    locale = with_patterns(subset(few_patterns, bits))
+    outcomes = [
+      wanted,
+      Fields { ..wanted, minute: none },
+      Fields { ..wanted, omit_zero_minute: false },
+    ].map(fields => locale.date_time_range(start, end, fields, today) catch error { "no: {error}" })
+
+    [chosen, to_the_hour, usual] = outcomes else panic("three outcomes")
+    expect chosen == if to_the_hour.starts_with("no:") { usual } else { to_the_hour }
+  }
 }
