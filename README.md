@@ -71,7 +71,7 @@ today's. Each can fail with `:no_fields`, `:needs_time` (a time was asked of a `
 
 In `Fields`, the `year`, `day`, `hour`, `minute` and `second` are `:numeric` or `:two_digit`, the
 `weekday` is `:narrow`, `:short` or `:long`, and the `month` is any of those. `hour_cycle` overrides
-the locale's clock.
+the locale's clock, and `omit_zero_minute` leaves out ":00" (see "Whole hours").
 
 A range adds what it takes to tell its ends apart. With only the month and day wanted, a year-long
 one is "March 3, 2026 – March 3, 2027". So give a locale patterns or an append for the year, even
@@ -80,6 +80,23 @@ if you never ask for it.
 Passing `today` never costs the answer. If the locale can't write a call without the year, it gives
 just what it would without `today`, be that a text or a refusal. So to have the year left out, give
 a locale patterns without it too, such as "MMMd" beside "yMMMd".
+
+## Whole hours
+Set `omit_zero_minute: true` in `Fields` to get the minute only where it's needed. It's off unless
+you set it, and only matters if both the hour and the minute are wanted.
+
+| Times | Off | On |
+|-|-|-|
+| 19:00 | 7:00 PM | 7 PM |
+| 19:00 to 21:00 | 7:00–9:00 PM | 7–9 PM |
+| 19:00 to 21:30 | 7:00–9:30 PM | 7:00–9:30 PM |
+
+If the minute is zero at both ends, the text is what you'd get by not asking for the minute.
+Otherwise both ends keep theirs. They also keep it if the second is wanted, or if the locale can't
+write the hour without it, so the choice never costs a field or the answer.
+
+So give a locale patterns for "h" and "H" beside "hm" and "Hm". Without one for "h", a 12-hour time
+keeps its ":00". Without one for "H", a 24-hour time is a bare number, such as "19".
 
 ## Lists
 `list` sorts its ranges, and merges those that overlap or are adjacent in the smallest field wanted:

@@ -6,7 +6,7 @@ import zone { LocalTime }
 import ./locales
 
 const days = Fields { year: :numeric, month: :long, day: :numeric }
-const days_and_times = Fields { ..days, hour: :numeric, minute: :numeric }
+const days_and_times = Fields { ..days, hour: :numeric, minute: :numeric, omit_zero_minute: true }
 
 fn main() {
   today = Date { year: 2027, month: 1, day: 6 }
@@ -23,12 +23,19 @@ fn print_events(locale: Locale, today: Date) {
   next_spring = Date { year: 2028, month: 3, day: 5 }
   Console.print("Exhibition: {locale.range(opening, next_spring, days, today)}")
 
-  start = LocalTime { date: opening, time: TimeOfDay { hour: 19, minute: 0, second: 0, ms: 0 } }
-  end = LocalTime { date: opening, time: TimeOfDay { hour: 21, minute: 30, second: 0, ms: 0 } }
-  Console.print("Concert: {locale.date_time_range(start, end, days_and_times, today)}")
+  start = at(opening, 19, 0)
+  concert_end = at(opening, 21, 30)
+  Console.print("Concert: {locale.date_time_range(start, concert_end, days_and_times, today)}")
+
+  lecture_end = at(opening, 21, 0)
+  Console.print("Lecture: {locale.date_time_range(start, lecture_end, days_and_times, today)}")
 
   performances = [in_march(3, 5), in_march(10, 10), in_march(12, 12)]
   Console.print("Play: {locale.list(performances, days, today)}")
+}
+
+fn at(date: Date, hour: time.Hour, minute: time.MinuteOrSecond) -> LocalTime {
+  LocalTime { date, time: TimeOfDay { hour, minute, second: 0, ms: 0 } }
 }
 
 fn in_march(first: time.Day, last: time.Day) -> DateRange {
