@@ -171,9 +171,13 @@ one date or one range.
 **Which fields are written**
 - A field is shared only when it and every larger field agree at both ends.
 - Ends that agree down to the smallest field wanted are one date, with no field added.
-- If the call succeeds, every field that was asked for is written. The one exception is the year,
-  which is left out only when both ends are in today's and something else was asked for. Then it
-  always is, if the locale has patterns for the rest (see "When a call is refused").
+- If the call succeeds, every field that was asked for is written, with two exceptions. The year is
+  left out only when both ends are in today's and something else was asked for. Then it always is,
+  if the locale has patterns for the rest (see "When a call is refused").
+- The minute is left out only with `omit_zero_minute`, when it's zero at both ends, the hour is
+  wanted and the second isn't. The text is then just that of the same call without the minute, and
+  the other rules here are about that call. If that would be refused, the minute is kept.
+- For any other times or fields, that choice changes nothing.
 - From the largest field that differs down to the smallest that's wanted, the year, month, day,
   hour, minute and second are written for both ends. The one exception is that a weekday stands for
   its date if no other part of the date is to be shown, and the ends are under a week apart.
@@ -200,6 +204,7 @@ one date or one range.
   is enough. So is an append for each field, with a pattern for "h" if the clock has 12 hours.
 - A call that's refused with `today` gets the same refusal without it. One that can't be written
   without the year gives just what it would without `today`.
+- A call that's refused with `omit_zero_minute` gets the same refusal without it.
 - No call panics, and nor does `Locale.new`.
 
 **The text**

@@ -15,8 +15,8 @@ import ./src/look_alikes { LookAlikes }
 import ./src/pattern { Frame, Pattern, RangePattern }
 import ./src/phrase { Phrase, Template }
 import ./src/rules {
-  agree_down_to, are_in_this_year, first_differ_in, is_asked, is_kept, is_needed, midnight, rank,
-  weekday_is_enough, width_of,
+  agree_down_to, are_in_this_year, first_differ_in, is_asked, is_kept, is_minute_spare, is_needed,
+  is_to_the_hour, midnight, rank, weekday_is_enough, width_of,
 }
 import ./src/runs { ends_of, merge }
 import ./src/spelling { long_names_differ, names_differ, phrase_text, states }
@@ -192,6 +192,40 @@ pub fn Locale.date_time_range(
   wanted: Fields,
   today: Date? = none,
 ) -> Text fails FormatError {
+  // The text is just what `write` gives, so its claims hold. It's asked for no minute if the times
+  // are on the hour and the locale can write that, and otherwise for all that was wanted.
+  spec without_minute = Fields { ..wanted, minute: none }
+  claim if refusal(start, end, wanted, has_times: true) is some(error) {
+    fails error
+  } else if is_to_the_hour(start, end, wanted)
+      and @write(start, end, without_minute, today) returns to_the_hour {
+    succeeds and result == to_the_hour
+  } else if @write(start, end, wanted, today) returns text {
+    succeeds and result == text
+  } else {
+    fails :no_pattern(_)
+  }
+
+  // It's only refused once both have been, and then as it is for all that was wanted.
+  claim if fails error {
+    @write_error(start, end, wanted, today) == error
+      and if is_to_the_hour(start, end, wanted) {
+        @write_error(start, end, without_minute, today) is not none
+      }
+  }
+
+  // A reader finds each field that was asked for, as it is at each end, apart from today's year
+  // and a zero minute that the caller chose to do without.
+  claim if succeeds {
+    every field: Field {
+      if is_asked(wanted, @hour_cycle, field)
+          and not (field == :year and are_in_this_year(start, end, today))
+          and not (field == :minute and is_minute_spare(start, end, wanted)) {
+        states(@words, result, field, start) and states(@words, result, field, end)
+      }
+    }
+  }
+
   ends = Ends { start, end }
   if ends.can_omit_minute(wanted) {
     return @write(start, end, Fields { ..wanted, minute: none }, today) catch :no_pattern(_) {
@@ -273,6 +307,37 @@ pub proof fn today_never_costs_the_answer(
   claim if locale.date(start.date, wanted, today) fails error {
     locale.date(start.date, wanted) fails error
   }
+
+  today_never_stops_write(locale, start, end, wanted, today)
+  today_never_stops_write(locale, start, end, Fields { ..wanted, minute: none }, today)
+  today_never_stops_write(locale, start, start, wanted, today)
+  today_never_stops_write(locale, start, start, Fields { ..wanted, minute: none }, today)
+  today_never_stops_write(locale, midnight(start.date), midnight(end.date), wanted, today)
+  today_never_stops_write(locale, midnight(start.date), midnight(start.date), wanted, today)
+}
+
+proof fn today_never_stops_write(
+  locale: Locale,
+  start: LocalTime,
+  end: LocalTime,
+  wanted: Fields,
+  today: Date,
+) {
+  claim if locale.write_error(start, end, wanted, today) is some(error) {
+    locale.write_error(start, end, wanted, today: none) == error
+  }
+}
+
+// Why `write` refuses a call, if it does. Unlike `fails` in a claim, this also says that it ends.
+spec fn Locale.write_error(
+  self,
+  start: LocalTime,
+  end: LocalTime,
+  wanted: Fields,
+  today: Date?,
+) -> FormatError? {
+  if @write(start, end, wanted, today) fails error { return error }
+  none
 }
 
 pub proof fn today_never_costs_the_list(
@@ -283,6 +348,26 @@ pub proof fn today_never_costs_the_list(
 ) {
   claim if locale.list(ranges, wanted, today) fails error {
     locale.list(ranges, wanted) fails error
+  }
+}
+
+// Leaving out the minute is a nicety too. A call that's refused is refused just the same without
+// that choice. And unless the times are on the hour, the choice changes nothing.
+pub proof fn whole_hours_change_nothing_else(
+  locale: Locale,
+  start: LocalTime,
+  end: LocalTime,
+  wanted: Fields,
+  today: Date?,
+) {
+  spec usual = Fields { ..wanted, omit_zero_minute: false }
+  claim if locale.date_time_range(start, end, wanted, today) fails error {
+    locale.date_time_range(start, end, usual, today) fails error
+  }
+
+  claim if not is_to_the_hour(start, end, wanted)
+      and locale.date_time_range(start, end, wanted, today) returns text {
+    locale.date_time_range(start, end, usual, today) returns same and same == text
   }
 }
 

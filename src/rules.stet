@@ -48,6 +48,19 @@ pub spec fn are_in_this_year(a: LocalTime, b: LocalTime, today: Date?) -> Bool {
   today is some(date) and a.date.year == date.year and b.date.year == date.year
 }
 
+// Whether the caller chose to do without a zero minute, and it's zero at both ends.
+pub spec fn is_minute_spare(a: LocalTime, b: LocalTime, wanted: Fields) -> Bool {
+  wanted.omit_zero_minute and a.time.minute == 0 and b.time.minute == 0
+}
+
+// Whether such a minute was asked for with an hour, and no second needs it.
+pub spec fn is_to_the_hour(a: LocalTime, b: LocalTime, wanted: Fields) -> Bool {
+  is_minute_spare(a, b, wanted)
+    and is_asked(wanted, :h24, :hour)
+    and is_asked(wanted, :h24, :minute)
+    and not is_asked(wanted, :h24, :second)
+}
+
 // Whether a weekday is the only part of the date that's wanted, and the ends are within a week.
 pub spec fn weekday_is_enough(a: LocalTime, b: LocalTime, wanted: Fields, today: Date?) -> Bool {
   wanted.weekday is not none
