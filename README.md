@@ -234,6 +234,8 @@ one date or one range.
 - The search for a frame finds one that fits if there is one, and one with the nearest widths.
 - The text is just the runs and the frames, each filled from its own dates, and joined by the
   locale's four templates, each in its place.
+- Joining keeps the runs and the frames in order in the text, in every locale. A definition isn't
+  accepted if one of its list templates is read as having `{1}` before `{0}`.
 - The refusals come in the order given above, each exactly when it applies, except that
   `:no_pattern` is only proved not to come for several runs if the locale can write one date with
   their fields. A list that can't be written without the year gives what it would without `today`.
@@ -241,9 +243,8 @@ one date or one range.
 
 ## What's only tested
 - Reading patterns, skeletons, frames and templates. The proofs start from what was read, and show
-  that a locale keeps each pattern, each frame and each field's append. They don't show that
-  `Locale.new` accepts a good definition, or which error a bad one gets, or that it keeps the four
-  list templates apart.
+  that a locale keeps each pattern, each frame, each list template and each field's append. They
+  don't show that `Locale.new` accepts a good definition, or which error a bad one gets.
 - Which pattern is closest for one date, and that the first wins a tie. Generated locales compare
   the choice for a date with a plain ranking.
 - That a range pattern with the other kind of month is used if none fits, and only where one date

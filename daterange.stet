@@ -130,6 +130,15 @@ pub fn Locale.new(definition: Definition) -> Locale fails DefinitionError {
 
   claim if succeeds { has_patterns_of(result.catalog, definition) }
 
+  // Each list template is kept in its own place, and none has {1} before {0}.
+  claim if succeeds and definition.list_templates is some(templates) {
+    result.joiner is some(joiner)
+      and is_read_from(joiner.two, templates.two)
+      and is_read_from(joiner.start, templates.start)
+      and is_read_from(joiner.middle, templates.middle)
+      and is_read_from(joiner.end, templates.end)
+  }
+
   catalog = read_catalog(definition)
   Locale {
     words: read_words(definition, uses_am_pm: catalog.uses_am_pm()),
@@ -715,6 +724,10 @@ spec fn has_patterns_of(catalog: Catalog, definition: Definition) -> Bool {
       Frame.read(entry.0, entry.1, entry.2) returns frame and catalog.frames[at] == frame
     })
     and every at, entry in definition.appends { catalog.appends[at].0 == entry.0 }
+}
+
+spec fn is_read_from(template: InOrder, text: Str) -> Bool {
+  syntax.read_template(text) returns as_read and as_read == template
 }
 
 fn read_joiner(templates: ListTemplates) -> Joiner fails DefinitionError {

@@ -11,6 +11,7 @@ pub data Joiner { two: InOrder, start: InOrder, middle: InOrder, end: InOrder }
 // once for each item, so this writes what comes before each {1}, and then what comes after it.
 pub fn Joiner.join(self, items: [Text]) -> Text {
   claim result == @joined(items)
+  claim has_in_order(result, items) by { keeps_order(self, items, 0) }
 
   var text = ""
   last = items.last() else return text
@@ -52,6 +53,65 @@ spec fn Joiner.nested(self, items: [[u8]], at: Int) -> [u8] {
 
   (zero, one) = (items[at], @nested(items, at + 1))
   template.before.bytes + zero + template.between.bytes + one + template.after.bytes
+}
+
+// Whether a reader comes to each of the items in turn, with no two overlapping.
+spec fn has_in_order(text: [u8], items: [[u8]]) -> Bool {
+  decreases items.size
+
+  first = items.first() else return true
+  any at in 0..=text.size {
+    appears_at(text, first, at) and has_in_order(text[at + first.size..], items[1..])
+  }
+}
+
+proof fn keeps_order(joiner: Joiner, items: [[u8]], at: Int) {
+  require 0 <= at <= items.size
+  decreases items.size - at
+
+  claim has_in_order(joiner.nested(items, at), items[at..])
+
+  if at == items.size { return }
+  if at == items.size - 1 {
+    prove appears_at(items[at], items[at], 0)
+    return
+  }
+
+  keeps_order(joiner, items, at + 1)
+  spec template = joiner.template_at(at, items.size)
+  spec rest = template.between.bytes + joiner.nested(items, at + 1) + template.after.bytes
+  stays_in_order(
+    template.between.bytes,
+    joiner.nested(items, at + 1),
+    template.after.bytes,
+    items[at + 1..],
+  )
+  spec text = joiner.nested(items, at)
+  prove text == template.before.bytes + items[at] + rest
+  prove appears_at(text, items[at], template.before.size)
+  prove text[template.before.size + items[at].size..] == rest
+  prove items[at..][1..] == items[at + 1..]
+}
+
+proof fn stays_in_order(before: [u8], text: [u8], after: [u8], items: [[u8]]) {
+  require has_in_order(text, items)
+  decreases items.size
+
+  claim has_in_order(before + text + after, items)
+
+  first = items.first() else return
+  spec whole = before + text + after
+  prove every at in 0..=text.size {
+    if appears_at(text, first, at) and has_in_order(text[at + first.size..], items[1..]) {
+      appears_at(whole, first, before.size + at)
+        and has_in_order(whole[before.size + at + first.size..], items[1..])
+    }
+  } by {
+    if appears_at(text, first, at) and has_in_order(text[at + first.size..], items[1..]) {
+      stays_in_order([], text[at + first.size..], after, items[1..])
+      prove whole[before.size + at + first.size..] == [] + text[at + first.size..] + after
+    }
+  }
 }
 
 // What's left to write for the first few items, once those that follow them are written.
