@@ -317,6 +317,7 @@ pub proof fn today_never_costs_the_answer(
     locale.date(start.date, wanted) fails error
   }
 
+  // Each call comes down to `write`, which is tried without the minute too if there are times.
   today_never_stops_write(locale, start, end, wanted, today)
   today_never_stops_write(locale, start, end, Fields { ..wanted, minute: none }, today)
   today_never_stops_write(locale, start, start, wanted, today)

@@ -71,26 +71,16 @@ proof fn keeps_order(joiner: Joiner, items: [[u8]], at: Int) {
 
   claim has_in_order(joiner.nested(items, at), items[at..])
 
-  if at == items.size { return }
-  if at == items.size - 1 {
-    prove appears_at(items[at], items[at], 0)
-    return
-  }
+  if at >= items.size - 1 { return }
 
   keeps_order(joiner, items, at + 1)
   spec template = joiner.template_at(at, items.size)
-  spec rest = template.between.bytes + joiner.nested(items, at + 1) + template.after.bytes
   stays_in_order(
     template.between.bytes,
     joiner.nested(items, at + 1),
     template.after.bytes,
     items[at + 1..],
   )
-  spec text = joiner.nested(items, at)
-  prove text == template.before.bytes + items[at] + rest
-  prove appears_at(text, items[at], template.before.size)
-  prove text[template.before.size + items[at].size..] == rest
-  prove items[at..][1..] == items[at + 1..]
 }
 
 proof fn stays_in_order(before: [u8], text: [u8], after: [u8], items: [[u8]]) {
@@ -109,7 +99,6 @@ proof fn stays_in_order(before: [u8], text: [u8], after: [u8], items: [[u8]]) {
   } by {
     if appears_at(text, first, at) and has_in_order(text[at + first.size..], items[1..]) {
       stays_in_order([], text[at + first.size..], after, items[1..])
-      prove whole[before.size + at + first.size..] == [] + text[at + first.size..] + after
     }
   }
 }
