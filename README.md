@@ -166,40 +166,46 @@ Other templates may have `{1}` first.
 
 ## What's proved
 These hold for every locale and request. All but the last group are about the four calls that write
-one date or one range.
+one date or one range. They go by a locale's patterns as they were read, and reading is only tested.
+
+Where a rule says that a field is "stated once", what's proved is that it isn't repeated for a
+range's end, or by a run inside a frame. That no part of a text is doubled in some other way is only
+tested.
 
 **Which fields are written**
 - A field is shared only when it and every larger field agree at both ends.
 - Ends that agree down to the smallest field wanted are one date, with no field added.
-- If the call succeeds, every field that was asked for is written, with two exceptions. The year is
-  left out only when both ends are in today's and something else was asked for. Then it always is,
-  if the locale has patterns for the rest (see "When a call is refused").
+- If the call succeeds, every field that was asked for is written. Only the year and the minute can
+  be left out.
+- The year is left out only when both ends are in today's, and something else was asked for. It's
+  then always left out, if the locale has patterns for the rest.
 - The minute is left out only with `omit_zero_minute`, when it's zero at both ends, the hour is
-  wanted and the second isn't. The text is then just that of the same call without the minute, and
-  the other rules here are about that call. If that would be refused, the minute is kept.
-- For any other times or fields, that choice changes nothing.
+  wanted and the second isn't. You then get the text of the same call without the minute, and the
+  other rules here are about that call. If that call would be refused, the minute is kept.
+- For any other times or fields, `omit_zero_minute` changes nothing.
 - From the largest field that differs down to the smallest that's wanted, the year, month, day,
   hour, minute and second are written for both ends. The one exception is that a weekday stands for
   its date if no other part of the date is to be shown, and the ends are under a week apart.
 - Nothing else is added, apart from the month of an added day and the AM or PM of an added hour.
 
 **What's stated once**
-- A range pattern fits if it has just the fields to be written, with the month a name or a number as
-  wanted, and is for the ends' difference or a larger one. The search among those that fit finds
-  one for the smallest difference, and then with the nearest widths.
-- A field is stated once if a pattern that fits is meant for ends that agree in it, unless one such
-  pattern repeats it anyway.
-- If the ends are on one day and no pattern that fits is meant for one day, the date is stated once,
-  provided that the locale can write the date and the times apart. The times then share what their
-  own range patterns allow.
+
+A range pattern *fits* if it has just the fields to be written, with the month a name or a number as
+wanted, and is for the ends' difference or a larger one.
+- Of those that fit, the search finds one for the smallest difference, and then the nearest widths.
+- A field is stated once if a pattern that fits is meant for ends that agree in it, as one by day is
+  for the month. The exception is a locale in which such a pattern repeats the field anyway.
+- Ends on one day have their date stated once, if the locale can write the date and the times apart.
+  The times then share what their own range patterns allow. But if a pattern that fits is meant for
+  one day, that pattern decides.
 - A year or a month that's written by an append is stated once exactly when it and every larger
   field agree at both ends.
 
 **When a call is refused**
-- It fails with `:needs_time` exactly when a time is asked of `date` or `range`. Otherwise it fails
-  with `:no_fields` exactly when nothing is asked for, and otherwise with `:ends_before_start`
-  exactly when the ends are out of order. The only other failure is `:no_pattern`.
-- Apart from those three, it succeeds if a range pattern fits, or if patterns and appends cover the
+- It fails with the first of these that applies: `:needs_time` if a time is asked of `date` or
+  `range`, `:no_fields` if nothing is asked for, and `:ends_before_start` if the ends are out of
+  order. Any other call can only fail with `:no_pattern`.
+- It doesn't fail with `:no_pattern` if a range pattern fits, or if patterns and appends cover the
   fields to be written, either together or as a date and a time. One pattern with just those fields
   is enough. So is an append for each field, with a pattern for "h" if the clock has 12 hours.
 - A call that's refused with `today` gets the same refusal without it. One that can't be written
@@ -211,9 +217,9 @@ one date or one range.
 - Each symbol is filled from its own field and its own end, in the names and digits that the
   definition supplied, and the text is just those and the literal text that was put around them.
 - A year has two digits only if that was asked for, and the ends' years are under 100 apart.
-- Adjusting a pattern never takes the padding from a minute or a second. They're always padded if
-  they were added, or asked for as `:two_digit`. So is a minute that an append puts with an hour,
-  and a second that one puts with a minute.
+- A minute or a second has two digits if a range added it, or it was asked for as `:two_digit`. So
+  has a minute that an append puts with an hour, and a second that one puts with a minute. That a
+  `:numeric` one keeps its pattern's padding, as in "10:05", is only tested.
 - Ends in different months never get the same name for them, in any mix of forms and widths. Nor do
   ends on different weekdays, unless their days are written. Names are compared byte for byte.
 - No locale has one long name for two months or two weekdays, or a pattern with an AM that's the
@@ -222,42 +228,47 @@ one date or one range.
 **Lists**
 - The runs name exactly the days, months or years that were given, each once and in order, and no
   two of them are adjacent. A single run gives just what `range` does.
-- With several runs, each is written once and in that order. Each has the fields of a range from the
-  first day to the last, and gets each field from one place: itself, or one frame around it.
+- With several runs, each is written once and in that order. Each has the fields that a range from
+  the list's first day to its last would have. Each field is stated once for it, by the run itself
+  or by one frame around it.
 - A frame only states a year or a month, and only if it and every larger field agree throughout its
   runs. A run only shares a field if it and every larger one agree at its two ends.
 - Every field that was asked for is written for every run. Only today's year may go, and only if the
-  whole list is in it. Down to the smallest field wanted, a year, month or day that isn't the same
-  all through the list is written too, unless weekdays stand for their dates within one week.
-- No narrow or short name is used if it would make any two ends look alike. A year has two digits
-  only if that was asked for, and the first and last years are under 100 apart.
+  whole list is in it.
+- Down to the smallest field wanted, a year, month or day that isn't the same all through the list
+  is written too, unless weekdays stand for their dates within one week.
+- No narrow or short name is used if it would make any two ends look alike, except for a weekday
+  whose day is written.
+- A year has two digits only if that was asked for, and the first and last years are under 100
+  apart.
 - The search for a frame finds one that fits if there is one, and one with the nearest widths.
 - The text is just the runs and the frames, each filled from its own dates, and joined by the
   locale's four templates, each in its place.
-- Joining keeps the runs and the frames in order in the text, in every locale. A definition isn't
-  accepted if one of its list templates is read as having `{1}` before `{0}`.
-- The refusals come in the order given above, each exactly when it applies, except that
-  `:no_pattern` is only proved not to come for several runs if the locale can write one date with
-  their fields. A list that can't be written without the year gives what it would without `today`.
+- The runs and the frames are in order in the text, in every locale. A definition isn't accepted if
+  one of its list templates has `{1}` before `{0}`.
+- A list gets the first refusal that applies, in the order given under "Lists". Several runs aren't
+  refused with `:no_pattern` if the locale can write one date with their fields.
+- A list that can't be written without the year gives what it would without `today`.
 - `list` never panics.
 
 ## What's only tested
-- Reading patterns, skeletons, frames and templates. The proofs start from what was read, and show
-  that a locale keeps each pattern, each frame, each list template and each field's append. They
-  don't show that `Locale.new` accepts a good definition, or which error a bad one gets.
+- Reading patterns, skeletons, frames and templates: that `Locale.new` reads them rightly, accepts a
+  good definition, and gives a bad one the right error. It's proved to keep each pattern, frame and
+  list template, and which fields have an append, but not the text of the other templates.
 - Which pattern is closest for one date, and that the first wins a tie. Generated locales compare
   the choice for a date with a plain ranking.
 - That a range pattern with the other kind of month is used if none fits, and only where one date
   would have that kind too.
 - That the literal text and the word order are those of the patterns that were found, and which
-  template joins two parts.
-- That the width of a month, day, weekday or hour gets from the request to the text. Choosing it,
-  adjusting one symbol to it and widening it are each proved, but not the whole path.
+  template joins two parts. That includes putting a range's start before its end.
+- That a month, day, weekday or hour has the right width in the text, and the hour the right clock.
+  Choosing a width, adjusting one symbol to it and widening it are each proved, but not the whole
+  path.
 - That a range appends to the whole only what one date gets by an append, the year first, and writes
   the other fields by the usual rules. Generated locales compare the whole text with that recipe.
 - That an append pads no other minute or second.
-- That a phrase's record of its appended fields, which the claims about appends go by, is complete.
-  Making it and joining two phrases are proved to keep it, but not the whole path.
+- That the package keeps track of every field that it appends. The proved rules about appends only
+  cover the fields that it has marked as appended.
 - Which stretches of a list get which frames, that a frame is used wherever the rules call for one,
   and that the first wins a tie. Generated locales compare the whole text with a slow model.
 - That a run in a list is worded as its range would be, and that a list's names are no wider than
