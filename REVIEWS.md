@@ -63,3 +63,48 @@ In a scratch copy, I made five slips, and all 217 claims were still proved. The 
 - A pattern accepted with its hour on the wrong clock.
 
 README.md called the first, second and fourth proved, and is corrected.
+
+## 2027-01-07, a second look, at 18f08f7
+**No bug found.** I looked where the review above didn't. Its nine questions are still open, and I
+add six.
+
+### What I tried
+All of it went through a separate program that added the package with `stet add`.
+- Reading patterns: 60,000 random ones, full of quotes, braces and non-ASCII text. The 21,468 good
+  ones wrote just what ICU 72 writes, and all the others were refused.
+- Whether two different ranges ever get one text: 3.3 million, in the samples and in ICU's 329
+  distinct locales, this time with their dateFormats and appends. Only Bodo's did (item 13).
+- The same for 147,420 lists in the three samples, with and without `today`. None did.
+- 3,000 random locales with random appends, frames and range patterns, and 600,000 requests. In the
+  530,000 that got a text, each field had its own end's value, and none was dropped, wrongly shared
+  or written three times. Shuffling and repeating a list never changed its text.
+- Frames whose contents lack a pattern, names such as "{0}" and "'", four-byte digits, midnight and
+  New Year's Eve, and one constant `Locale` used by 16 tasks at once.
+- Definitions with 100,000 each of patterns, ranges and frames (0.5 s), or a 10 MB pattern (1 s).
+
+### For the owner to decide
+As above, each follows a written rule or a named gap. The worst is first, and dates are in 2027.
+
+10. **A frame can spoil dates that the locale writes well.** Take "MMMd" out of the English sample's
+    patterns. With the year, a long month and the day wanted, May 5 is still "May 5, 2027". But
+    March 3 and May 5 are "3/3 and 5/5, 2027", and with March 10 too, "March 3 and 10 and 5/5, 2027".
+    Without frames, the names stay. Likewise, without its "d" pattern the German sample writes
+    "3.–5. und 10 März 2027", and the Japanese "2027年3月3、10、5月5日". The README doesn't say that
+    frames need those patterns. Should such a frame fail, as it does if its contents can't be
+    written?
+11. **With CLDR's data, a range can lose the month's name that one date has.** Czech, with its long
+    date added as the README advises, writes "3. října 2027" but "3.–5. 10. 2027". One list then has
+    both: "3.–5. 3. 2027 a 10. března 2027". Slovak, Friulian, Lao and Dzongkha lose it too. Czech's
+    range pattern has a number under a skeleton with a name. Should it give way to two dates in full?
+12. **`k` puts midnight a day late for a reader.** With "kk:mm" as the English sample's 24-hour
+    pattern, March 3 at 22:00 until that midnight is "March 3, 22:00 – March 4, 24:00". That's CLDR's
+    meaning of `k`, but it reads as 26 hours. Should the README warn of it?
+13. **A pattern may run two numbers together.** Bodo's range for "Md" by month is "d/M –/dM", a slip
+    in CLDR, and is accepted. January 1 to February 11 and January 1 to December 1 are both
+    "1/1 –/112". Should two unpadded numbers with nothing between them be refused?
+14. **A full year keeps a short year's apostrophe.** With "MMM ''yy" for "yyMMM" in place of the
+    English sample's "yMMM", a `:numeric` year gives "Mar '2027". So does a year that a range adds.
+    Should the README say to give a pattern for the full year too?
+15. **Names that differ only by a space pass as different,** since they're compared byte for byte.
+    With "March " as May's long name, the locale is accepted, and March to May is "March–March ".
+    Should a name with a space at either end be refused?
