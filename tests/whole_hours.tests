@@ -1,6 +1,7 @@
 // Checks the choice to leave out a minute that's zero at both ends.
 
-import daterange { Fields, Locale }
+import daterange { Definition, Fields, Locale }
+import ../demo/locales
 import ./helpers { at, dates, day, english, german, japanese, subset, with_patterns }
 
 const clock_time = Fields { hour: :numeric, minute: :numeric, omit_zero_minute: true }
@@ -32,7 +33,7 @@ test "both ends keep their minutes if either has one" {
 
 test "the date, the clock and today work as usual" {
   expect between("10:00:00", "14:00:00", day_and_time) == "March 3, 10 AM – 2 PM"
-  expect between("19:00:00", "21:00:00", Fields { ..clock_time, hour_cycle: :h24 }) == "19 – 21"
+  expect between("19:00:00", "21:00:00", Fields { ..clock_time, hour_cycle: :h24 }) == "19:00–21:00"
 
   (start, end) = (at("2027-03-03 19:00:00"), at("2027-03-05 21:00:00"))
   expect english().date_time_range(start, end, date_and_time)
@@ -50,6 +51,37 @@ test "each locale writes whole hours by its own patterns" {
   expect between("19:00:00", "21:00:00", day_and_time, japanese()) == "3月3日 19時～21時"
   expect between("19:00:00", "21:30:00", day_and_time, german()) == "3. März, 19:00–21:30 Uhr"
   expect between("19:00:00", "21:30:00", day_and_time, japanese()) == "3月3日 19:00～21:30"
+}
+
+test "the minute is kept if the hour would be a bare number" {
+  on_24_hours = Fields { ..day_and_time, hour_cycle: :h24 }
+  expect between("19:00:00", "21:00:00", on_24_hours) == "March 3, 19:00–21:00"
+  expect english().date_time(at("2027-03-03 19:00:00"), on_24_hours) == "March 3, 19:00"
+  expect between("19:00:00", "21:00:00", day_and_time) == "March 3, 7–9 PM"
+}
+
+test "an hour that's asked for without the minute may be bare" {
+  wanted = Fields { ..day_and_time, minute: none, hour_cycle: :h24 }
+  expect between("19:00:00", "21:00:00", wanted) == "March 3, 19 – 21"
+}
+
+test "it's the pattern that writes the hour that decides whether it's bare" {
+  usual = locales.german()
+  ranges = usual.ranges.filter(range => range.0 != "H") + [("H", :hour, "HH–HH")]
+  locale = Locale.new(Definition { ..usual, ranges })
+  expect between("19:00:00", "21:00:00", day_and_time, locale) == "3. März, 19:00–21:00 Uhr"
+  expect locale.date_time(at("2027-03-03 19:00:00"), day_and_time) == "3. März, 19 Uhr"
+}
+
+test "any letter marks an hour, even one in a word for \"to\"" {
+  locale = with_patterns([("Hm", "HH:mm")], ranges: [("H", :hour, "HH 'to' HH")])
+  wanted = Fields { ..clock_time, hour_cycle: :h24 }
+  expect between("19:00:00", "21:00:00", wanted, locale) == "19 to 21"
+}
+
+test "a bare hour isn't written even if the locale has no pattern with the minute" {
+  wanted = Fields { ..clock_time, hour_cycle: :h24, omit_zero_minute: each(true, false) }
+  expect between("19:00:00", "21:00:00", wanted, with_patterns([])) fails :no_pattern(:minute)
 }
 
 test "the choice only matters if both the hour and the minute are wanted" {
