@@ -3,6 +3,7 @@
 import daterange { Definition, Fields, Locale }
 import ../demo/locales
 import ./helpers { at, dates, day, english, german, japanese, subset, with_patterns }
+import ./marked { clear_hour, is_refusal, marked_locale, outcome }
 
 const clock_time = Fields { hour: :numeric, minute: :numeric, omit_zero_minute: true }
 const day_and_time = Fields { ..clock_time, month: :long, day: :numeric }
@@ -164,5 +165,26 @@ test "however few its patterns, a locale writes the hour if it can, and else wha
 
     [chosen, to_the_hour, usual] = outcomes else panic("three outcomes")
     expect chosen == if to_the_hour.starts_with("no:") { usual } else { to_the_hour }
+  }
+}
+
+test "in any locale, the minute goes just where a pattern marks the hour as one" {
+  wanted = Fields { ..each(clock_time, day_and_time, date_and_time), hour_cycle: each(:h12, :h24) }
+  start = at("2027-03-03 19:00:00")
+  end = each(start, at("2027-03-03 21:00:00"), at("2027-03-05 21:00:00"))
+  for seed in 0..500 {
+    locale = marked_locale(seed)
+    for today in [none, day("2027-01-07")] {
+      to_the_hour = outcome(locale, start, end, Fields { ..wanted, minute: none }, today)
+      usual = outcome(locale, start, end, Fields { ..wanted, omit_zero_minute: false }, today)
+      var expected = if to_the_hour.contains(clear_hour) { to_the_hour } else { usual }
+
+      // Passing today never costs the answer.
+      if today is not none and is_refusal(expected) {
+        expected = outcome(locale, start, end, wanted, none)
+      }
+
+      expect outcome(locale, start, end, wanted, today) == expected
+    }
   }
 }

@@ -1,0 +1,74 @@
+// Draws locales whose patterns mark what they write, so that a test can tell from a text which sort
+// of pattern wrote its hour and its month.
+
+import daterange { Definition, Field, Fields, Locale, Unit }
+import random { Rng }
+import time { Date }
+import zone { LocalTime }
+import ../demo/locales
+
+// A pattern with an hour has this if it also has an AM or PM, or a literal letter.
+pub const clear_hour = "*"
+
+const skeletons: List<Text> = [
+  "yM", "M", "yMd", "Md", "yd", "d", "yMdH", "MdH", "yMdHm", "MdHm", "H", "Hm", "h", "hm",
+]
+
+const letters: List<Text> = ["'Uhr'", "'h'", "時", "ч", "बजे", "س", "é"]
+const non_letters: List<Text> = ["", ".", "–", "°", "''", "'0'", "٣", "\u{202f}", "🕖"]
+
+// Its templates and its patterns without an hour have letters too, which mark no hour.
+pub fn marked_locale(seed: Int) -> Locale {
+  var rng = random.new(seed)
+  var patterns = List<(Text, Text)>(), ranges = List<(Text, Unit, Text)>()
+  for fields in skeletons {
+    for skeleton in Set.of([fields, fields.replace("M", "MMM")]) {
+      if rng.chance(0.4) { patterns.push((skeleton, pattern(edit rng, skeleton, fields))) }
+      if rng.chance(0.15) {
+        (unit, unshared) = choose(edit rng, [(Unit.month, "y"), (:day, "yM"), (:hour, "yMd")])
+        symbols = "{fields}{fields.trim_chars(ascii_set_where(c => unshared.has(c)))}"
+        ranges.push((skeleton, unit, pattern(edit rng, skeleton, symbols)))
+      }
+    }
+  }
+
+  var appends = List<(Field, Text)>()
+  for field in [Field.year, :month, :day, :hour, :minute] {
+    if rng.chance(0.2) { appends.push((field, `{0} plus {1}`)) }
+  }
+
+  Locale.new(Definition {
+    ..locales.english(),
+    patterns,
+    ranges,
+    appends,
+    range_fallback: `{0} to {1}`,
+    date_and_time: `{1} at {0}`,
+    hour_cycle: :h24,
+  })
+}
+
+fn pattern(edit rng: Rng, skeleton: Str, symbols: Str) -> Text {
+  var text = symbols.char_list().map(symbol => "{symbol}").join(" ").replace("h", "h a")
+  has_letter = rng.chance(0.5)
+  text.add(choose(edit rng, if has_letter { letters } else { non_letters }))
+  if skeleton.contains("h") or (skeleton.contains("H") and has_letter) { text.add(clear_hour) }
+  text
+}
+
+fn choose<T: Copy>(edit rng: Rng, items: [T]) -> T {
+  rng.choice(items) else panic("there's a choice")
+}
+
+// The text of a call, or why it's refused.
+pub fn outcome(
+  locale: Locale,
+  start: LocalTime,
+  end: LocalTime,
+  wanted: Fields,
+  today: Date?,
+) -> Text {
+  locale.date_time_range(start, end, wanted, today) catch error { "no: {error}" }
+}
+
+pub fn is_refusal(text: Str) -> Bool { text.starts_with("no:") }
