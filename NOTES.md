@@ -1,8 +1,7 @@
 # Notes
 
 ## Open questions about the spec
-- Should `omit_zero_minute` also write 19:00:00 as "7 PM" when the second is wanted? That would drop
-  a field that was asked for (rule 3), so for now the choice does nothing then: "7:00:00 PM".
+None.
 
 ## Rules that must always hold
 1. A range shares a field only if that field and every larger one agree at both ends.
@@ -26,6 +25,7 @@
 13. A minute that I ask for is left out only if I chose `omit_zero_minute`, and it's zero at both
     ends.
 14. A list's text has its runs in order, in every locale that's accepted.
+15. Leaving out ":00" never leaves me a bare hour.
 
 ## Other rules that a user would notice
 - The spec's "chosen precision" is the smallest field wanted. Ends that differ in a larger field are
@@ -67,6 +67,10 @@
   wall clock, as one can when the clocks go back, is refused.
 - With `omit_zero_minute`, a locale that can't write the hour without the minute keeps ":00"
   (rule 7). One that can only do so with today's year keeps the year, and drops the minute.
+- If the hour would be bare and the locale can't write the minute, the call is refused, as it is
+  with the choice off. But if the hour is only bare without today's year, the year stays (rule 8).
+- A letter is any character in Unicode's general category L. One in a template, or in a pattern
+  that doesn't have the hour, doesn't mark an hour.
 - A minute is zero whatever its seconds are, so 19:00:45 is on the hour if they aren't wanted.
 - Years aren't padded, even by "yyyy", and the year before 1 is written as 0.
 - A list's names are compared at the ends of its runs, after merging. A month or a weekday that's

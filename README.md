@@ -92,11 +92,17 @@ you set it, and only matters if both the hour and the minute are wanted.
 | 19:00 to 21:30 | 7:00–9:30 PM | 7:00–9:30 PM |
 
 If the minute is zero at both ends, the text is what you'd get by not asking for the minute.
-Otherwise both ends keep theirs. They also keep it if the second is wanted, or if the locale can't
-write the hour without it, so the choice never costs a field or the answer.
+Otherwise both ends keep theirs. You also get just what you would with the choice off if the second
+is wanted, if the locale can't write the hour without the minute, or if the hour would be bare. So
+the choice never costs a field or the answer.
+
+An hour is *bare* if the pattern or range pattern that writes it has no AM or PM, and no literal
+letter in any script, such as "Uhr" or "時". "March 3, 19 – 21" would read as days, so it's
+"March 3, 19:00–21:00". Any letter counts as marking an hour, even one in a word for "to". An hour
+that you ask for without the minute may still be bare.
 
 So give a locale patterns for "h" and "H" beside "hm" and "Hm". Without one for "h", a 12-hour time
-keeps its ":00". Without one for "H", a 24-hour time is a bare number, such as "19".
+keeps its ":00". So does a 24-hour time, without one for "H" that has a letter.
 
 ## Lists
 `list` sorts its ranges, and merges those that overlap or are adjacent in the smallest field wanted:

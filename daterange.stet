@@ -201,26 +201,14 @@ pub fn Locale.date_time_range(
   wanted: Fields,
   today: Date? = none,
 ) -> Text fails FormatError {
-  // The text is just what `write` gives, so its claims hold. It's asked for no minute if the times
-  // are on the hour and the locale can write that, and otherwise for all that was wanted.
-  spec without_minute = Fields { ..wanted, minute: none }
+  // The text is just the phrase that was chosen, so the claims of `choose_phrase` hold of it.
   claim if refusal(start, end, wanted, has_times: true) is some(error) {
     fails error
-  } else if is_to_the_hour(start, end, wanted)
-      and @write(start, end, without_minute, today) returns to_the_hour {
-    succeeds and result == to_the_hour
-  } else if @write(start, end, wanted, today) returns text {
-    succeeds and result == text
+  } else if @choose_phrase(Ends { start, end }, wanted, today) returns phrase {
+    succeeds and result == phrase_text(@words, phrase, start, end)
   } else {
-    fails :no_pattern(_)
-  }
-
-  // It's only refused once both have been, and then as it is for all that was wanted.
-  claim if fails error {
-    @write_error(start, end, wanted, today) == error
-      and if is_to_the_hour(start, end, wanted) {
-        @write_error(start, end, without_minute, today) is not none
-      }
+    fails :no_pattern(field)
+      and @choose_phrase(Ends { start, end }, wanted, today) fails :no_pattern(field)
   }
 
   // A reader finds each field that was asked for, as it is at each end, apart from today's year
@@ -235,15 +223,9 @@ pub fn Locale.date_time_range(
     }
   }
 
-  ends = Ends { start, end }
-  if ends.can_omit_minute(wanted) {
-    return @write(start, end, Fields { ..wanted, minute: none }, today) catch :no_pattern(_) {
-      // The locale may have the hour only with the minute.
-      @write(start, end, wanted, today)
-    }
-  }
-
-  @write(start, end, wanted, today)
+  phrase = @choose_phrase(Ends { start, end }, wanted, today)
+  proof spelling.states_what_it_writes(@words, phrase, start, end)
+  @words.fill(phrase, start, end)
 }
 
 // Writes ranges of dates as one phrase, such as "March 3–5, 10, and 12, 2027". They may come in any
@@ -285,11 +267,7 @@ pub fn Locale.list(self, ranges: [DateRange], wanted: Fields, today: Date? = non
   if runs is [run] { return @range(run.start, run.end, wanted, today) }
 
   joiner = @joiner else fail :no_list_templates
-  layout = @layout_for(runs, wanted, today) catch :no_pattern(field) {
-    if today is none { fail :no_pattern(field) }
-    @layout_for(runs, wanted, today: none)
-  }
-
+  layout = keeping_year_if_needed(today, day => @layout_for(runs, wanted, day))
   layout.write(@words, joiner)
 }
 
@@ -316,38 +294,6 @@ pub proof fn today_never_costs_the_answer(
   claim if locale.date(start.date, wanted, today) fails error {
     locale.date(start.date, wanted) fails error
   }
-
-  // Each call comes down to `write`, which is tried without the minute too if there are times.
-  today_never_stops_write(locale, start, end, wanted, today)
-  today_never_stops_write(locale, start, end, Fields { ..wanted, minute: none }, today)
-  today_never_stops_write(locale, start, start, wanted, today)
-  today_never_stops_write(locale, start, start, Fields { ..wanted, minute: none }, today)
-  today_never_stops_write(locale, midnight(start.date), midnight(end.date), wanted, today)
-  today_never_stops_write(locale, midnight(start.date), midnight(start.date), wanted, today)
-}
-
-proof fn today_never_stops_write(
-  locale: Locale,
-  start: LocalTime,
-  end: LocalTime,
-  wanted: Fields,
-  today: Date,
-) {
-  claim if locale.write_error(start, end, wanted, today) is some(error) {
-    locale.write_error(start, end, wanted, today: none) == error
-  }
-}
-
-// Why `write` refuses a call, if it does. Unlike `fails` in a claim, this also says that it ends.
-spec fn Locale.write_error(
-  self,
-  start: LocalTime,
-  end: LocalTime,
-  wanted: Fields,
-  today: Date?,
-) -> FormatError? {
-  if @write(start, end, wanted, today) fails error { return error }
-  none
 }
 
 pub proof fn today_never_costs_the_list(
@@ -400,41 +346,72 @@ spec fn list_refusal(ranges: [DateRange], wanted: Fields) -> FormatError? {
   if any range in ranges { range.start > range.end } { :ends_before_start } else { none }
 }
 
-// Writes each field that's wanted, even a zero minute. Only today's year may be left out.
-fn Locale.write(self, start: LocalTime, end: LocalTime, wanted: Fields, today: Date?) -> Text
+// Settles whether a zero minute and today's year are left out.
+fn Locale.choose_phrase(self, ends: Ends, wanted: Fields, today: Date?) -> Phrase
     fails FormatError {
-  // The text is just the phrase that was chosen, so the claims of `phrase_for` hold of it.
-  claim if refusal(start, end, wanted, has_times: true) is some(error) {
-    fails error
-  } else if @phrase_for(Ends { start, end }, wanted, today) returns phrase {
-    succeeds and result == phrase_text(@words, phrase, start, end)
-  } else if @phrase_for(Ends { start, end }, wanted, today: none) returns with_year {
-    succeeds and result == phrase_text(@words, with_year, start, end)
-  } else {
-    fails :no_pattern(field)
-      and @phrase_for(Ends { start, end }, wanted, today: none) fails :no_pattern(field)
-  }
-
-  // A reader finds each field that was asked for, as it is at each end, apart from today's year.
-  claim if succeeds {
-    every field: Field {
-      if is_asked(wanted, @hour_cycle, field)
-          and not (field == :year and are_in_this_year(start, end, today)) {
-        states(@words, result, field, start) and states(@words, result, field, end)
-      }
+  claim if not is_to_the_hour(ends.start, ends.end, wanted) {
+    if @as_asked(ends, wanted, today) returns usual {
+      succeeds and result == usual
+    } else {
+      fails error and @as_asked(ends, wanted, today) fails error
     }
+  } else if @on_the_hour(ends, wanted, today) returns phrase {
+    succeeds and result == phrase
+  } else if @on_the_hour(ends, wanted, today: none) returns with_year {
+    succeeds and result == with_year
+  } else {
+    fails error and @as_asked(ends, wanted, today: none) fails error
   }
 
-  ends = Ends { start, end }
-  phrase = @phrase_for(ends, wanted, today) catch :no_pattern(field) {
-    if today is none { fail :no_pattern(field) }
-
-    // The locale may have these fields only with the year.
-    @phrase_for(ends, wanted, today: none)
+  // Leaving out the minute never leaves a bare hour.
+  claim if succeeds and wanted.minute is not none and not result.writes(:minute, :start) {
+    not result.has_bare_hour
   }
 
-  proof spelling.states_what_it_writes(@words, phrase, start, end)
-  @words.fill(phrase, start, end)
+  if not ends.can_omit_minute(wanted) { return @as_asked(ends, wanted, today) }
+
+  // An hour may be bare only without the year, in a locale that has no pattern with the minute.
+  keeping_year_if_needed(today, day => @on_the_hour(ends, wanted, day))
+}
+
+// Leaves out the minute, unless the locale has the hour only with it, or only as a bare number.
+fn Locale.on_the_hour(self, ends: Ends, wanted: Fields, today: Date?) -> Phrase fails FormatError {
+  proved require wanted.hour is not none
+  claim if @as_asked(ends, Fields { ..wanted, minute: none }, today) returns to_the_hour
+      and not to_the_hour.has_bare_hour {
+    succeeds and result == to_the_hour
+  } else if @as_asked(ends, wanted, today) returns usual {
+    succeeds and result == usual
+  } else {
+    fails error and @as_asked(ends, wanted, today) fails error
+  }
+
+  phrase = @as_asked(ends, Fields { ..wanted, minute: none }, today) catch :no_pattern(_) {
+    return @as_asked(ends, wanted, today)
+  }
+
+  if phrase.has_bare_hour { @as_asked(ends, wanted, today) } else { phrase }
+}
+
+// Has each field that's wanted, even a zero minute. Only today's year may be left out.
+fn Locale.as_asked(self, ends: Ends, wanted: Fields, today: Date?) -> Phrase fails FormatError {
+  // It's a phrase that `phrase_for` chose, so the claims there hold of it.
+  claim if @phrase_for(ends, wanted, today) returns phrase {
+    succeeds and result == phrase
+  } else if @phrase_for(ends, wanted, today: none) returns with_year {
+    succeeds and result == with_year
+  } else {
+    fails error and @phrase_for(ends, wanted, today: none) fails error
+  }
+
+  keeping_year_if_needed(today, day => @phrase_for(ends, wanted, day))
+}
+
+// Gives what `plan` does with today, unless the locale has the fields only with the year.
+fn keeping_year_if_needed<T>(today: Date?, plan: fn(Date?) -> T fails FormatError) -> T
+    fails FormatError {
+  if today is none { return plan(none) }
+  plan(today) catch :no_pattern(_) { plan(none) }
 }
 
 // Makes every decision about what's written, and for which end.

@@ -42,6 +42,7 @@ pub data Fields {
   // If this is none, the locale decides. Hours on a 12-hour clock always come with AM or PM.
   hour_cycle: HourCycle? = none,
   // Writes "7–9 PM" for "7:00–9:00 PM", if the minute is zero at both ends and no second is wanted.
+  // It never leaves an hour as a bare number, such as "19".
   omit_zero_minute: Bool = false,
 }
 

@@ -1,11 +1,13 @@
 // A locale's patterns, each checked against the skeleton that it's listed under.
 
+import unicode
 import ./fields { Field, Skeleton, Unit, Width }
 import ./phrase { Phrase, Piece, Side, Slot, Symbol }
 import ./syntax { Problem }
 
 pub type Pattern { pub readonly skeleton: Skeleton, phrase: Phrase }
   claim @phrase.is_single(@skeleton) and @skeleton.is_writable()
+  claim @phrase.has_bare_hour == is_hour_bare(@skeleton, @phrase.pieces)
 
 pub fn Pattern.read(skeleton_text: Str, text: Str) -> Pattern {
   skeleton = syntax.read_skeleton(skeleton_text)
@@ -15,7 +17,7 @@ pub fn Pattern.read(skeleton_text: Str, text: Str) -> Pattern {
     if phrase.writes(field, :end) { fail Problem.repeated(field) }
   }
 
-  Pattern { skeleton, phrase }
+  Pattern { skeleton, phrase: as_listed(skeleton, phrase.pieces) }
 }
 
 // A pattern that's nothing but one field.
@@ -24,7 +26,7 @@ pub fn Pattern.lone(symbol: Symbol, width: Width) -> Pattern {
 
   var skeleton = Skeleton.empty()
   skeleton.set(symbol.field, width)
-  Pattern { skeleton, phrase: Phrase { pieces: [:slot(Slot { symbol, width })] } }
+  Pattern { skeleton, phrase: as_listed(skeleton, [:slot(Slot { symbol, width })]) }
 }
 
 pub fn Pattern.adjusted_to(self, wanted: Skeleton) -> Phrase {
@@ -41,6 +43,7 @@ pub type RangePattern {
   phrase: Phrase,
 }
   claim @phrase.is_range(@skeleton, @difference)
+  claim @phrase.has_bare_hour == is_hour_bare(@skeleton, @phrase.pieces)
 
 pub fn RangePattern.read(skeleton_text: Str, difference: Unit, text: Str) -> RangePattern {
   claim if succeeds { result.difference == difference }
@@ -58,7 +61,7 @@ pub fn RangePattern.read(skeleton_text: Str, difference: Unit, text: Str) -> Ran
     }
   }
 
-  RangePattern { skeleton, difference, phrase }
+  RangePattern { skeleton, difference, phrase: as_listed(skeleton, phrase.pieces) }
 }
 
 pub spec fn RangePattern.repeats(self, field: Field) -> Bool { @phrase.writes(field, :end) }
@@ -125,6 +128,20 @@ fn check_fields(phrase: Phrase, skeleton: Skeleton) {
   }
 }
 
+// This is settled for each pattern, since a template's or another pattern's letters mark no hour.
+fn as_listed(skeleton: Skeleton, take pieces: List<Piece>) -> Phrase {
+  Phrase { has_bare_hour: is_hour_bare(skeleton, pieces), pieces }
+}
+
+// "19 Uhr", "19時" and "7 PM" are hours, but "19" could be a day.
+fn is_hour_bare(skeleton: Skeleton, pieces: [Piece]) -> Bool {
+  skeleton.has(:hour)
+    and not skeleton.has(:am_pm)
+    and not pieces.any(piece => piece is :literal(text) and has_letter(text))
+}
+
+fn has_letter(text: Str) -> Bool { text.char_list().any(char => unicode.is_letter(char)) }
+
 fn adjust(phrase: Phrase, offered: Skeleton, wanted: Skeleton) -> Phrase {
   claim result.pieces.size == phrase.pieces.size
   claim every field: Field {
@@ -137,7 +154,10 @@ fn adjust(phrase: Phrase, offered: Skeleton, wanted: Skeleton) -> Phrase {
     result.heeds(wanted)
   }
 
-  Phrase { pieces: phrase.pieces.map(piece => adjust_piece(piece, offered, wanted)) }
+  Phrase {
+    pieces: phrase.pieces.map(piece => adjust_piece(piece, offered, wanted)),
+    has_bare_hour: phrase.has_bare_hour,
+  }
 }
 
 fn adjust_piece(piece: Piece, offered: Skeleton, wanted: Skeleton) -> Piece {

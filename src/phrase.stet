@@ -28,8 +28,13 @@ pub data Slot { symbol: Symbol, width: Width, side: Side = :start }
 
 pub type Piece = literal(Text) | slot(Slot)
 
-// `appended` says, for each field, whether an append put it there and not a pattern.
-pub data Phrase { pieces: List<Piece>, appended: [Bool; 8] = [false; 8] }
+pub data Phrase {
+  pieces: List<Piece>,
+  // For each field, whether an append put it there and not a pattern.
+  appended: [Bool; 8] = [false; 8],
+  // Whether it has an hour from a pattern that has nothing to mark it as one.
+  has_bare_hour: Bool = false,
+}
 
 pub fn Phrase.appends(self, field: Field) -> Bool { @appended[Int(field)] }
 
@@ -122,7 +127,7 @@ pub fn Phrase.for_end(self) -> Phrase {
 
   claim result.appended == @appended
 
-  Phrase { pieces: @pieces.map(piece => piece.for_end()), appended: @appended }
+  Phrase { ..self, pieces: @pieces.map(piece => piece.for_end()) }
 }
 
 fn Piece.for_end(self) -> Piece {
@@ -182,5 +187,5 @@ pub fn Template.join(self, zero: Phrase, one: Phrase) -> Phrase {
     if one.appends(field) { appended[Int(field)] = true }
   }
 
-  Phrase { pieces, appended }
+  Phrase { pieces, appended, has_bare_hour: zero.has_bare_hour or one.has_bare_hour }
 }

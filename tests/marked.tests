@@ -23,7 +23,10 @@ pub fn marked_locale(seed: Int) -> Locale {
   var patterns = List<(Text, Text)>(), ranges = List<(Text, Unit, Text)>()
   for fields in skeletons {
     for skeleton in Set.of([fields, fields.replace("M", "MMM")]) {
-      if rng.chance(0.4) { patterns.push((skeleton, pattern(edit rng, skeleton, fields))) }
+      if rng.chance(0.4) {
+        patterns.push((skeleton, pattern(edit rng, skeleton, fields)))
+      }
+
       if rng.chance(0.15) {
         (unit, unshared) = choose(edit rng, [(Unit.month, "y"), (:day, "yM"), (:hour, "yMd")])
         symbols = "{fields}{fields.trim_chars(ascii_set_where(c => unshared.has(c)))}"

@@ -85,6 +85,13 @@ test "a bare hour isn't written even if the locale has no pattern with the minut
   expect between("19:00:00", "21:00:00", wanted, with_patterns([])) fails :no_pattern(:minute)
 }
 
+test "today's year is kept if the hour would be bare without it, and the minute can't be written" {
+  locale = with_patterns([("MMMdH", "MMM d, HH"), ("yMMMdH", "MMM d, y, HH'h'")])
+  wanted = Fields { ..date_and_time, hour_cycle: :h24 }
+  expect locale.date_time(at("2027-03-03 19:00:00"), wanted, each(none, day("2027-01-07")))
+    == "March 3, 2027, 19h"
+}
+
 test "the choice only matters if both the hour and the minute are wanted" {
   hour = Fields { hour: :numeric, omit_zero_minute: each(true, false) }
   expect between("19:30:00", "21:45:00", hour) == "7–9 PM"
