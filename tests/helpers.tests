@@ -72,6 +72,12 @@ pub fn with_patterns(
   Locale.new(Definition { ..locales.english(), patterns, appends, ranges, frames: [] })
 }
 
+// English, without its pattern for one skeleton. Its range patterns and frames stay.
+pub fn english_without(skeleton: Str) -> Locale {
+  whole = locales.english()
+  Locale.new(Definition { ..whole, patterns: whole.patterns.filter(entry => entry.0 != skeleton) })
+}
+
 // English, with just these frames.
 pub fn with_frames(frames: List<(Text, Unit, Text)>) -> Locale {
   Locale.new(Definition { ..locales.english(), frames })

@@ -1,5 +1,5 @@
 import daterange { Fields, Locale }
-import ./helpers { at, day, english, japanese, with_patterns }
+import ./helpers { at, dates, day, english, english_without, japanese, with_patterns }
 
 const long_date = Fields { year: :numeric, month: :long, day: :numeric }
 
@@ -70,4 +70,44 @@ test "a weekday doesn't stand for its date if today's year has to be kept" {
   (start, end) = (at("2027-03-03 10:00:00"), at("2027-03-05 11:00:00"))
   expect locale.date_time_range(start, end, wanted, day("2027-01-01"))
     == "Wed, Mar 3, 2027, 10 AM – Fri, Mar 5, 2027, 11 AM"
+}
+
+test "today's year is kept if a numeric month is all that would be left" {
+  (march, today) = (day("2027-03-03"), day("2027-01-07"))
+  wanted = Fields { year: :numeric, month: :numeric }
+  expect english().date(march, wanted, today) == "3/2027"
+  expect english().date(march, Fields { ..wanted, month: :two_digit }, today) == "03/2027"
+  expect english().list(dates("03-03 05-05"), wanted, today) == "3/2027 and 5/2027"
+  expect with_patterns([]).date(march, wanted, each(none, today)) fails :no_pattern(:month)
+
+  expect english().date(march, Fields { ..wanted, month: :long }, today) == "March"
+  expect english().date(march, Fields { ..wanted, day: :numeric }, today) == "3/3"
+}
+
+test "today's year is kept if the month would lose its name without it" {
+  (locale, today) = (english_without("MMMd"), day("2027-01-07"))
+  expect locale.date(day("2027-05-05"), long_date, today) == "May 5, 2027"
+  expect locale.range(day("2027-03-30"), day("2027-04-02"), long_date, today)
+    == "March 30 – April 2, 2027"
+
+  expect locale.range(day("2027-03-03"), day("2027-03-05"), long_date, today) == "March 3–5"
+
+  // The first run could do without the year, and the second can't.
+  unframed =
+    with_patterns([("yMMMd", "MMM d, y"), ("Md", "M/d")], ranges: [("MMMd", :day, "MMM d–d")])
+  expect unframed.list(dates("03-03/03-05 05-05"), long_date, today)
+    == "March 3, 2027 – March 5, 2027 and May 5, 2027"
+}
+
+test "today's year is kept if a numeric month would become a name without it" {
+  wanted = Fields { ..long_date, month: :numeric }
+  expect english_without("Md").date(day("2027-05-05"), wanted, day("2027-01-07")) == "5/5/2027"
+}
+
+test "today's year goes if the month is the other kind either way, by its pattern's skeleton" {
+  (may, today) = (day("2027-05-05"), day("2027-01-07"))
+  expect with_patterns([("yMd", "M/d/y"), ("Md", "M/d")]).date(may, long_date, today) == "5/5"
+  expect with_patterns([("Md", "M/d")]).date(may, long_date, today) == "5/5"
+  expect with_patterns([("yMMMd", "MMM d, y"), ("MMMd", "M/d")]).date(may, long_date, today)
+    == "5/5"
 }
