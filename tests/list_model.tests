@@ -5,23 +5,25 @@ import daterange { DateRange, Definition, Field, Fields, ListTemplates, Locale, 
 import time { Date }
 import ../demo/locales
 import ./helpers { Span, dates, day, subset }
+import ./marked { has_other_kind }
 
+// Each month has the mark of its kind, for `has_other_kind`.
 const patterns: List<(Text, Text)> = [
-  ("yMMMd", "MMM d, y"),
-  ("MMMd", "MMM d"),
-  ("yMMM", "MMM y"),
-  ("yMd", "M/d/y"),
-  ("Md", "M/d"),
-  ("yMMMEd", "E, MMM d, y"),
-  ("MMMEd", "E, MMM d"),
+  ("yMMMd", "MMM$ d, y"),
+  ("MMMd", "MMM$ d"),
+  ("yMMM", "MMM$ y"),
+  ("yMd", "M#/d/y"),
+  ("Md", "M#/d"),
+  ("yMMMEd", "E, MMM$ d, y"),
+  ("MMMEd", "E, MMM$ d"),
   ("Ed", "E d"),
 ]
 
 const ranges: List<(Text, Unit, Text)> = [
-  ("yMMMd", :day, "MMM d~d, y"),
-  ("MMMd", :month, "MMM d~MMM d"),
+  ("yMMMd", :day, "MMM$ d~d, y"),
+  ("MMMd", :month, "MMM$ d~MMM d"),
   ("d", :day, "d~d"),
-  ("MMM", :month, "LLL~LLL"),
+  ("MMM", :month, "LLL$~LLL"),
 ]
 
 const appends: List<(Field, Text)> = [(:year, `{0} ({1})`), (:weekday, `{1}. {0}`)]
@@ -100,7 +102,13 @@ fn is_same_or_next(a: Date, b: Date, wanted: Fields) -> Bool {
 fn fields_of(runs: [DateRange], wanted: Fields, today: Date?) -> Fields {
   (first, last) = (runs[0].start, runs[runs.size - 1].end)
   var fields = wanted
-  if today?.year == first.year and today?.year == last.year { fields.year = none }
+  is_lone_number =
+    wanted.month is some(:numeric | :two_digit) and wanted.day is none and wanted.weekday is none
+
+  if today?.year == first.year and today?.year == last.year and not is_lone_number {
+    fields.year = none
+  }
+
   if fields != Fields { weekday: fields.weekday } or time.days_between(first, last) >= 7 {
     adds_day = fields.weekday is not none and fields.day is none
     is_by_day = adds_day or fields.day is not none
@@ -133,12 +141,22 @@ fn share_a_letter(numbers: [Int], letters: Str) -> Bool {
 fn Model.list(self, list: [DateRange], wanted: Fields, today: Date?) -> Text? {
   runs = runs_of(list, wanted)
   if runs is [run] { return @run(run, wanted, today) }
-  fields = fields_of(runs, wanted, today)
+
+  (fields, all_fields) = (fields_of(runs, wanted, today), fields_of(runs, wanted, none))
+  with_year = @by_year(runs, all_fields)
+  text = @by_year(runs, fields) else return with_year
+  if with_year is some(full) and has_other_kind(text, fields) and not has_other_kind(full, fields) {
+    return full
+  }
+
+  text
+}
+
+fn Model.by_year(self, runs: [DateRange], fields: Fields) -> Text? {
   var items = List<Text>()
   for year in stretches(runs, :month) {
     written = @frame(year, fields, :day) else @frame(year, fields, :month)
     more = written.map(text => List.filled(1, text)) else @by_month(year, fields)
-    if more is none and today is not none { return @list(list, wanted, none) }
     items.append(try more)
   }
 

@@ -1,7 +1,7 @@
 // Draws locales whose patterns mark what they write, so that a test can tell from a text which sort
 // of pattern wrote its hour and its month.
 
-import daterange { Definition, Field, Fields, Locale, Unit }
+import daterange { DateRange, Definition, Field, Fields, Locale, Unit }
 import random { Rng }
 import time { Date }
 import zone { LocalTime }
@@ -9,6 +9,10 @@ import ../demo/locales
 
 // A pattern with an hour has this if it also has an AM or PM, or a literal letter.
 pub const clear_hour = "*"
+
+// A pattern with a month has one of these, by its skeleton, however it then writes the month.
+const named_month = "$"
+const numeric_month = "#"
 
 const skeletons: List<Text> = [
   "yM", "M", "yMd", "Md", "yd", "d", "yMdH", "MdH", "yMdHm", "MdHm", "H", "Hm", "h", "hm",
@@ -53,6 +57,11 @@ pub fn marked_locale(seed: Int) -> Locale {
 
 fn pattern(edit rng: Rng, skeleton: Str, symbols: Str) -> Text {
   var text = symbols.char_list().map(symbol => "{symbol}").join(" ").replace("h", "h a")
+  if skeleton.contains("M") {
+    text = text.replace("M", choose(edit rng, [Text("M"), "MMM"]))
+    text.add(if skeleton.contains("MMM") { named_month } else { numeric_month })
+  }
+
   has_letter = rng.chance(0.5)
   text.add(choose(edit rng, if has_letter { letters } else { non_letters }))
   if skeleton.contains("h") or (skeleton.contains("H") and has_letter) { text.add(clear_hour) }
@@ -74,4 +83,22 @@ pub fn outcome(
   locale.date_time_range(start, end, wanted, today) catch error { "no: {error}" }
 }
 
+pub fn list_outcome(locale: Locale, list: [DateRange], wanted: Fields, today: Date?) -> Text {
+  locale.list(list, wanted, today) catch error { "no: {error}" }
+}
+
 pub fn is_refusal(text: Str) -> Bool { text.starts_with("no:") }
+
+// A month that a range adds should be a name.
+pub fn has_other_kind(text: Str, wanted: Fields) -> Bool {
+  wants_number = wanted.month is some(:numeric | :two_digit)
+  text.contains(if wants_number { named_month } else { numeric_month })
+}
+
+// Whether the text without today's year is worse than the one with it.
+pub fn needs_year(without_year: Str, with_year: Str, wanted: Fields) -> Bool {
+  is_refusal(without_year)
+    or (has_other_kind(without_year, wanted)
+      and not is_refusal(with_year)
+      and not has_other_kind(with_year, wanted))
+}

@@ -1,5 +1,6 @@
-import daterange { Fields, Locale }
+import daterange { Fields, Locale, Width }
 import ./helpers { at, dates, day, english, english_without, japanese, with_patterns }
+import ./marked { list_outcome, marked_locale, needs_year, outcome }
 
 const long_date = Fields { year: :numeric, month: :long, day: :numeric }
 
@@ -110,4 +111,48 @@ test "today's year goes if the month is the other kind either way, by its patter
   expect with_patterns([("Md", "M/d")]).date(may, long_date, today) == "5/5"
   expect with_patterns([("yMMMd", "MMM d, y"), ("MMMd", "M/d")]).date(may, long_date, today)
     == "5/5"
+}
+
+// Each has the year. Where there's no month, a range may add one.
+fn requests(month: Width) -> List<Fields> {
+  [
+    Fields { year: :numeric, month },
+    Fields { year: :numeric, month, day: :numeric },
+    Fields { year: :numeric, day: :numeric },
+    Fields { year: :numeric, month, day: :numeric, hour: :numeric, minute: :numeric },
+  ]
+}
+
+fn expected_with_today(without_year: Text, with_year: Text, wanted: Fields) -> Text {
+  is_lone_number = wanted.month is some(:numeric | :two_digit) and wanted.day is none
+  if is_lone_number or needs_year(without_year, with_year, wanted) {
+    with_year
+  } else {
+    without_year
+  }
+}
+
+test "in any locale, a range loses today's year just where its month is no worse for that" {
+  wanted = each(requests(each(:numeric, :two_digit, :long)))
+  start = at("2027-03-03 19:00:00")
+  end = at("2027-{each("03-03 19", "03-03 21", "03-05 21", "05-05 21")}:00:00")
+  for seed in 0..200 {
+    locale = marked_locale(seed)
+    without_year = outcome(locale, start, end, Fields { ..wanted, year: none }, none)
+    with_year = outcome(locale, start, end, wanted, none)
+    expect outcome(locale, start, end, wanted, day("2027-01-07"))
+      == expected_with_today(without_year, with_year, wanted)
+  }
+}
+
+test "in any locale, a list loses today's year just where its months are no worse for that" {
+  wanted = each(requests(each(:numeric, :two_digit, :long)))
+  list = dates(each("03-03 03-10", "03-03/03-05 05-05", "03-03 03-10 05-05/05-07 07-30/08-02"))
+  for seed in 0..200 {
+    locale = marked_locale(seed)
+    without_year = list_outcome(locale, list, Fields { ..wanted, year: none }, none)
+    with_year = list_outcome(locale, list, wanted, none)
+    expect list_outcome(locale, list, wanted, day("2027-01-07"))
+      == expected_with_today(without_year, with_year, wanted)
+  }
 }

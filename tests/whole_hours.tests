@@ -3,7 +3,7 @@
 import daterange { Definition, Fields, Locale }
 import ../demo/locales
 import ./helpers { at, dates, day, english, german, japanese, subset, with_patterns }
-import ./marked { clear_hour, is_refusal, marked_locale, outcome }
+import ./marked { clear_hour, marked_locale, needs_year, outcome }
 
 const clock_time = Fields { hour: :numeric, minute: :numeric, omit_zero_minute: true }
 const day_and_time = Fields { ..clock_time, month: :long, day: :numeric }
@@ -186,9 +186,10 @@ test "in any locale, the minute goes just where a pattern marks the hour as one"
       usual = outcome(locale, start, end, Fields { ..wanted, omit_zero_minute: false }, today)
       var expected = if to_the_hour.contains(clear_hour) { to_the_hour } else { usual }
 
-      // Passing today never costs the answer.
-      if today is not none and is_refusal(expected) {
-        expected = outcome(locale, start, end, wanted, none)
+      // Passing today never costs the answer, or the month's name.
+      without_today = outcome(locale, start, end, wanted, none)
+      if today is not none and needs_year(expected, without_today, wanted) {
+        expected = without_today
       }
 
       expect outcome(locale, start, end, wanted, today) == expected
