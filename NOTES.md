@@ -26,6 +26,7 @@ None.
     ends.
 14. A list's text has its runs in order, in every locale that's accepted.
 15. Leaving out ":00" never leaves me a bare hour.
+16. If every month is the kind that I wanted without `today`, so it is with `today`.
 
 ## Other rules that a user would notice
 - The spec's "chosen precision" is the smallest field wanted. Ends that differ in a larger field are
@@ -57,8 +58,10 @@ None.
   the fields. A range pattern for the other fields isn't enough.
 - The package's own pattern for one field counts as a pattern. So if a date starts from its year or
   its month alone, and appends the rest, a range doesn't share that field by its append.
-- A month that a range adds is a short name. A day that it adds brings its month, and an hour that
-  it adds is on the chosen clock.
+- A month that a range adds is a short name, so a name is the kind that's wanted for it. A day that
+  it adds brings its month, and an hour that it adds is on the chosen clock.
+- Today's year still goes if the month would be the other kind with it too, or if the locale can't
+  write the call with it.
 - A range widens two-digit years that are 100 or more apart, and narrow or short names that would
   make different ends look alike ("Mar–May", not "M–M"), even ones that the locale's pattern chose.
   That's any name which the other end has too, in either form and at any width. A weekday stays as

@@ -77,9 +77,16 @@ A range adds what it takes to tell its ends apart. With only the month and day w
 one is "March 3, 2026 – March 3, 2027". So give a locale patterns or an append for the year, even
 if you never ask for it.
 
-Passing `today` never costs the answer. If the locale can't write a call without the year, it gives
-just what it would without `today`, be that a text or a refusal. So to have the year left out, give
-a locale patterns without it too, such as "MMMd" beside "yMMMd".
+Passing `today` never costs the answer, or spoils the month. A call or a list gives just what it
+would without `today`, be that a text or a refusal, if:
+- the locale can't write it without the year,
+- a numeric month is the only other field that you asked for, so "3/2027" doesn't become "3", or
+- leaving out the year would write some month as the other kind than you wanted, and keeping it
+  wouldn't, so "May 5, 2027" doesn't become "5/5".
+
+A month's *kind*, name or number, goes by its pattern's skeleton, so Japanese's "M月" for "MMM" is a
+name. To have the year left out, give a locale patterns without it too, such as "MMMd" beside
+"yMMMd".
 
 ## Whole hours
 Set `omit_zero_minute: true` in `Fields` to get the minute only where it's needed. It's off unless

@@ -16,7 +16,7 @@ import ./src/pattern { Frame, Pattern, RangePattern }
 import ./src/phrase { Phrase, Template }
 import ./src/rules {
   agree_down_to, are_in_this_year, first_differ_in, is_asked, is_kept, is_minute_spare, is_needed,
-  is_to_the_hour, midnight, rank, weekday_is_enough, width_of,
+  is_to_the_hour, midnight, rank, reads_without_year, weekday_is_enough, width_of,
 }
 import ./src/runs { ends_of, merge }
 import ./src/spelling { long_names_differ, names_differ, phrase_text, states }
@@ -245,7 +245,11 @@ pub fn Locale.list(self, ranges: [DateRange], wanted: Fields, today: Date? = non
           and @range(run.start, run.end, wanted, today) fails :no_pattern(field)
       }
     } else if @joiner is some(joiner) {
-      if @layout_for(runs, wanted, today) returns layout {
+      if are_in_this_year(midnight(runs[0].start), midnight(runs[runs.size - 1].end), today)
+          and @layout_for(runs, wanted, today) returns layout
+          and not (layout.has_other_month()
+            and @layout_for(runs, wanted, today: none) returns better
+            and not better.has_other_month()) {
         succeeds and result == layout.text(@words, joiner)
       } else if @layout_for(runs, wanted, today: none) returns with_year {
         succeeds and result == with_year.text(@words, joiner)
@@ -267,7 +271,13 @@ pub fn Locale.list(self, ranges: [DateRange], wanted: Fields, today: Date? = non
   if runs is [run] { return @range(run.start, run.end, wanted, today) }
 
   joiner = @joiner else fail :no_list_templates
-  layout = keeping_year_if_needed(today, day => @layout_for(runs, wanted, day))
+  layout = keeping_year_if_needed(
+    ends_of(DateRange { start: runs[0].start, end: runs[runs.size - 1].end }),
+    today,
+    plan: day => @layout_for(runs, wanted, day),
+    has_other_month: planned => planned.has_other_month(),
+  )
+
   layout.write(@words, joiner)
 }
 
@@ -355,7 +365,11 @@ fn Locale.choose_phrase(self, ends: Ends, wanted: Fields, today: Date?) -> Phras
     } else {
       fails error and @as_asked(ends, wanted, today) fails error
     }
-  } else if @on_the_hour(ends, wanted, today) returns phrase {
+  } else if are_in_this_year(ends.start, ends.end, today)
+      and @on_the_hour(ends, wanted, today) returns phrase
+      and not (phrase.has_other_month
+        and @on_the_hour(ends, wanted, today: none) returns better
+        and not better.has_other_month) {
     succeeds and result == phrase
   } else if @on_the_hour(ends, wanted, today: none) returns with_year {
     succeeds and result == with_year
@@ -370,8 +384,13 @@ fn Locale.choose_phrase(self, ends: Ends, wanted: Fields, today: Date?) -> Phras
 
   if not ends.can_omit_minute(wanted) { return @as_asked(ends, wanted, today) }
 
-  // An hour may be bare only without the year, in a locale that has no pattern with the minute.
-  keeping_year_if_needed(today, day => @on_the_hour(ends, wanted, day))
+  // The year can decide whether the minute goes, so the two finished phrases are compared as well.
+  keeping_year_if_needed(
+    ends,
+    today,
+    plan: day => @on_the_hour(ends, wanted, day),
+    has_other_month: phrase => phrase.has_other_month,
+  )
 }
 
 // Leaves out the minute, unless the locale has the hour only with it, or only as a bare number.
@@ -396,7 +415,11 @@ fn Locale.on_the_hour(self, ends: Ends, wanted: Fields, today: Date?) -> Phrase 
 // Has each field that's wanted, even a zero minute. Only today's year may be left out.
 fn Locale.as_asked(self, ends: Ends, wanted: Fields, today: Date?) -> Phrase fails FormatError {
   // It's a phrase that `phrase_for` chose, so the claims there hold of it.
-  claim if @phrase_for(ends, wanted, today) returns phrase {
+  claim if are_in_this_year(ends.start, ends.end, today)
+      and @phrase_for(ends, wanted, today) returns phrase
+      and not (phrase.has_other_month
+        and @phrase_for(ends, wanted, today: none) returns better
+        and not better.has_other_month) {
     succeeds and result == phrase
   } else if @phrase_for(ends, wanted, today: none) returns with_year {
     succeeds and result == with_year
@@ -404,14 +427,27 @@ fn Locale.as_asked(self, ends: Ends, wanted: Fields, today: Date?) -> Phrase fai
     fails error and @phrase_for(ends, wanted, today: none) fails error
   }
 
-  keeping_year_if_needed(today, day => @phrase_for(ends, wanted, day))
+  keeping_year_if_needed(
+    ends,
+    today,
+    plan: day => @phrase_for(ends, wanted, day),
+    has_other_month: phrase => phrase.has_other_month,
+  )
 }
 
-// Gives what `plan` does with today, unless the locale has the fields only with the year.
-fn keeping_year_if_needed<T>(today: Date?, plan: fn(Date?) -> T fails FormatError) -> T
-    fails FormatError {
-  if today is none { return plan(none) }
-  plan(today) catch :no_pattern(_) { plan(none) }
+// Gives what `plan` does with today, unless leaving out the year would cost the answer or the kind
+// of month that was wanted. Then it gives just what `plan` does without today.
+fn keeping_year_if_needed<T>(
+  ends: Ends,
+  today: Date?,
+  plan: fn(Date?) -> T fails FormatError,
+  has_other_month: fn(T) -> Bool,
+) -> T fails FormatError {
+  if not ends.are_in_year_of(today) { return plan(none) }
+  without_year = plan(today) catch :no_pattern(_) { return plan(none) }
+  if not has_other_month(without_year) { return without_year }
+  with_year = plan(none) catch :no_pattern(_) { return without_year }
+  if has_other_month(with_year) { without_year } else { with_year }
 }
 
 // Makes every decision about what's written, and for which end.
@@ -443,10 +479,9 @@ fn Locale.phrase_for(self, ends: Ends, wanted: Fields, today: Date?) -> Phrase f
     }
   }
 
-  // Today's year is left out exactly when there's something else to write.
+  // Today's year is left out exactly when there's more to write than a month's number.
   claim if succeeds and are_in_this_year(ends.start, ends.end, today) {
-    result.writes(:year, :start)
-      == every field: Field { field == :year or not is_asked(wanted, @hour_cycle, field) }
+    result.writes(:year, :start) == (wanted.year is not none and not reads_without_year(wanted))
   }
 
   // No difference is hidden: from the largest that differs down to each field that was asked for,

@@ -31,13 +31,20 @@ pub fn Ends.first_unshared(self, shown: Skeleton) -> Unit? {
   Unit.all.first_where(unit => not unit.is_larger_than(difference) and shown.has_unit(unit))
 }
 
-// Leaves out the year if both ends are in today's, unless there would be nothing left to write.
+pub fn Ends.are_in_year_of(self, today: Date?) -> Bool {
+  today is some(date) and @start.date.year == date.year and @end.date.year == date.year
+}
+
+// Leaves out the year if both ends are in today's, unless that would leave nothing to write, or
+// just a month's number.
 pub fn Ends.without_this_year(self, wanted: Skeleton, today: Date?) -> Skeleton {
-  year = today?.year else return wanted
-  if @start.date.year != year or @end.date.year != year { return wanted }
+  if not @are_in_year_of(today) { return wanted }
   var rest = wanted
   rest.set(:year, none)
-  if rest.is_empty() { wanted } else { rest }
+  is_lone_number =
+    rest.width(:month) is some(:numeric | :two_digit) and rest.has_same_fields(rest.only(:month))
+
+  if rest.is_empty() or is_lone_number { wanted } else { rest }
 }
 
 // A second that's wanted has to be written, and would be misread without its minute.

@@ -202,6 +202,13 @@ fn month_of(run: DateRange) -> (Int, Int)? {
   if run.start.month == run.end.month { (try year_of(run), run.start.month) } else { none }
 }
 
+// Whether some run has a number for its month though a name was wanted, or the reverse.
+pub fn Layout.has_other_month(self) -> Bool { @years.any(year => year.has_other_month()) }
+
+fn YearGroup.has_other_month(self) -> Bool {
+  @months.any(month => month.entries.any(entry => entry.phrase.has_other_month))
+}
+
 pub fn Layout.write(self, words: Words, joiner: Joiner) -> Text {
   claim result == @text(words, joiner)
 

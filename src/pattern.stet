@@ -157,6 +157,9 @@ fn adjust(phrase: Phrase, offered: Skeleton, wanted: Skeleton) -> Phrase {
   Phrase {
     pieces: phrase.pieces.map(piece => adjust_piece(piece, offered, wanted)),
     has_bare_hour: phrase.has_bare_hour,
+    has_other_month: offered.width(:month) is some(listed)
+      and wanted.width(:month) is some(asked)
+      and listed.is_name() != asked.is_name(),
   }
 }
 

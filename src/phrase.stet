@@ -34,6 +34,9 @@ pub data Phrase {
   appended: [Bool; 8] = [false; 8],
   // Whether it has an hour from a pattern that has nothing to mark it as one.
   has_bare_hour: Bool = false,
+  // Whether its month is a number though a name was wanted, or the reverse. That goes by the
+  // pattern's skeleton, so Japanese's "M月" for "MMM" is a name.
+  has_other_month: Bool = false,
 }
 
 pub fn Phrase.appends(self, field: Field) -> Bool { @appended[Int(field)] }
@@ -187,5 +190,10 @@ pub fn Template.join(self, zero: Phrase, one: Phrase) -> Phrase {
     if one.appends(field) { appended[Int(field)] = true }
   }
 
-  Phrase { pieces, appended, has_bare_hour: zero.has_bare_hour or one.has_bare_hour }
+  Phrase {
+    pieces,
+    appended,
+    has_bare_hour: zero.has_bare_hour or one.has_bare_hour,
+    has_other_month: zero.has_other_month or one.has_other_month,
+  }
 }

@@ -74,7 +74,14 @@ pub spec fn midnight(date: Date) -> LocalTime {
   LocalTime { date, time: TimeOfDay { hour: 0, minute: 0, second: 0, ms: 0 } }
 }
 
-// Whether a field that was asked for is written. Today's year isn't, unless it's the only one.
+// Whether something was asked for besides the year, other than just a numeric month.
+pub spec fn reads_without_year(wanted: Fields) -> Bool {
+  wanted.month is some(:narrow | :short | :long) or any other: Field {
+    other is not :year | :month and is_asked(wanted, :h24, other)
+  }
+}
+
+// Whether a field that was asked for is written. Today's year isn't, if the rest reads without it.
 pub spec fn is_kept(
   ends: Ends,
   wanted: Fields,
@@ -85,7 +92,7 @@ pub spec fn is_kept(
   is_asked(wanted, cycle, field)
     and not (field == :year
       and are_in_this_year(ends.start, ends.end, today)
-      and any other: Field { other != :year and is_asked(wanted, cycle, other) })
+      and reads_without_year(wanted))
 }
 
 // Whether the ends differ in this field or a larger one, and it's within the chosen precision.

@@ -129,7 +129,7 @@ fn expect_rules(locale: Locale, wanted: Shape, start: LocalTime, end: LocalTime,
   asked = wanted.labels()
   text = locale.date_time_range(start, end, wanted.fields(), today)
   is_this_year = today?.year == start.date.year and today?.year == end.date.year
-  drops_year = is_this_year and asked.size > 1
+  drops_year = is_this_year and asked.size > 1 and asked != [:year, :month]
   precision = asked[asked.size - 1].level
   is_one_date = parts(start)[..precision + 1] == parts(end)[..precision + 1]
   largest = if drops_year and asked[0] == :year { asked[1] } else { asked[0] }

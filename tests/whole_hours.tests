@@ -92,6 +92,12 @@ test "today's year is kept if the hour would be bare without it, and the minute 
     == "March 3, 2027, 19h"
 }
 
+test "today's year and the minute are both kept if only then is the month a name" {
+  locale = with_patterns([("Mdh", "M/d, h a"), ("yMMMdhm", "MMM d, y, h:mm a")])
+  expect locale.date_time(at("2027-03-03 19:00:00"), date_and_time, each(none, day("2027-01-07")))
+    == "March 3, 2027, 7:00 PM"
+}
+
 test "the choice only matters if both the hour and the minute are wanted" {
   hour = Fields { hour: :numeric, omit_zero_minute: each(true, false) }
   expect between("19:30:00", "21:45:00", hour) == "7–9 PM"
