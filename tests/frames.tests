@@ -2,7 +2,7 @@
 
 import daterange { Definition, Fields, Locale }
 import ../demo/locales
-import ./helpers { dates, day, english, german, japanese, with_frames }
+import ./helpers { dates, day, english, english_without, german, japanese, with_frames }
 
 const long_date = Fields { year: :numeric, month: :long, day: :numeric }
 
@@ -84,6 +84,26 @@ test "a frame fails if the locale can't write its contents" {
     == "March 3 and 10, 2027 and May 5, 2027"
   expect locale.list(dates("03-03 03-10"), Fields { ..long_date, weekday: :short })
     == "Wed, March 3, 2027 and Wed, March 10, 2027"
+}
+
+test "a frame fails if a month inside it would be the other kind" {
+  locale = english_without("MMMd")
+  expect locale.list(dates("03-03 05-05"), long_date, each(none, day("2027-01-07")))
+    == "March 3, 2027 and May 5, 2027"
+
+  expect locale.list(dates("03-03 03-10 05-05"), long_date)
+    == "March 3 and 10, 2027 and May 5, 2027"
+
+  // A month that the list adds should be a name too.
+  expect locale.list(dates("03-03 05-05"), Fields { ..long_date, month: none })
+    == "Mar 3, 2027 and May 5, 2027"
+
+  expect english().list(dates("03-03 05-05"), long_date) == "March 3 and May 5, 2027"
+}
+
+test "a list is refused if only such a frame could state its year" {
+  locale = Locale.new(Definition { ..locales.english(), patterns: [("Md", "M/d")] })
+  expect locale.list(dates("03-03 05-05"), long_date) fails :no_pattern(:year)
 }
 
 test "frames can write a list whose dates have no pattern of their own" {
