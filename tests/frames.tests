@@ -3,6 +3,7 @@
 import daterange { Definition, Fields, Locale }
 import ../demo/locales
 import ./helpers { dates, day, english, english_without, german, japanese, with_frames }
+import ./marked { has_other_kind, list_outcome, marked_locale }
 
 const long_date = Fields { year: :numeric, month: :long, day: :numeric }
 
@@ -138,4 +139,26 @@ test "a narrow name that a frame chose is widened if any two ends would look ali
   wanted = Fields { month: :short, day: :numeric }
   expect locale.list(dates("01-05 03-03 03-10 09-05"), wanted) == "Jan 5, M 3 and 10, and Sep 5"
   expect locale.list(dates("01-05 03-03 03-10 05-05"), wanted) == "Jan 5, Mar 3 and 10, and May 5"
+}
+
+test "in any locale, each month in a frame is the kind that was wanted" {
+  wanted = Fields { ..long_date, month: each(none, :numeric, :long), day: each(none, :numeric) }
+  list = dates(each("03-03 05-05", "03-03 03-10 05-05/05-07", "03-03 03-10 07-30/08-02 2028-01-04"))
+  for seed in 0..200 {
+    for today in [none, day("2027-01-07")] {
+      text = list_outcome(marked_locale(seed), list, wanted, today)
+      expect not has_other_kind(inside_frames(text), wanted)
+    }
+  }
+}
+
+fn inside_frames(text: Str) -> Text {
+  var inside = "", depth = 0
+  for char in text.chars {
+    if char == '<' { depth += 1 }
+    if char == '>' { depth -= 1 }
+    if depth > 0 { inside.push_char(char) }
+  }
+
+  inside
 }

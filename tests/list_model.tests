@@ -205,6 +205,7 @@ fn Model.frame(self, runs: [DateRange], fields: Fields, unit: Unit) -> Text? {
     try @by_month(runs, Fields { ..fields, year: none })
   }
 
+  if items.any(item => has_other_kind(item, fields)) { return none }
   "<{skeleton} {unit.name} {month}|{joined(items)}|{year}>"
 }
 

@@ -6,6 +6,7 @@ import random { Rng }
 import time { Date }
 import zone { LocalTime }
 import ../demo/locales
+import ./helpers { subset }
 
 // A pattern with an hour has this if it also has an AM or PM, or a literal letter.
 pub const clear_hour = "*"
@@ -20,6 +21,18 @@ const skeletons: List<Text> = [
 
 const letters: List<Text> = ["'Uhr'", "'h'", "時", "ч", "बजे", "س", "é"]
 const non_letters: List<Text> = ["", ".", "–", "°", "''", "'0'", "٣", "\u{202f}", "🕖"]
+
+// A frame's contents are in angle brackets.
+const frames: List<(Text, Unit, Text)> = [
+  ("yMMMd", :day, `y MMM$ <{0}>`),
+  ("yMd", :day, `y M# <{0}>`),
+  ("MMMd", :day, `MMM$ <{0}>`),
+  ("Md", :day, `M# <{0}>`),
+  ("yMMMd", :month, `y <{0}>`),
+  ("yMd", :month, `y <{0}>`),
+  ("yMMM", :month, `y <{0}>`),
+  ("yM", :month, `y <{0}>`),
+]
 
 // Its templates and its patterns without an hour have letters too, which mark no hour.
 pub fn marked_locale(seed: Int) -> Locale {
@@ -49,6 +62,7 @@ pub fn marked_locale(seed: Int) -> Locale {
     patterns,
     ranges,
     appends,
+    frames: subset(frames, rng.below(256)),
     range_fallback: `{0} to {1}`,
     date_and_time: `{1} at {0}`,
     hour_cycle: :h24,
