@@ -27,6 +27,7 @@ None.
 14. A list's text has its runs in order, in every locale that's accepted.
 15. Leaving out ":00" never leaves me a bare hour.
 16. If every month is the kind that I wanted without `today`, so it is with `today`.
+17. No frame holds a month of the other kind.
 
 ## Other rules that a user would notice
 - The spec's "chosen precision" is the smallest field wanted. Ends that differ in a larger field are

@@ -128,8 +128,10 @@ list around it. For each longest stretch of runs that lie wholly in one year:
 3. Within that frame, or failing that without it, each longest stretch that lies wholly in one month
    gets a frame by day: "March 3 and 10, April 7 and 14, and May 5, 2027".
 
-A frame fails if none fits, or if the locale can't write its contents. Each run is written as a
-range, with every field that no frame around it states.
+A frame fails if none fits, if the locale can't write its contents, or if any month inside it would
+be the other kind than you wanted. Each run is written as a range, with every field that no frame
+around it states. So give a locale patterns for a frame's contents, such as "MMMd" and "d". A day in
+a frame is a plain number unless the locale has a pattern for "d".
 
 The first refusal that applies is given: `:needs_time`, `:no_fields`, `:empty_list`,
 `:ends_before_start` (for any range), `:no_list_templates`, `:no_pattern(field)`.

@@ -607,6 +607,9 @@ fn Locale.layout_for(self, runs: [DateRange], wanted: Fields, today: Date?) -> L
   // and a field is only shared where it and every larger field agree.
   claim if succeeds { result.runs() == runs and result.is_faithful(chosen) }
 
+  // No frame holds a month of the other kind.
+  claim if succeeds { result.frames_keep_kind() }
+
   // No field is dropped, apart from today's year if the whole list is in it.
   claim every field: Field {
     if is_asked(wanted, @hour_cycle, field) and not chosen.has(field) {

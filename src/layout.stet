@@ -28,6 +28,7 @@ pub data Planner { catalog: read Catalog, look_alikes: LookAlikes }
 
 pub fn Planner.lay_out(self, runs: [DateRange], fields: Skeleton) -> Layout fails NoPattern {
   claim if succeeds { result.runs() == runs and result.is_faithful(fields) }
+  claim if succeeds { result.frames_keep_kind() }
   claim if fields.is_writable() and @catalog.can_write(fields) { succeeds }
   claim if succeeds {
     every field: Field {
@@ -45,7 +46,7 @@ pub fn Planner.lay_out(self, runs: [DateRange], fields: Skeleton) -> Layout fail
 
 fn Planner.year_group(self, runs: [DateRange], fields: Skeleton) -> YearGroup fails NoPattern {
   claim if succeeds {
-    runs_in(result.months) == runs and result.is_faithful(fields)
+    runs_in(result.months) == runs and result.is_faithful(fields) and result.frames_keep_kind()
   }
 
   claim if fields.is_writable() and @catalog.can_write(fields) { succeeds }
@@ -66,6 +67,7 @@ fn Planner.year_group(self, runs: [DateRange], fields: Skeleton) -> YearGroup fa
 
 fn Planner.framed_year(self, runs: [DateRange], fields: Skeleton) -> YearGroup? {
   claim if result is some(year) { runs_in(year.months) == runs and year.is_faithful(fields) }
+  claim if result is some(year) { year.frames_keep_kind() }
   claim if result is some(year) {
     every field: Field {
       every width: Width {
@@ -82,13 +84,19 @@ fn Planner.framed_year(self, runs: [DateRange], fields: Skeleton) -> YearGroup? 
     entries_are_listed(months)
   }
 
-  YearGroup { framing, months }
+  // The locale may have the kind of month that's wanted only with the year.
+  year = YearGroup { framing, months }
+  if year.has_other_month() { none } else { year }
 }
 
 fn Planner.month_groups(self, runs: [DateRange], fields: Skeleton) -> List<MonthGroup>
     fails NoPattern {
   claim if succeeds {
     runs_in(result) == runs and every month in result { month.is_faithful(fields, none) }
+  }
+
+  claim if succeeds {
+    every month in result { month.framing is none or month.keeps_kind() }
   }
 
   claim if fields.is_writable() and @catalog.can_write(fields) { succeeds }
@@ -108,6 +116,7 @@ fn Planner.month_groups(self, runs: [DateRange], fields: Skeleton) -> List<Month
 
 fn Planner.month_group(self, runs: [DateRange], fields: Skeleton) -> MonthGroup fails NoPattern {
   claim if succeeds { result.runs() == runs and result.is_faithful(fields, none) }
+  claim if succeeds { result.framing is none or result.keeps_kind() }
   claim if fields.is_writable() and @catalog.can_write(fields) { succeeds }
   claim if succeeds {
     every field: Field {
@@ -122,6 +131,7 @@ fn Planner.month_group(self, runs: [DateRange], fields: Skeleton) -> MonthGroup 
 
 fn Planner.framed_month(self, runs: [DateRange], fields: Skeleton) -> MonthGroup? {
   claim if result is some(month) { month.runs() == runs and month.is_faithful(fields, none) }
+  claim if result is some(month) { month.keeps_kind() }
   claim if result is some(month) {
     every field: Field {
       every width: Width {

@@ -52,6 +52,23 @@ spec fn is_true_of(framing: Framing?, run: DateRange) -> Bool {
   }
 }
 
+// Whether no run inside a frame writes its month as the other kind than was wanted.
+pub spec fn Layout.frames_keep_kind(self) -> Bool {
+  every year in @years { year.frames_keep_kind() }
+}
+
+spec fn YearGroup.frames_keep_kind(self) -> Bool {
+  every month in @months {
+    if @framing is not none or month.framing is not none { month.keeps_kind() }
+  }
+}
+
+spec fn MonthGroup.keeps_kind(self) -> Bool {
+  every entry in @entries {
+    not (entry.phrase.writes(:month, :start) and entry.phrase.has_other_month)
+  }
+}
+
 // Whether any frame or run has this field at this width.
 pub spec fn Layout.writes_at(self, field: Field, width: Width) -> Bool {
   any year in @years { year.writes_at(field, width) }
