@@ -1,7 +1,8 @@
 // Checks ranges in locales where one date gets its year or its month by an append.
 
-import daterange { Field, Fields, Locale, Unit }
+import daterange { Definition, Field, Fields, Locale, Unit }
 import zone { LocalTime }
+import ../demo/locales
 import ./helpers { at, day, subset, with_patterns }
 
 const long_date = Fields { year: :numeric, month: :long, day: :numeric }
@@ -46,7 +47,31 @@ test "the append isn't used for a field that one date gets from a pattern" {
     == "March 3, 2026 – March 5, 2026"
 
   expect until("2026-03-05", long_date, with_patterns([("yd", "y/d")], [year_after, month_after]))
-    == "2026/3 – 2026/5 March"
+    == "2026/3 March – 2026/5 March"
+}
+
+test "both dates are in full if the month would be appended to a range that has the year twice" {
+  (start, end) = (day("2027-03-03"), day("2027-03-05"))
+  japanese = Locale.new(Definition {
+    ..locales.japanese(),
+    patterns: [("y", "y年"), ("MMM", "M月"), ("d", "d日")],
+    ranges: [],
+    appends: [(:month, `{0}{1}`), (:day, `{0}{1}`)],
+  })
+
+  expect japanese.date(start, long_date) == "2027年3月3日"
+  expect japanese.range(start, end, long_date) == "2027年3月3日～2027年3月5日"
+
+  patterns: List<(Text, Text)> = [("yd", "d, y")]
+  appends: List<(Field, Text)> = [(:month, `{1} {0}`)]
+  in_full = "March 3, 2027 – March 5, 2027"
+  expect with_patterns(patterns, appends).range(start, end, long_date) == in_full
+  expect with_patterns(patterns, appends, [("yd", :year, "d, y ~ d, y")])
+      .range(start, end, long_date)
+    == in_full
+
+  expect with_patterns(patterns, appends, [("yd", :day, "d–d, y")]).range(start, end, long_date)
+    == "March 3–5, 2027"
 }
 
 test "any other appended field stays with its own end" {
