@@ -534,13 +534,15 @@ fn Locale.phrase_for(self, ends: Ends, wanted: Fields, today: Date?) -> Phrase f
     }
   }
 
-  // A year or a month that's appended is stated once exactly when it can be shared.
-  claim if succeeds {
-    every field: Field {
-      if field is :year | :month and result.appends(field) {
-        result.writes(field, :end) == not agree_down_to(ends.start, ends.end, field)
-      }
-    }
+  // A year or a month that's appended is stated once exactly when it can be shared. But the month
+  // is never left outside two dates that each have the year.
+  claim if succeeds and result.appends(:year) {
+    result.writes(:year, :end) == not agree_down_to(ends.start, ends.end, :year)
+  }
+
+  claim if succeeds and result.appends(:month) {
+    result.writes(:month, :end)
+      == (not agree_down_to(ends.start, ends.end, :month) or result.writes(:year, :end))
   }
 
   // No width makes different ends look alike, whatever the locale's patterns say.

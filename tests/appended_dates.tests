@@ -157,9 +157,11 @@ fn without_own_pattern(locale: Locale, parts: [Part], start: LocalTime, differs:
   date = locale.date_time(start, request(parts))
   shared =
     [Part.year, :month].filter(part => Int(part) < Int(differs) and date.contains("+{part.name}"))
-  if shared.is_empty() { return "{date} – {locale.date_time(end, request(parts))}" }
+  in_full = "{date} – {locale.date_time(end, request(parts))}"
+  if shared.is_empty() { return in_full }
 
   var text = locale.date_time_range(start, end, request(parts.filter(part => not shared.has(part))))
+  if shared.has(:month) and text.count("2026") == 2 { return in_full }
   for part in shared {
     text.add(" +{part.name} {locale.date_time(start, request([part]))}")
   }

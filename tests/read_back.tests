@@ -260,16 +260,18 @@ test "each field that can be shared is stated once, for every set of fields and 
     )
 
     // Of a year and a month, a date starts from the one whose pattern is listed first, and appends
-    // the other. The year's is first, unless the range adds a short month along with a day.
+    // the other. The year's is first, unless the range adds a short month along with a day. An
+    // appended month isn't shared, since the year is then written twice.
     adds_month = not (is_one_day or labels.has(:month) or labels.has(:day))
-    appended: Label? = if adds_month { :year } else if labels.has(:year) { :month } else { none }
     for label in labels {
       is_shared = label.level < Int(difference)
       if is_whole {
         expect values_in(by_pattern, label).size == if is_shared { 1 } else { 2 }
       }
 
-      is_once = (is_one_day and label.level <= Label.day.level) or (is_shared and label == appended)
+      is_once = (is_one_day and label.level <= Label.day.level)
+        or (is_shared and label == :year and adds_month)
+
       expect values_in(by_fallback, label).size == if is_once { 1 } else { 2 }
     }
   }
