@@ -12,7 +12,8 @@ None.
 5. A range never hides how its ends differ: a year-long event can't read like a one-day one.
 6. A field that can be shared is stated once, wherever the locale has a way to do that: a range
    pattern, one date with two times, or an append. A year or month that's appended is stated once
-   when it and every larger field agree at both ends, and never otherwise.
+   when it and every larger field agree at both ends, and never otherwise. The exception is a month
+   whose range would still have the year twice: then both dates are written in full.
 7. A request that the locale has patterns for isn't refused for lack of one.
 8. Passing `today` never turns an answer into a refusal.
 9. A minute that an append puts with an hour, or a second with a minute, always has two digits.
@@ -58,7 +59,8 @@ None.
 - A year or a month is only appended to a whole range if the locale can write one date with all of
   the fields. A range pattern for the other fields isn't enough.
 - The package's own pattern for one field counts as a pattern. So if a date starts from its year or
-  its month alone, and appends the rest, a range doesn't share that field by its append.
+  its month alone, and appends the rest, a range doesn't share that field by its append. If that's
+  the year, it doesn't share the month either, unless a range pattern shares the year.
 - A month that a range adds is a short name, so a name is the kind that's wanted for it. A day that
   it adds brings its month, and an hour that it adds is on the chosen clock.
 - Today's year still goes if the month would be the other kind with it too, or if the locale can't

@@ -156,8 +156,10 @@ digits: "10:05". So has the second, where one puts a minute and a second togethe
 has both fields keeps its own widths.
 
 If no range pattern fits, a shared year or month that one date gets by an append is appended once to
-a range of the other fields, the year first: "March 3–5 (2026)". Any other appended field stays with
-its own end. Ends on one day are still one date with two times, where the locale can write that.
+a range of the other fields, the year first: "March 3–5 (2026)". But if the month would be appended
+to a range that still has the year twice, both dates are written in full:
+"2027年3月3日～2027年3月5日". Any other appended field stays with its own end. Ends on one day are
+still one date with two times, where the locale can write that.
 
 A frame by day has just its skeleton's year and month, whichever it has, and a frame by month has
 just the year. Either must share a field and leave one for `{0}`, or `Locale.new` refuses it. It

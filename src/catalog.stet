@@ -155,11 +155,35 @@ fn Catalog.date_with_times(self, wanted: Skeleton, difference: Unit) -> Phrase f
   @date_and_time.join(@unsplit_range(wanted.time_part(), difference), date)
 }
 
-// Writes both dates in full. But if one date appends a year or a month that can be shared, this
-// starts again with just the other fields, and appends those to the whole range.
+// Builds a range from what one date gets, where no range pattern fits.
 fn Catalog.from_one_date(self, wanted: Skeleton, difference: Unit) -> Phrase fails NoPattern {
   claim if succeeds { result.is_range(wanted, difference) and result.heeds(wanted) }
   claim if succeeds { result.shares_appends(difference) }
+  claim if wanted.is_writable() { succeeds == @can_write(wanted) }
+
+  range = @with_appends_shared(wanted, difference)
+
+  // In "2027年3日～2027年5日3月", the month belongs to neither date.
+  is_month_stranded =
+    range.appends(:month) and not range.writes(:month, :end) and range.writes(:year, :end)
+
+  if is_month_stranded { @both_in_full(@single(wanted)) } else { range }
+}
+
+// Writes both dates in full. But if one date appends a year or a month that can be shared, this
+// starts again with just the other fields, and appends those to the whole range.
+fn Catalog.with_appends_shared(self, wanted: Skeleton, difference: Unit) -> Phrase fails NoPattern {
+  claim if succeeds { result.is_range(wanted, difference) and result.heeds(wanted) }
+  claim if succeeds {
+    every field: Field {
+      if field is :year | :month
+          and result.appends(field)
+          and field.unit.is_larger_than(difference) {
+        not result.writes(field, :end)
+      }
+    }
+  }
+
   claim if wanted.is_writable() { succeeds == @can_write(wanted) }
 
   var rest = wanted

@@ -71,13 +71,13 @@ pub spec fn Phrase.is_range(self, fields: Skeleton, difference: Unit) -> Bool {
   }
 }
 
-// It doesn't repeat an appended year or month that's larger than `difference`.
+// It doesn't repeat an appended year that's larger than `difference`, and repeats such a month just
+// if it repeats the year.
 pub spec fn Phrase.shares_appends(self, difference: Unit) -> Bool {
-  every field: Field {
-    if field is :year | :month and @appends(field) and field.unit.is_larger_than(difference) {
-      not @writes(field, :end)
+  (if @appends(:year) and Unit.year.is_larger_than(difference) { not @writes(:year, :end) })
+    and if @appends(:month) and Unit.month.is_larger_than(difference) {
+      @writes(:month, :end) == @writes(:year, :end)
     }
-  }
 }
 
 pub spec fn Phrase.writes_at(self, field: Field, width: Width) -> Bool {
