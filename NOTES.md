@@ -39,6 +39,8 @@ None.
   locale can't write the date and the time apart.
 - A definition is refused if a template has a placeholder inside quotes, if one long name stands for
   two months or two weekdays, or if a pattern has an AM that's the same as PM.
+- Only a field counts as a number that can't directly follow another. A literal digit doesn't, and
+  nor does a name that has digits, such as "3月".
 - A pattern with a field that wasn't asked for is never used, and nor is one on the other clock.
 - The closest pattern needs the fewest fields appended (the weekday aside), then keeps the month a
   name or a number as asked, then has the weekday, and then has the nearest widths. The first wins

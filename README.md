@@ -181,6 +181,11 @@ two months or two weekdays, and an AM that's the same as PM if any pattern has t
 with `{1}` before `{0}` is refused as `:list_out_of_order`, since it would write "March 10 and 3".
 Other templates may have `{1}` first.
 
+A pattern, a range pattern or a frame with one number directly after another is refused as
+`:numbers_run_together`, unless the second is "mm" or "ss". So "HHmm" is accepted, but not "MMdd",
+whose "112" could be January 12 or November 2. Numbers that only a template or a frame's `{0}` puts
+together aren't refused.
+
 ## What's proved
 These hold for every locale and request. All but the last group are about the four calls that write
 one date or one range. They go by a locale's patterns as they were read, and reading is only tested.

@@ -17,6 +17,7 @@ pub fn Pattern.read(skeleton_text: Str, text: Str) -> Pattern {
     if phrase.writes(field, :end) { fail Problem.repeated(field) }
   }
 
+  check_numbers_apart(phrase.pieces)
   Pattern { skeleton, phrase: as_listed(skeleton, phrase.pieces) }
 }
 
@@ -61,6 +62,7 @@ pub fn RangePattern.read(skeleton_text: Str, difference: Unit, text: Str) -> Ran
     }
   }
 
+  check_numbers_apart(phrase.pieces)
   RangePattern { skeleton, difference, phrase: as_listed(skeleton, phrase.pieces) }
 }
 
@@ -99,6 +101,8 @@ pub fn Frame.read(skeleton_text: Str, unit: Unit, text: Str) -> Frame {
   }
 
   check_fields(phrase, skeleton.above(unit))
+  check_numbers_apart(phrase.pieces[..gap])
+  check_numbers_apart(phrase.pieces[gap..])
   Frame { skeleton, unit, phrase, gap }
 }
 
@@ -124,6 +128,18 @@ fn check_fields(phrase: Phrase, skeleton: Skeleton) {
     :slot(slot) = piece else continue
     if slot.symbol.field == :hour and slot.symbol.needs_am_pm() != skeleton.has(:am_pm) {
       fail Problem.wrong_hour_cycle
+    }
+  }
+}
+
+// "MMdd" can be asked for without its padding, and "112" is then January 12 or November 2. Only a
+// minute or a second is sure to keep its two digits.
+fn check_numbers_apart(pieces: [Piece]) {
+  for at in 1..pieces.size {
+    (:slot(earlier), :slot(later)) = (pieces[at - 1], pieces[at]) else continue
+    stays_padded = later.symbol is :minute | :second and later.width == :two_digit
+    if not earlier.width.is_name() and not later.width.is_name() and not stays_padded {
+      fail Problem.numbers_run_together(earlier.symbol.field, later.symbol.field)
     }
   }
 }

@@ -20,6 +20,7 @@ pub type Problem =
   | nothing_shared
   | nothing_left
   | list_out_of_order
+  | numbers_run_together(earlier: Field, later: Field)
 
 Problem is Shown {
   fn text(self) -> Text {
@@ -40,6 +41,8 @@ Problem is Shown {
       :nothing_shared => "its skeleton has no field for it to share"
       :nothing_left => "its skeleton leaves no field for \{0}"
       :list_out_of_order => "it has \{1} before \{0}, which would write a list out of order"
+      :numbers_run_together(earlier, later) =>
+        "it has the {later.name} directly after the {earlier.name}, so they'd read as one number"
     }
   }
 }

@@ -43,10 +43,10 @@ fn Widths.of(self, field: Field) -> Spelling? {
 
 fn Widths.fields(self) -> List<Field> { date_fields.filter(field => @of(field) is not none) }
 
-fn Widths.skeleton(self) -> Text {
+fn Widths.symbols(self, between: Str = "") -> Text {
   var text = ""
   for at, letter in ["y", "M", "d", "E"] {
-    text.add(letter.repeat(@of(date_fields[at])?.letters else 0))
+    text.add(letter.repeat(@of(date_fields[at])?.letters else 0) + between)
   }
 
   text
@@ -73,7 +73,7 @@ fn rank(offered: Widths, wanted: Widths, appendable: [Field]) -> (Int, Bool, Boo
 
 fn expect_closest(offers: [Widths], appendable: [Field], wanted: Widths) {
   patterns =
-    List.filled_by(offers.size, at => (offers[at].skeleton(), "#{at} {offers[at].skeleton()}"))
+    List.filled_by(offers.size, at => (offers[at].symbols(), "#{at} {offers[at].symbols("/")}"))
   locale = with_patterns(patterns, appendable.map(field => (field, Text(`{0} {1}`))))
   fields = Fields {
     year: wanted.year,

@@ -14,12 +14,13 @@ const smaller_fields: List<(Fields, Text)> = [
 // It has a pattern for one date at each of these widths, and one range pattern.
 fn locale_with(date_months: [Width], range_month: Width, rest: Str) -> Locale {
   month = letters("M", range_month)
+  written = rest.replace("H", "/H")
   Locale.new(Definition {
     ..locales.english(),
     patterns: date_months.map(
-      width => ("y{letters("M", width)}{rest}", "y {letters("M", width)} {rest}")
+      width => ("y{letters("M", width)}{rest}", "y {letters("M", width)} {written}")
     ),
-    ranges: [("y{month}{rest}", :day, "y {month} {rest}–{rest}")],
+    ranges: [("y{month}{rest}", :day, "y {month} {written}–{written}")],
   })
 }
 

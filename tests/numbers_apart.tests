@@ -10,6 +10,13 @@ test "a pattern, a range pattern or a frame with one number directly after anoth
   expect with_frames([("yMd", :day, `{0} MMy`)]) fails :bad_pattern(`yMd by day: {0} MMy`, _)
 }
 
+test "the error names the pattern, and the two fields" {
+  expect with_ranges([("Md", :month, "d/M –/dM")]) fails error
+    and "{error}"
+      == "can't use the pattern Md by month: d/M –/dM: "
+        + "it has the month directly after the day, so they'd read as one number"
+}
+
 test "a padded minute may follow a number" {
   wanted = Fields { hour: :numeric, minute: :numeric, hour_cycle: :h24 }
   expect with_patterns([("Hm", "HHmm")]).date_time(at("2027-03-03 09:05:00"), wanted) == "0905"
