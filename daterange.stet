@@ -233,7 +233,7 @@ pub fn Locale.date_time_range(
 pub fn Locale.list(self, ranges: [DateRange], wanted: Fields, today: Date? = none) -> Text
     fails FormatError {
   // The text is just the layout that was chosen for the runs, so the claims of `merge` and
-  // `layout_for` hold of it.
+  // `choose_layout` hold of it.
   claim if list_refusal(ranges, wanted) is some(error) {
     fails error
   } else if merge(ranges, wanted) returns runs {
@@ -245,14 +245,8 @@ pub fn Locale.list(self, ranges: [DateRange], wanted: Fields, today: Date? = non
           and @range(run.start, run.end, wanted, today) fails :no_pattern(field)
       }
     } else if @joiner is some(joiner) {
-      if are_in_this_year(midnight(runs[0].start), midnight(runs[runs.size - 1].end), today)
-          and @layout_for(runs, wanted, today) returns layout
-          and not (layout.has_other_month()
-            and @layout_for(runs, wanted, today: none) returns better
-            and not better.has_other_month()) {
+      if @choose_layout(runs, wanted, today) returns layout {
         succeeds and result == layout.text(@words, joiner)
-      } else if @layout_for(runs, wanted, today: none) returns with_year {
-        succeeds and result == with_year.text(@words, joiner)
       } else {
         fails :no_pattern(field) and @layout_for(runs, wanted, today: none) fails :no_pattern(field)
       }
@@ -271,14 +265,7 @@ pub fn Locale.list(self, ranges: [DateRange], wanted: Fields, today: Date? = non
   if runs is [run] { return @range(run.start, run.end, wanted, today) }
 
   joiner = @joiner else fail :no_list_templates
-  layout = keeping_year_if_needed(
-    ends_of(DateRange { start: runs[0].start, end: runs[runs.size - 1].end }),
-    today,
-    plan: day => @layout_for(runs, wanted, day),
-    has_other_month: planned => planned.has_other_month(),
-  )
-
-  layout.write(@words, joiner)
+  @choose_layout(runs, wanted, today).write(@words, joiner)
 }
 
 // Leaving out the year is a nicety. A call that's refused is refused just the same without `today`.
@@ -314,6 +301,39 @@ pub proof fn today_never_costs_the_list(
 ) {
   claim if locale.list(ranges, wanted, today) fails error {
     locale.list(ranges, wanted) fails error
+  }
+}
+
+// If every month is the kind that was wanted without today, so it is with today.
+pub proof fn today_never_spoils_the_month(
+  locale: Locale,
+  start: LocalTime,
+  end: LocalTime,
+  wanted: Fields,
+  today: Date,
+) {
+  spec both = Ends { start, end }
+  claim if locale.choose_phrase(both, wanted, none) returns usual
+      and not usual.has_other_month
+      and locale.choose_phrase(both, wanted, today) returns phrase {
+    not phrase.has_other_month
+  }
+}
+
+pub proof fn today_never_spoils_a_lists_months(
+  locale: Locale,
+  runs: [DateRange],
+  wanted: Fields,
+  today: Date,
+) {
+  require runs.size > 0 and every run in runs {
+    runs[0].start <= run.start <= run.end <= runs[runs.size - 1].end
+  }
+
+  claim if locale.choose_layout(runs, wanted, none) returns usual
+      and not usual.has_other_month()
+      and locale.choose_layout(runs, wanted, today) returns layout {
+    not layout.has_other_month()
   }
 }
 
@@ -359,7 +379,9 @@ spec fn list_refusal(ranges: [DateRange], wanted: Fields) -> FormatError? {
 // Settles whether a zero minute and today's year are left out.
 fn Locale.choose_phrase(self, ends: Ends, wanted: Fields, today: Date?) -> Phrase
     fails FormatError {
-  claim if not is_to_the_hour(ends.start, ends.end, wanted) {
+  claim if refusal(ends.start, ends.end, wanted, has_times: true) is some(error) {
+    fails error
+  } else if not is_to_the_hour(ends.start, ends.end, wanted) {
     if @as_asked(ends, wanted, today) returns usual {
       succeeds and result == usual
     } else {
@@ -396,7 +418,9 @@ fn Locale.choose_phrase(self, ends: Ends, wanted: Fields, today: Date?) -> Phras
 // Leaves out the minute, unless the locale has the hour only with it, or only as a bare number.
 fn Locale.on_the_hour(self, ends: Ends, wanted: Fields, today: Date?) -> Phrase fails FormatError {
   proved require wanted.hour is not none
-  claim if @as_asked(ends, Fields { ..wanted, minute: none }, today) returns to_the_hour
+  claim if refusal(ends.start, ends.end, wanted, has_times: true) is some(error) {
+    fails error
+  } else if @as_asked(ends, Fields { ..wanted, minute: none }, today) returns to_the_hour
       and not to_the_hour.has_bare_hour {
     succeeds and result == to_the_hour
   } else if @as_asked(ends, wanted, today) returns usual {
@@ -415,7 +439,9 @@ fn Locale.on_the_hour(self, ends: Ends, wanted: Fields, today: Date?) -> Phrase 
 // Has each field that's wanted, even a zero minute. Only today's year may be left out.
 fn Locale.as_asked(self, ends: Ends, wanted: Fields, today: Date?) -> Phrase fails FormatError {
   // It's a phrase that `phrase_for` chose, so the claims there hold of it.
-  claim if are_in_this_year(ends.start, ends.end, today)
+  claim if refusal(ends.start, ends.end, wanted, has_times: true) is some(error) {
+    fails error
+  } else if are_in_this_year(ends.start, ends.end, today)
       and @phrase_for(ends, wanted, today) returns phrase
       and not (phrase.has_other_month
         and @phrase_for(ends, wanted, today: none) returns better
@@ -432,6 +458,34 @@ fn Locale.as_asked(self, ends: Ends, wanted: Fields, today: Date?) -> Phrase fai
     today,
     plan: day => @phrase_for(ends, wanted, day),
     has_other_month: phrase => phrase.has_other_month,
+  )
+}
+
+// Settles whether today's year is left out of a list of several runs.
+fn Locale.choose_layout(self, runs: [DateRange], wanted: Fields, today: Date?) -> Layout
+    fails FormatError {
+  proved require runs.size > 0 and every run in runs {
+    runs[0].start <= run.start <= run.end <= runs[runs.size - 1].end
+  }
+
+  // It's a layout that `layout_for` chose, so the claims there hold of it.
+  claim if are_in_this_year(midnight(runs[0].start), midnight(runs[runs.size - 1].end), today)
+      and @layout_for(runs, wanted, today) returns layout
+      and not (layout.has_other_month()
+        and @layout_for(runs, wanted, today: none) returns better
+        and not better.has_other_month()) {
+    succeeds and result == layout
+  } else if @layout_for(runs, wanted, today: none) returns with_year {
+    succeeds and result == with_year
+  } else {
+    fails :no_pattern(field) and @layout_for(runs, wanted, today: none) fails :no_pattern(field)
+  }
+
+  keeping_year_if_needed(
+    ends_of(DateRange { start: runs[0].start, end: runs[runs.size - 1].end }),
+    today,
+    plan: day => @layout_for(runs, wanted, day),
+    has_other_month: layout => layout.has_other_month(),
   )
 }
 

@@ -155,36 +155,33 @@ fn Catalog.date_with_times(self, wanted: Skeleton, difference: Unit) -> Phrase f
   @date_and_time.join(@unsplit_range(wanted.time_part(), difference), date)
 }
 
-// Builds a range from what one date gets, where no range pattern fits.
+// Writes both dates in full. But if one date appends a year or a month that can be shared, this
+// writes a range of just the other fields, and appends those to the whole.
 fn Catalog.from_one_date(self, wanted: Skeleton, difference: Unit) -> Phrase fails NoPattern {
   claim if succeeds { result.is_range(wanted, difference) and result.heeds(wanted) }
   claim if succeeds { result.shares_appends(difference) }
   claim if wanted.is_writable() { succeeds == @can_write(wanted) }
 
-  range = @with_appends_shared(wanted, difference)
+  range = @range_of_rest(wanted, difference)
 
   // In "2027年3日～2027年5日3月", the month belongs to neither date.
-  is_month_stranded =
-    range.appends(:month) and not range.writes(:month, :end) and range.writes(:year, :end)
-
-  if is_month_stranded { @both_in_full(@single(wanted)) } else { range }
-}
-
-// Writes both dates in full. But if one date appends a year or a month that can be shared, this
-// starts again with just the other fields, and appends those to the whole range.
-fn Catalog.with_appends_shared(self, wanted: Skeleton, difference: Unit) -> Phrase fails NoPattern {
-  claim if succeeds { result.is_range(wanted, difference) and result.heeds(wanted) }
-  claim if succeeds {
-    every field: Field {
-      if field is :year | :month
-          and result.appends(field)
-          and field.unit.is_larger_than(difference) {
-        not result.writes(field, :end)
-      }
-    }
+  if wanted.has(:month) and not range.writes(:month, :start) and range.writes(:year, :end) {
+    return @both_in_full(@single(wanted))
   }
 
+  @append_shared(range, wanted)
+}
+
+// Returns a range without the year or the month, if one date appends it and it can be shared.
+fn Catalog.range_of_rest(self, wanted: Skeleton, difference: Unit) -> Phrase fails NoPattern {
+  claim if succeeds { @is_rest(result, wanted, difference) }
+  claim if succeeds { result.heeds(wanted) }
   claim if wanted.is_writable() { succeeds == @can_write(wanted) }
+
+  // If it has a year that could be shared, one date has that year from a pattern.
+  claim if succeeds and result.writes(:year, :start) and Unit.year.is_larger_than(difference) {
+    @single(wanted) returns one_date and not one_date.appends(:year)
+  }
 
   var rest = wanted
   loop {
@@ -194,14 +191,18 @@ fn Catalog.with_appends_shared(self, wanted: Skeleton, difference: Unit) -> Phra
       rest.is_writable() and @can_write(rest) == @can_write(wanted)
     }
 
+    invariant if rest != wanted and rest.has(:year) and Unit.year.is_larger_than(difference) {
+      @single(wanted) returns one_date and not one_date.appends(:year)
+    }
+
     date = @single(rest)
     fewer = without_shared_appends(rest, date, difference)
-    if fewer.has_same_fields(rest) { return @append_shared(@both_in_full(date), wanted) }
+    if fewer.has_same_fields(rest) { return @both_in_full(date) }
 
     proof if wanted.is_writable() { rest_can_be_written(self, date, rest, fewer) }
     rest = fewer
     found = @by_range_pattern(rest, difference) else @by_other_kind_of_month(rest, difference)
-    if found is some(range) { return @append_shared(range, wanted) }
+    if found is some(range) { return range }
   }
 }
 

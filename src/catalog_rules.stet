@@ -85,6 +85,26 @@ spec fn Catalog.can_restore(self, rest: Skeleton, wanted: Skeleton, difference: 
   }
 }
 
+// Whether it's a range of what's wanted, apart from a year or a month that can be shared and
+// appended, and it appends no such field itself.
+spec fn Catalog.is_rest(self, range: Phrase, wanted: Skeleton, difference: Unit) -> Bool {
+  every field: Field {
+    spec can_share = Int(field.unit) < Int(difference)
+    spec can_go = field is :year | :month and can_share
+    if range.writes(field, :start) {
+      wanted.has(field)
+        and (range.writes(field, :end) or can_share)
+        and not (can_go and range.appends(field))
+    } else if wanted.has(field) {
+      can_go
+        and not range.writes(field, :end)
+        and if wanted.is_writable() { @can_add(field, wanted) }
+    } else {
+      not range.writes(field, :end)
+    }
+  }
+}
+
 pub spec fn Catalog.has_range(self, wanted: Skeleton, difference: Unit) -> Bool {
   any range in @ranges { applies(range, wanted, difference) }
 }
