@@ -24,6 +24,20 @@ fn main() {
 
   // Without frames, it's one list of 100,000 items.
   check(Definition { ..english, frames: [] }, list, "January 1, 2027, ", ", and July 30, 2574")
+
+  // With no pattern for "MMMd", a year that has a month with one date loses its frame.
+  patterns = english.patterns.filter(entry => entry.0 != "MMMd")
+  far_apart = List.filled_by(count, at => {
+    date = first.plus_days(at * 25) else panic("that's a date")
+    DateRange { start: date, end: date }
+  })
+
+  check(
+    Definition { ..english, patterns },
+    far_apart,
+    "January 1 and 26, 2027, ",
+    ", and September 13, 8871",
+  )
 }
 
 fn check(definition: Definition, list: [DateRange], start: Str, end: Str) {
