@@ -77,6 +77,9 @@ None.
   (rule 7). One that can only do so with today's year keeps the year, and drops the minute.
 - If the hour would be bare and the locale can't write the minute, the call is refused, as it is
   with the choice off. But if the hour is only bare without today's year, the year stays (rule 8).
+- Whether an hour would be bare goes by the same call without the minute, with the same `today`. So
+  if that call keeps the year for its month's sake and is then bare, the minute stays, and the year
+  may go after all.
 - A letter is any character in Unicode's general category L. One in a template, or in a pattern
   that doesn't have the hour, doesn't mark an hour.
 - A minute is zero whatever its seconds are, so 19:00:45 is on the hour if they aren't wanted.

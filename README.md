@@ -108,6 +108,9 @@ letter in any script, such as "Uhr" or "時". "March 3, 19 – 21" would read as
 "March 3, 19:00–21:00". Any letter counts as marking an hour, even one in a word for "to". An hour
 that you ask for without the minute may still be bare.
 
+The rules for `today` come last. If the result would be a refusal or have the other kind of month,
+and the same call without `today` wouldn't, you get that call's text.
+
 So give a locale patterns for "h" and "H" beside "hm" and "Hm". Without one for "h", a 12-hour time
 keeps its ":00". So does a 24-hour time, without one for "H" that has a letter.
 
@@ -194,16 +197,23 @@ Where a rule says that a field is "stated once", what's proved is that it isn't 
 range's end, or by a run inside a frame. That no part of a text is doubled in some other way is only
 tested.
 
+The rules about a bare hour and a month's kind go by marks that the package carries from each
+pattern to the finished phrase. That those marks are right is only tested.
+
 **Which fields are written**
 - A field is shared only when it and every larger field agree at both ends.
 - Ends that agree down to the smallest field wanted are one date, with no field added.
 - If the call succeeds, every field that was asked for is written. Only the year and the minute can
   be left out.
-- The year is left out only when both ends are in today's, and something else was asked for. It's
-  then always left out, if the locale has patterns for the rest.
+- The year is left out only when both ends are in today's, and more than a numeric month was asked
+  for with it. It's then always left out if the locale has patterns for the rest, unless that would
+  write the month as the other kind and keeping it wouldn't.
+- If the month is the kind that was wanted without `today`, so it is with `today`.
 - The minute is left out only with `omit_zero_minute`, when it's zero at both ends, the hour is
-  wanted and the second isn't. You then get the text of the same call without the minute, and the
-  other rules here are about that call. If that call would be refused, the minute is kept.
+  wanted and the second isn't. You then get the text of the same call without the minute (and
+  without `today`, if the year has to stay), and the other rules here are about that call. If that
+  call would be refused, or its hour would be bare, the minute is kept.
+- Leaving out the minute never leaves a bare hour.
 - For any other times or fields, `omit_zero_minute` changes nothing.
 - From the largest field that differs down to the smallest that's wanted, the year, month, day,
   hour, minute and second are written for both ends. The one exception is that a weekday stands for
@@ -221,7 +231,8 @@ wanted, and is for the ends' difference or a larger one.
   The times then share what their own range patterns allow. But if a pattern that fits is meant for
   one day, that pattern decides.
 - A year or a month that's written by an append is stated once exactly when it and every larger
-  field agree at both ends.
+  field agree at both ends. The exception is such a month in a text that has the year twice, which
+  is always written twice too.
 
 **When a call is refused**
 - It fails with the first of these that applies: `:needs_time` if a time is asked of `date` or
@@ -270,13 +281,18 @@ wanted, and is for the ends' difference or a larger one.
   one of its list templates has `{1}` before `{0}`.
 - A list gets the first refusal that applies, in the order given under "Lists". Several runs aren't
   refused with `:no_pattern` if the locale can write one date with their fields.
-- A list that can't be written without the year gives what it would without `today`.
+- A list that can't be written without the year gives what it would without `today`. So does one
+  that would have a month of the other kind without the year, and none with it.
+- No run inside a frame has a month of the other kind.
 - `list` never panics.
 
 ## What's only tested
 - Reading patterns, skeletons, frames and templates: that `Locale.new` reads them rightly, accepts a
   good definition, and gives a bad one the right error. It's proved to keep each pattern, frame and
   list template, and which fields have an append, but not the text of the other templates.
+- That a definition with two numbers run together is refused. Every two symbols are tried.
+- Which hours are bare, and which months are the other kind. Generated locales mark both in their
+  text, and compare calls with and without `today` and `omit_zero_minute`.
 - Which pattern is closest for one date, and that the first wins a tie. Generated locales compare
   the choice for a date with a plain ranking.
 - That a range pattern with the other kind of month is used if none fits, and only where one date
@@ -287,7 +303,8 @@ wanted, and is for the ends' difference or a larger one.
   Choosing a width, adjusting one symbol to it and widening it are each proved, but not the whole
   path.
 - That a range appends to the whole only what one date gets by an append, the year first, and writes
-  the other fields by the usual rules. Generated locales compare the whole text with that recipe.
+  the other fields by the usual rules, and that it's two dates in full only where those would have
+  the year twice. Generated locales compare the whole text with that recipe.
 - That an append pads no other minute or second.
 - That the package keeps track of every field that it appends. The proved rules about appends only
   cover the fields that it has marked as appended.

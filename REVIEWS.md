@@ -1,5 +1,8 @@
 # Reviews
 
+The owner has settled the fifteen answers below. Items 1, 2, 5, 10 and 13 led to rules that are now
+in README.md. The others stay as they are, except where those rules change them.
+
 ## 2027-01-07, at 67dc1cc
 **No bug found.** Each answer that I checked follows SPEC.md, README.md and NOTES.md, though the
 owner may not want those listed below.
