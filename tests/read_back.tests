@@ -95,7 +95,7 @@ fn Shape.fields(self) -> Fields {
 
 // It can write any set of fields, since it has a pattern and an append for each one.
 fn labeled_locale(singles: [Shape], ranges: [Shape]) -> Locale {
-  var patterns: List<(Text, Text)> = [("h", "'H'=h 'a'=a "), ("MMM", "'M'=MMM ")]
+  var patterns: List<(Text, Text)> = [("h", "'H'=h 'a'=a "), ("MMM", "'M'=MMM 'name' ")]
   for label in Label.all {
     if label != :am_pm {
       patterns.push((label.letter, "'{label.letter}'={label.letter} "))
@@ -125,11 +125,24 @@ fn labeled_locale(singles: [Shape], ranges: [Shape]) -> Locale {
   })
 }
 
+// Whether a month that the range adds, which should be a name, is a number only without the year.
+fn month_needs_year(locale: Locale, wanted: Fields, start: LocalTime, end: LocalTime) -> Bool {
+  if wanted.year is none or wanted.month is not none { return false }
+  without_year = locale.date_time_range(start, end, Fields { ..wanted, year: none })
+  without_year.contains("M=")
+    and not without_year.contains("name")
+    and locale.date_time_range(start, end, wanted).contains("name")
+}
+
 fn expect_rules(locale: Locale, wanted: Shape, start: LocalTime, end: LocalTime, today: Date?) {
   asked = wanted.labels()
   text = locale.date_time_range(start, end, wanted.fields(), today)
   is_this_year = today?.year == start.date.year and today?.year == end.date.year
-  drops_year = is_this_year and asked.size > 1 and asked != [:year, :month]
+  drops_year = is_this_year
+    and asked.size > 1
+    and asked != [:year, :month]
+    and not month_needs_year(locale, wanted.fields(), start, end)
+
   precision = asked[asked.size - 1].level
   is_one_date = parts(start)[..precision + 1] == parts(end)[..precision + 1]
   largest = if drops_year and asked[0] == :year { asked[1] } else { asked[0] }

@@ -105,6 +105,13 @@ test "today's year is kept if a numeric month would become a name without it" {
   expect english_without("Md").date(day("2027-05-05"), wanted, day("2027-01-07")) == "5/5/2027"
 }
 
+test "today's year is kept if a month that the range adds would be a number without it" {
+  locale = with_patterns([("yd", "d, y"), ("Md", "M/d")], [(:month, `{1} {0}`)])
+  wanted = Fields { ..long_date, month: none }
+  expect locale.range(day("2027-02-02"), day("2027-03-02"), wanted, day("2027-01-07"))
+    == "Feb 2, 2027 – Mar 2, 2027"
+}
+
 test "today's year goes if the month is the other kind either way, by its pattern's skeleton" {
   (may, today) = (day("2027-05-05"), day("2027-01-07"))
   expect with_patterns([("yMd", "M/d/y"), ("Md", "M/d")]).date(may, long_date, today) == "5/5"
