@@ -4,31 +4,27 @@
 None.
 
 ## Rules that must always hold
-1. A range shares a field only if that field and every larger one agree at both ends.
+1. A field is stated once for both ends of a range, or for several runs of a list, only if it and
+   every larger field agree throughout them.
 2. Two ends that agree down to the smallest field wanted are written as one date.
-3. Every field that I ask for is written, or else I get an error. Only the year (rule 4) and the
-   minute (rule 13) may be left out.
-4. A year that I ask for is left out only if I said what today is, and both ends are in that year.
+3. Every field that I ask for is written, for every run of a list, or else I get an error. Only the
+   year (rule 4) and the minute (rule 11) may be left out.
+4. A year that I ask for is left out only if I said what today is, and the whole date, range or list
+   is in that year.
 5. A range never hides how its ends differ: a year-long event can't read like a one-day one.
 6. A field that can be shared is stated once, wherever the locale has a way to do that: a range
    pattern, one date with two times, or an append. A year or month that's appended is stated once
    when it and every larger field agree at both ends, and never otherwise. The exception is a month
    whose range would still have the year twice: then both dates are written in full.
 7. A request that the locale has patterns for isn't refused for lack of one.
-8. Passing `today` never turns an answer into a refusal.
+8. Passing `today` never turns an answer into a refusal. And if every month is the kind that I
+   wanted (a name or a number) without `today`, so it is with `today`.
 9. A minute that an append puts with an hour, or a second with a minute, always has two digits.
-10. A list names exactly the days, months or years that I gave, each once and in order, however I
-    ordered, split or repeated them.
-11. A year or month is stated once for several runs only if it and every larger field agree
-    throughout them.
-12. Every field that I ask for is written for every run, or I get an error. Only today's year may go,
-    and only if the whole list is in it.
-13. A minute that I ask for is left out only if I chose `omit_zero_minute`, and it's zero at both
-    ends.
-14. A list's text has its runs in order, in every locale that's accepted.
-15. Leaving out ":00" never leaves me a bare hour.
-16. If every month is the kind that I wanted without `today`, so it is with `today`.
-17. No frame holds a month of the other kind.
+10. A list's text names exactly the days, months or years that I gave, each once and in order. That
+    holds however I ordered, split or repeated them, and in every locale that's accepted.
+11. A minute that I ask for is left out only if I chose `omit_zero_minute`, it's zero at both ends,
+    and that doesn't leave me a bare hour.
+12. No frame holds a month of the other kind.
 
 ## Other rules that a user would notice
 - The spec's "chosen precision" is the smallest field wanted. Ends that differ in a larger field are
