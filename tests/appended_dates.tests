@@ -3,7 +3,7 @@
 import daterange { Definition, Field, Fields, Locale, Unit }
 import zone { LocalTime }
 import ../demo/locales
-import ./helpers { at, day, subset, with_patterns }
+import ./helpers { at, dates, day, subset, with_patterns }
 
 const long_date = Fields { year: :numeric, month: :long, day: :numeric }
 const month_and_day = Fields { month: :long, day: :numeric }
@@ -78,6 +78,12 @@ test "any other appended field stays with its own end" {
   locale = with_patterns([("MMMd", "MMM d")], [year_after, (:weekday, `{1}, {0}`)], [days_in_month])
   expect until("2026-03-05", Fields { ..long_date, weekday: :short }, locale)
     == "Tue, March 3 – Thu, March 5 (2026)"
+}
+
+test "in a list, an appended year stays with its own run" {
+  locale = with_patterns([("MMMd", "MMM d")], [year_after], [days_in_month])
+  expect locale.list(dates("03-03/03-05 03-10"), long_date)
+    == "March 3–5 (2027) and March 10 (2027)"
 }
 
 test "a range pattern for all the fields still comes first" {

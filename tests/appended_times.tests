@@ -34,6 +34,12 @@ test "so has a minute whose hour a range added" {
   expect with_patterns([("H", "H")], colons).date_time_range(start, end, wanted) == "10:05 – 11:07"
 }
 
+test "a minute is appended to the whole of an hour's pattern, even one that ends with PM" {
+  locale = with_patterns([("h", "h a")], [(:minute, `{0}:{1}`)])
+  expect locale.date_time(at("2027-03-03 19:05:00"), Fields { hour: :numeric, minute: :numeric })
+    == "7 PM:05"
+}
+
 test "a minute with no hour, or a second with no minute, isn't padded" {
   locale = with_patterns([("H", "H")], colons)
   expect five_past_ten(locale, Fields { minute: :numeric }) == "5"

@@ -36,6 +36,10 @@ test "a locale's own padding is kept, but not its two-digit year" {
   expect with_patterns([("yMd", "dd/MM/yy")]).date(day("2026-03-04"), numeric_date) == "04/03/2026"
 }
 
+test "a year isn't padded, even by yyyy" {
+  expect with_patterns([("yMd", "yyyy-MM-dd")]).date(day("0987-03-04"), numeric_date) == "987-03-04"
+}
+
 test "a month's number doesn't become a name, or a name a number" {
   expect with_patterns([("yMd", "M/d/y")]).date(day("2026-03-04"), long_date) == "3/4/2026"
   expect with_patterns([("yMMMd", "d MMM y")]).date(day("2026-03-04"), numeric_date) == "4 Mar 2026"

@@ -29,6 +29,15 @@ test "an error names the pattern and what's wrong with it" {
     == "can't use the pattern yMd: M/d: it lacks the year that its skeleton names"
 }
 
+test "an error says what the digits or the names must be" {
+  english = locales.english()
+  expect Locale.new(Definition { ..english, digits: "012" }) fails error
+    and "{error}" == "digits must be ten different characters, from zero to nine"
+
+  expect Locale.new(Definition { ..english, weekdays: english.months }) fails error
+    and "{error}" == "weekdays must have 7 names that can be told apart, and none may be blank"
+}
+
 test "a template that would drop one of its parts is refused" {
   expect Locale.new(Definition { ..locales.english(), date_and_time: `{1}` }) fails :bad_pattern(
     `{1}`,

@@ -22,6 +22,22 @@ test "runs in one year share a frame by month, with frames by day inside it" {
   expect japanese().list(list, long_date) == "2027年3月3日、10日、4月7日、14日、5月5日"
 }
 
+test "a frame by day is one item of the list around it" {
+  list = dates("01-03 01-10 12-03")
+  expect english().list(list, long_date) == "January 3 and 10 and December 3, 2027"
+  expect german().list(list, long_date) == "3. und 10. Januar und 3. Dezember 2027"
+}
+
+test "a day in a frame is a plain number unless the locale has a pattern for it" {
+  list = dates("03-03/03-05 03-10")
+  expect german().list(list, long_date) == "3.–5. und 10. März 2027"
+
+  whole = locales.german()
+  patterns = whole.patterns.filter(entry => entry.0 != "d")
+  expect Locale.new(Definition { ..whole, patterns }).list(list, long_date)
+    == "3.–5. und 10 März 2027"
+}
+
 test "a run across two months is in no frame by day" {
   expect english().list(dates("03-03 03-10 03-30/04-02 04-07"), long_date)
     == "March 3 and 10, March 30 – April 2, and April 7, 2027"

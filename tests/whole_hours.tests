@@ -47,6 +47,16 @@ test "the date, the clock and today work as usual" {
     == "Mar 3, 10 PM – Mar 4, 1 AM"
 }
 
+test "midnight and noon are whole hours, and a night that ends in another year has both years" {
+  today = day("2027-01-07")
+  (midnight, noon) = (at("2027-03-03 00:00:00"), at("2027-03-03 12:00:00"))
+  expect english().date_time_range(midnight, noon, date_and_time, today) == "March 3, 12 AM – 12 PM"
+
+  (start, end) = (at("2027-12-31 22:00:00"), at("2028-01-01 01:00:00"))
+  expect english().date_time_range(start, end, date_and_time, today)
+    == "December 31, 2027, 10 PM – January 1, 2028, 1 AM"
+}
+
 test "each locale writes whole hours by its own patterns" {
   expect between("19:00:00", "21:00:00", day_and_time, german()) == "3. März, 19–21 Uhr"
   expect between("19:00:00", "21:00:00", day_and_time, japanese()) == "3月3日 19時～21時"

@@ -2,7 +2,7 @@
 
 import daterange { Definition, Fields, Locale, Names, Width }
 import ../demo/locales
-import ./helpers { at, day, names, with_patterns }
+import ./helpers { at, dates, day, names, with_patterns }
 
 // A month has one form beside a day, and another by itself.
 fn polish() -> Definition {
@@ -58,6 +58,28 @@ test "every number is written in the definition's digits" {
   time = Fields { hour: :numeric, minute: :numeric, second: :numeric }
   expect locale.range(day("1987-03-04"), day("2026-05-16"), date) == "٣/٤/١٩٨٧ – ٥/١٦/٢٠٢٦"
   expect locale.date_time(at("2026-03-03 13:05:09"), time) == "١:٠٥:٠٩ PM"
+}
+
+test "a list's runs and frames are written in the definition's digits" {
+  locale = Locale.new(Definition { ..locales.english(), digits: "٠١٢٣٤٥٦٧٨٩" })
+  wanted = Fields { year: :numeric, month: :long, day: :numeric }
+  expect locale.list(dates("03-03/03-05 03-10 05-05"), wanted) == "March ٣–٥ and ١٠ and May ٥, ٢٠٢٧"
+}
+
+test "k writes the midnight that starts a day as 24" {
+  english = locales.english()
+  patterns = english.patterns.filter(entry => entry.0 != "Hm") + [("Hm", "kk:mm")]
+  locale = Locale.new(Definition { ..english, patterns })
+  wanted = Fields {
+    month: :long,
+    day: :numeric,
+    hour: :numeric,
+    minute: :numeric,
+    hour_cycle: :h24,
+  }
+
+  expect locale.date_time_range(at("2027-03-03 22:00:00"), at("2027-03-04 00:00:00"), wanted)
+    == "March 3, 22:00 – March 4, 24:00"
 }
 
 test "narrow names are widened if only the standalone ones look alike" {
