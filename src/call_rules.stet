@@ -1,0 +1,117 @@
+// The terms that the public calls' claims are stated in, and the claims that compare two calls.
+// These terms use none of the code that they judge.
+
+part of daterange
+
+import time { Date }
+import zone { LocalTime }
+import ./ends { Ends }
+import ./rules { is_asked, is_to_the_hour }
+
+// Why a request is refused whatever the locale, if it is.
+spec fn refusal(start: LocalTime, end: LocalTime, wanted: Fields, has_times: Bool) -> FormatError? {
+  wants_time = wanted.hour is not none or wanted.minute is not none or wanted.second is not none
+  if wants_time and not has_times { return :needs_time }
+  if every field: Field { not is_asked(wanted, :h24, field) } { return :no_fields }
+  if (start.date, start.time) > (end.date, end.time) { :ends_before_start } else { none }
+}
+
+// The same for a list.
+spec fn list_refusal(ranges: [DateRange], wanted: Fields) -> FormatError? {
+  if wanted.hour is not none or wanted.minute is not none or wanted.second is not none {
+    return :needs_time
+  }
+
+  if every field: Field { not is_asked(wanted, :h24, field) } { return :no_fields }
+  if ranges.size == 0 { return :empty_list }
+  if any range in ranges { range.start > range.end } { :ends_before_start } else { none }
+}
+
+// Leaving out the year is a nicety. A call that's refused is refused just the same without `today`.
+pub proof fn today_never_costs_the_answer(
+  locale: Locale,
+  start: LocalTime,
+  end: LocalTime,
+  wanted: Fields,
+  today: Date,
+) {
+  claim if locale.date_time_range(start, end, wanted, today) fails error {
+    locale.date_time_range(start, end, wanted) fails error
+  }
+
+  claim if locale.date_time(start, wanted, today) fails error {
+    locale.date_time(start, wanted) fails error
+  }
+
+  claim if locale.range(start.date, end.date, wanted, today) fails error {
+    locale.range(start.date, end.date, wanted) fails error
+  }
+
+  claim if locale.date(start.date, wanted, today) fails error {
+    locale.date(start.date, wanted) fails error
+  }
+}
+
+pub proof fn today_never_costs_the_list(
+  locale: Locale,
+  ranges: [DateRange],
+  wanted: Fields,
+  today: Date,
+) {
+  claim if locale.list(ranges, wanted, today) fails error {
+    locale.list(ranges, wanted) fails error
+  }
+}
+
+// If every month is the kind that was wanted without today, so it is with today.
+pub proof fn today_never_spoils_the_month(
+  locale: Locale,
+  start: LocalTime,
+  end: LocalTime,
+  wanted: Fields,
+  today: Date,
+) {
+  spec both = Ends { start, end }
+  claim if locale.choose_phrase(both, wanted, none) returns usual
+      and not usual.has_other_month
+      and locale.choose_phrase(both, wanted, today) returns phrase {
+    not phrase.has_other_month
+  }
+}
+
+pub proof fn today_never_spoils_a_lists_months(
+  locale: Locale,
+  runs: [DateRange],
+  wanted: Fields,
+  today: Date,
+) {
+  require runs.size > 0 and every run in runs {
+    runs[0].start <= run.start <= run.end <= runs[runs.size - 1].end
+  }
+
+  claim if locale.choose_layout(runs, wanted, none) returns usual
+      and not usual.has_other_month()
+      and locale.choose_layout(runs, wanted, today) returns layout {
+    not layout.has_other_month()
+  }
+}
+
+// Leaving out the minute is a nicety too. A call that's refused is refused just the same without
+// that choice. And unless the times are on the hour, the choice changes nothing.
+pub proof fn whole_hours_change_nothing_else(
+  locale: Locale,
+  start: LocalTime,
+  end: LocalTime,
+  wanted: Fields,
+  today: Date?,
+) {
+  spec usual = Fields { ..wanted, omit_zero_minute: false }
+  claim if locale.date_time_range(start, end, wanted, today) fails error {
+    locale.date_time_range(start, end, usual, today) fails error
+  }
+
+  claim if not is_to_the_hour(start, end, wanted)
+      and locale.date_time_range(start, end, wanted, today) returns text {
+    locale.date_time_range(start, end, usual, today) returns same and same == text
+  }
+}
