@@ -165,7 +165,8 @@ pub fn Locale.list(self, ranges: [DateRange], wanted: Fields, today: Date? = non
       if @choose_layout(runs, wanted, today) returns layout {
         succeeds and result == layout.text(@words, joiner)
       } else {
-        fails :no_pattern(field) and @layout_for(runs, wanted, today: none) fails :no_pattern(field)
+        fails :no_pattern(field)
+          and @build_layout(runs, wanted, today: none) fails :no_pattern(field)
       }
     } else {
       fails :no_list_templates

@@ -1,4 +1,10 @@
-// Chooses the phrase for a date or a range, and the layout for a list.
+// Chooses the phrase for a date or a range, and the layout for a list. Each step tries
+// the next with and without what it may leave out:
+//
+// - `choose_phrase` settles a zero minute and today's year together.
+// - `phrase_settling_minute` settles just the minute, where the times are on the hour.
+// - `phrase_settling_year` settles just the year, as `choose_layout` does for a list.
+// - `build_phrase` and `build_layout` make one attempt, with the fields of `fields_to_write`.
 
 part of daterange
 
@@ -22,21 +28,21 @@ fn Locale.choose_phrase(self, ends: Ends, wanted: Fields, today: Date?) -> Phras
   claim if refusal(ends.start, ends.end, wanted, has_times: true) is some(error) {
     fails error
   } else if not is_to_the_hour(ends.start, ends.end, wanted) {
-    if @as_asked(ends, wanted, today) returns usual {
+    if @phrase_settling_year(ends, wanted, today) returns usual {
       succeeds and result == usual
     } else {
-      fails error and @as_asked(ends, wanted, today) fails error
+      fails error and @phrase_settling_year(ends, wanted, today) fails error
     }
   } else if are_in_this_year(ends.start, ends.end, today)
-      and @on_the_hour(ends, wanted, today) returns phrase
+      and @phrase_settling_minute(ends, wanted, today) returns phrase
       and not (phrase.has_other_month
-        and @on_the_hour(ends, wanted, today: none) returns better
+        and @phrase_settling_minute(ends, wanted, today: none) returns better
         and not better.has_other_month) {
     succeeds and result == phrase
-  } else if @on_the_hour(ends, wanted, today: none) returns with_year {
+  } else if @phrase_settling_minute(ends, wanted, today: none) returns with_year {
     succeeds and result == with_year
   } else {
-    fails error and @as_asked(ends, wanted, today: none) fails error
+    fails error and @phrase_settling_year(ends, wanted, today: none) fails error
   }
 
   // Leaving out the minute never leaves a bare hour.
@@ -44,59 +50,68 @@ fn Locale.choose_phrase(self, ends: Ends, wanted: Fields, today: Date?) -> Phras
     not result.has_bare_hour
   }
 
-  if not ends.can_omit_minute(wanted) { return @as_asked(ends, wanted, today) }
+  if not ends.can_omit_minute(wanted) { return @phrase_settling_year(ends, wanted, today) }
 
   // The year can decide whether the minute goes, so the two finished phrases are compared as well.
   keeping_year_if_needed(
     ends,
     today,
-    plan: day => @on_the_hour(ends, wanted, day),
+    plan: day => @phrase_settling_minute(ends, wanted, day),
     has_other_month: phrase => phrase.has_other_month,
   )
 }
 
 // Leaves out the minute, unless the locale has the hour only with it, or only as a bare number.
-fn Locale.on_the_hour(self, ends: Ends, wanted: Fields, today: Date?) -> Phrase fails FormatError {
+fn Locale.phrase_settling_minute(self, ends: Ends, wanted: Fields, today: Date?) -> Phrase
+    fails FormatError {
   proved require wanted.hour is not none
   claim if refusal(ends.start, ends.end, wanted, has_times: true) is some(error) {
     fails error
-  } else if @as_asked(ends, Fields { ..wanted, minute: none }, today) returns to_the_hour
-      and not to_the_hour.has_bare_hour {
+  } else if @phrase_settling_year(
+    ends,
+    Fields { ..wanted, minute: none },
+    today,
+  ) returns to_the_hour and not to_the_hour.has_bare_hour {
     succeeds and result == to_the_hour
-  } else if @as_asked(ends, wanted, today) returns usual {
+  } else if @phrase_settling_year(ends, wanted, today) returns usual {
     succeeds and result == usual
   } else {
-    fails error and @as_asked(ends, wanted, today) fails error
+    fails error and @phrase_settling_year(ends, wanted, today) fails error
   }
 
-  phrase = @as_asked(ends, Fields { ..wanted, minute: none }, today) catch :no_pattern(_) {
-    return @as_asked(ends, wanted, today)
+  phrase = @phrase_settling_year(
+    ends,
+    Fields { ..wanted, minute: none },
+    today,
+  ) catch :no_pattern(_) {
+    return @phrase_settling_year(ends, wanted, today)
   }
 
-  if phrase.has_bare_hour { @as_asked(ends, wanted, today) } else { phrase }
+  if phrase.has_bare_hour { @phrase_settling_year(ends, wanted, today) } else { phrase }
 }
 
 // Has each field that's wanted, even a zero minute. Only today's year may be left out.
-fn Locale.as_asked(self, ends: Ends, wanted: Fields, today: Date?) -> Phrase fails FormatError {
-  // It's a phrase that `phrase_for` chose, so the claims there hold of it.
+fn Locale.phrase_settling_year(self, ends: Ends, wanted: Fields, today: Date?) -> Phrase
+    fails FormatError {
+  // It's a phrase that `build_phrase` chose, so the claims there hold of it.
   claim if refusal(ends.start, ends.end, wanted, has_times: true) is some(error) {
     fails error
   } else if are_in_this_year(ends.start, ends.end, today)
-      and @phrase_for(ends, wanted, today) returns phrase
+      and @build_phrase(ends, wanted, today) returns phrase
       and not (phrase.has_other_month
-        and @phrase_for(ends, wanted, today: none) returns better
+        and @build_phrase(ends, wanted, today: none) returns better
         and not better.has_other_month) {
     succeeds and result == phrase
-  } else if @phrase_for(ends, wanted, today: none) returns with_year {
+  } else if @build_phrase(ends, wanted, today: none) returns with_year {
     succeeds and result == with_year
   } else {
-    fails error and @phrase_for(ends, wanted, today: none) fails error
+    fails error and @build_phrase(ends, wanted, today: none) fails error
   }
 
   keeping_year_if_needed(
     ends,
     today,
-    plan: day => @phrase_for(ends, wanted, day),
+    plan: day => @build_phrase(ends, wanted, day),
     has_other_month: phrase => phrase.has_other_month,
   )
 }
@@ -108,23 +123,23 @@ fn Locale.choose_layout(self, runs: [DateRange], wanted: Fields, today: Date?) -
     runs[0].start <= run.start <= run.end <= runs[runs.size - 1].end
   }
 
-  // It's a layout that `layout_for` chose, so the claims there hold of it.
+  // It's a layout that `build_layout` chose, so the claims there hold of it.
   claim if are_in_this_year(midnight(runs[0].start), midnight(runs[runs.size - 1].end), today)
-      and @layout_for(runs, wanted, today) returns layout
+      and @build_layout(runs, wanted, today) returns layout
       and not (layout.has_other_month()
-        and @layout_for(runs, wanted, today: none) returns better
+        and @build_layout(runs, wanted, today: none) returns better
         and not better.has_other_month()) {
     succeeds and result == layout
-  } else if @layout_for(runs, wanted, today: none) returns with_year {
+  } else if @build_layout(runs, wanted, today: none) returns with_year {
     succeeds and result == with_year
   } else {
-    fails :no_pattern(field) and @layout_for(runs, wanted, today: none) fails :no_pattern(field)
+    fails :no_pattern(field) and @build_layout(runs, wanted, today: none) fails :no_pattern(field)
   }
 
   keeping_year_if_needed(
     ends_of(DateRange { start: runs[0].start, end: runs[runs.size - 1].end }),
     today,
-    plan: day => @layout_for(runs, wanted, day),
+    plan: day => @build_layout(runs, wanted, day),
     has_other_month: layout => layout.has_other_month(),
   )
 }
@@ -144,8 +159,8 @@ fn keeping_year_if_needed<T>(
   if has_other_month(with_year) { without_year } else { with_year }
 }
 
-// Makes every decision about what's written, and for which end.
-fn Locale.phrase_for(self, ends: Ends, wanted: Fields, today: Date?) -> Phrase fails FormatError {
+// Decides what's written, and for which end. It fails if that can't be done without today's year.
+fn Locale.build_phrase(self, ends: Ends, wanted: Fields, today: Date?) -> Phrase fails FormatError {
   // A field is shared only when it and every larger field agree.
   claim if succeeds {
     every field: Field {
@@ -202,8 +217,8 @@ fn Locale.phrase_for(self, ends: Ends, wanted: Fields, today: Date?) -> Phrase f
     succeeds or fails :no_pattern(_)
   }
 
-  // It writes the fields that `fields_for` chose, and no others.
-  spec chosen = @fields_for(ends, wanted, today)
+  // It writes the fields that `fields_to_write` chose, and no others.
+  spec chosen = @fields_to_write(ends, wanted, today)
   claim if succeeds {
     every field: Field { result.writes(field, :start) == chosen.has(field) }
   }
@@ -271,7 +286,7 @@ fn Locale.phrase_for(self, ends: Ends, wanted: Fields, today: Date?) -> Phrase f
   if Skeleton.of(wanted, @hour_cycle).is_empty() { fail :no_fields }
   if ends.is_backward() { fail :ends_before_start }
 
-  shown = @fields_for(ends, wanted, today)
+  shown = @fields_to_write(ends, wanted, today)
   var phrase = {
     if ends.first_unshared(shown) is some(unit) {
       @catalog.range(shown, unit)
@@ -287,8 +302,8 @@ fn Locale.phrase_for(self, ends: Ends, wanted: Fields, today: Date?) -> Phrase f
   phrase
 }
 
-// Makes every decision about what's written for a list of several runs, and where.
-fn Locale.layout_for(self, runs: [DateRange], wanted: Fields, today: Date?) -> Layout
+// Does the same for a list of several runs, and decides where each field goes.
+fn Locale.build_layout(self, runs: [DateRange], wanted: Fields, today: Date?) -> Layout
     fails FormatError {
   proved require runs.size > 0 and every run in runs {
     runs[0].start <= run.start <= run.end <= runs[runs.size - 1].end
@@ -297,7 +312,7 @@ fn Locale.layout_for(self, runs: [DateRange], wanted: Fields, today: Date?) -> L
   // The fields are chosen as for a range from the first day to the last.
   spec first = midnight(runs[0].start)
   spec last = midnight(runs[runs.size - 1].end)
-  spec chosen = @fields_for(Ends { start: first, end: last }, wanted, today)
+  spec chosen = @fields_to_write(Ends { start: first, end: last }, wanted, today)
 
   // It has each run once and in order. Each has those fields once, itself or in a frame around it,
   // and a field is only shared where it and every larger field agree.
@@ -351,7 +366,7 @@ fn Locale.layout_for(self, runs: [DateRange], wanted: Fields, today: Date?) -> L
   claim if chosen.is_writable() and @catalog.can_write(chosen) { succeeds }
 
   whole = DateRange { start: runs[0].start, end: runs[runs.size - 1].end }
-  shown = @fields_for(ends_of(whole), wanted, today)
+  shown = @fields_to_write(ends_of(whole), wanted, today)
   look_alikes = LookAlikes.among(runs.flat_map(run => [run.start, run.end]), @words, shown)
   widened = look_alikes.tell_apart(shown)
   proof catalog.widths_are_no_obstacle(@catalog, shown, widened)
@@ -361,7 +376,7 @@ fn Locale.layout_for(self, runs: [DateRange], wanted: Fields, today: Date?) -> L
 }
 
 // Returns the fields to write, which are those that were asked for and those that a range adds.
-fn Locale.fields_for(self, ends: Ends, wanted: Fields, today: Date?) -> Skeleton {
+fn Locale.fields_to_write(self, ends: Ends, wanted: Fields, today: Date?) -> Skeleton {
   // Nothing is added that a reader doesn't need.
   claim every field: Field {
     result.has(field)
