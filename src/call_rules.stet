@@ -6,7 +6,7 @@ part of daterange
 import time { Date }
 import zone { LocalTime }
 import ./ends { Ends }
-import ./rules { is_asked, is_to_the_hour }
+import ./rules { are_in_order, are_in_this_year, is_asked, is_to_the_hour }
 
 // Why a request is refused whatever the locale, if it is.
 spec fn refusal(start: LocalTime, end: LocalTime, wanted: Fields, has_times: Bool) -> FormatError? {
@@ -25,6 +25,21 @@ spec fn list_refusal(ranges: [DateRange], wanted: Fields) -> FormatError? {
   if every field: Field { not is_asked(wanted, :h24, field) } { return :no_fields }
   if ranges.size == 0 { return :empty_list }
   if any range in ranges { range.start > range.end } { :ends_before_start } else { none }
+}
+
+// Whether a call goes by today. It does if both ends are in today's year and it can be written that
+// way, unless it would then have the other kind of month, and wouldn't without today.
+spec fn goes_by_today<T: Exact>(
+  ends: Ends,
+  today: Date?,
+  attempt: fn(Date?) -> T fails FormatError,
+  is_spoiled: fn(T) -> Bool,
+) -> Bool {
+  are_in_this_year(ends.start, ends.end, today)
+    and attempt(today) returns without_year
+    and not (is_spoiled(without_year)
+      and attempt(none) returns with_year
+      and not is_spoiled(with_year))
 }
 
 // Leaving out the year is a nicety. A call that's refused is refused just the same without `today`.
@@ -85,9 +100,7 @@ pub proof fn today_never_spoils_a_lists_months(
   wanted: Fields,
   today: Date,
 ) {
-  require runs.size > 0 and every run in runs {
-    runs[0].start <= run.start <= run.end <= runs[runs.size - 1].end
-  }
+  require are_in_order(runs)
 
   claim if locale.choose_layout(runs, wanted, none) returns usual
       and not usual.has_other_month()

@@ -16,10 +16,10 @@ import ./layout { Layout, Planner }
 import ./look_alikes { LookAlikes }
 import ./phrase { Phrase }
 import ./rules {
-  agree_down_to, are_in_this_year, first_differ_in, is_asked, is_kept, is_needed, is_to_the_hour,
-  midnight, rank, reads_without_year, weekday_is_enough, width_of,
+  agree_down_to, are_in_order, are_in_this_year, first_differ_in, is_asked, is_kept, is_needed,
+  is_to_the_hour, midnight, rank, reads_without_year, weekday_is_enough, width_of,
 }
-import ./runs { ends_of }
+import ./runs { first_to_last }
 import ./spelling { names_differ }
 
 // Settles whether a zero minute and today's year are left out.
@@ -33,12 +33,13 @@ fn Locale.choose_phrase(self, ends: Ends, wanted: Fields, today: Date?) -> Phras
     } else {
       fails error and @phrase_settling_year(ends, wanted, today) fails error
     }
-  } else if are_in_this_year(ends.start, ends.end, today)
-      and @phrase_settling_minute(ends, wanted, today) returns phrase
-      and not (phrase.has_other_month
-        and @phrase_settling_minute(ends, wanted, today: none) returns better
-        and not better.has_other_month) {
-    succeeds and result == phrase
+  } else if goes_by_today(
+    ends,
+    today,
+    day => @phrase_settling_minute(ends, wanted, day),
+    phrase => phrase.has_other_month,
+  ) {
+    @phrase_settling_minute(ends, wanted, today) returns phrase and succeeds and result == phrase
   } else if @phrase_settling_minute(ends, wanted, today: none) returns with_year {
     succeeds and result == with_year
   } else {
@@ -96,12 +97,13 @@ fn Locale.phrase_settling_year(self, ends: Ends, wanted: Fields, today: Date?) -
   // It's a phrase that `build_phrase` chose, so the claims there hold of it.
   claim if refusal(ends.start, ends.end, wanted, has_times: true) is some(error) {
     fails error
-  } else if are_in_this_year(ends.start, ends.end, today)
-      and @build_phrase(ends, wanted, today) returns phrase
-      and not (phrase.has_other_month
-        and @build_phrase(ends, wanted, today: none) returns better
-        and not better.has_other_month) {
-    succeeds and result == phrase
+  } else if goes_by_today(
+    ends,
+    today,
+    day => @build_phrase(ends, wanted, day),
+    phrase => phrase.has_other_month,
+  ) {
+    @build_phrase(ends, wanted, today) returns phrase and succeeds and result == phrase
   } else if @build_phrase(ends, wanted, today: none) returns with_year {
     succeeds and result == with_year
   } else {
@@ -119,17 +121,17 @@ fn Locale.phrase_settling_year(self, ends: Ends, wanted: Fields, today: Date?) -
 // Settles whether today's year is left out of a list of several runs.
 fn Locale.choose_layout(self, runs: [DateRange], wanted: Fields, today: Date?) -> Layout
     fails FormatError {
-  proved require runs.size > 0 and every run in runs {
-    runs[0].start <= run.start <= run.end <= runs[runs.size - 1].end
-  }
+  proved require are_in_order(runs)
 
   // It's a layout that `build_layout` chose, so the claims there hold of it.
-  claim if are_in_this_year(midnight(runs[0].start), midnight(runs[runs.size - 1].end), today)
-      and @build_layout(runs, wanted, today) returns layout
-      and not (layout.has_other_month()
-        and @build_layout(runs, wanted, today: none) returns better
-        and not better.has_other_month()) {
-    succeeds and result == layout
+  spec whole = Ends { start: midnight(runs[0].start), end: midnight(runs[runs.size - 1].end) }
+  claim if goes_by_today(
+    whole,
+    today,
+    day => @build_layout(runs, wanted, day),
+    layout => layout.has_other_month(),
+  ) {
+    @build_layout(runs, wanted, today) returns layout and succeeds and result == layout
   } else if @build_layout(runs, wanted, today: none) returns with_year {
     succeeds and result == with_year
   } else {
@@ -137,7 +139,7 @@ fn Locale.choose_layout(self, runs: [DateRange], wanted: Fields, today: Date?) -
   }
 
   keeping_year_if_needed(
-    ends_of(DateRange { start: runs[0].start, end: runs[runs.size - 1].end }),
+    first_to_last(runs),
     today,
     plan: day => @build_layout(runs, wanted, day),
     has_other_month: layout => layout.has_other_month(),
@@ -305,9 +307,7 @@ fn Locale.build_phrase(self, ends: Ends, wanted: Fields, today: Date?) -> Phrase
 // Does the same for a list of several runs, and decides where each field goes.
 fn Locale.build_layout(self, runs: [DateRange], wanted: Fields, today: Date?) -> Layout
     fails FormatError {
-  proved require runs.size > 0 and every run in runs {
-    runs[0].start <= run.start <= run.end <= runs[runs.size - 1].end
-  }
+  proved require are_in_order(runs)
 
   // The fields are chosen as for a range from the first day to the last.
   spec first = midnight(runs[0].start)
@@ -365,8 +365,7 @@ fn Locale.build_layout(self, runs: [DateRange], wanted: Fields, today: Date?) ->
   claim succeeds or fails :no_pattern(_)
   claim if chosen.is_writable() and @catalog.can_write(chosen) { succeeds }
 
-  whole = DateRange { start: runs[0].start, end: runs[runs.size - 1].end }
-  shown = @fields_to_write(ends_of(whole), wanted, today)
+  shown = @fields_to_write(first_to_last(runs), wanted, today)
   look_alikes = LookAlikes.among(runs.flat_map(run => [run.start, run.end]), @words, shown)
   widened = look_alikes.tell_apart(shown)
   proof catalog.widths_are_no_obstacle(@catalog, shown, widened)

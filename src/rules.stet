@@ -172,3 +172,11 @@ pub spec fn is_named(number: Int, ranges: [DateRange], wanted: Fields) -> Bool {
     ordinal(range.start, wanted) <= number <= ordinal(range.end, wanted)
   }
 }
+
+// Whether there are runs, and each goes forward and lies between the first one's start and the last
+// one's end.
+pub spec fn are_in_order(runs: [DateRange]) -> Bool {
+  runs.size > 0 and every run in runs {
+    runs[0].start <= run.start <= run.end <= runs[runs.size - 1].end
+  }
+}

@@ -12,6 +12,13 @@ pub fn ends_of(range: DateRange) -> Ends {
   Ends { start: at_midnight(range.start), end: at_midnight(range.end) }
 }
 
+// The ends of a whole list.
+pub fn first_to_last(runs: [DateRange]) -> Ends {
+  proved require runs.size > 0
+
+  ends_of(DateRange { start: runs[0].start, end: runs[runs.size - 1].end })
+}
+
 // Sorts the ranges, and merges those that overlap or are adjacent in the smallest field wanted.
 pub fn merge(ranges: [DateRange], wanted: Fields) -> List<DateRange> {
   proved require every range in ranges { range.start <= range.end }
