@@ -13,7 +13,7 @@ import ./catalog { NoPattern }
 import ./ends { Ends }
 import ./fields { Skeleton }
 import ./layout { Layout, Planner }
-import ./look_alikes { LookAlikes }
+import ./look_alikes { ListLookAlikes, RangeLookAlikes, tell_apart, tell_apart_in }
 import ./phrase { Phrase }
 import ./rules {
   agree_down_to, are_in_order, are_in_this_year, first_differ_in, is_asked, is_kept, is_needed,
@@ -299,7 +299,7 @@ fn Locale.build_phrase(self, ends: Ends, wanted: Fields, today: Date?) -> Phrase
     fail :no_pattern(field)
   }
 
-  @words.tell_apart_in(edit phrase, shown, ends)
+  tell_apart_in(edit phrase, RangeLookAlikes { words: @words, shown, ends })
   proof spelling.clear_names_differ(@words, phrase, shown, ends)
   phrase
 }
@@ -366,10 +366,12 @@ fn Locale.build_layout(self, runs: [DateRange], wanted: Fields, today: Date?) ->
   claim if chosen.is_writable() and @catalog.can_write(chosen) { succeeds }
 
   shown = @fields_to_write(first_to_last(runs), wanted, today)
-  look_alikes = LookAlikes.among(runs.flat_map(run => [run.start, run.end]), @words, shown)
-  widened = look_alikes.tell_apart(shown)
+  alike = ListLookAlikes.among(runs.flat_map(run => [run.start, run.end]), @words, shown)
+  widened = tell_apart(shown, alike)
   proof catalog.widths_are_no_obstacle(@catalog, shown, widened)
-  Planner { catalog: @catalog, look_alikes }.lay_out(runs, widened) catch NoPattern { field } {
+  Planner { catalog: @catalog, look_alikes: alike }.lay_out(
+    runs, widened,
+  ) catch NoPattern { field } {
     fail :no_pattern(field)
   }
 }
@@ -399,5 +401,5 @@ fn Locale.fields_to_write(self, ends: Ends, wanted: Fields, today: Date?) -> Ske
   hour_cycle = wanted.hour_cycle else @hour_cycle
   asked = Skeleton.of(wanted, hour_cycle)
   needed = ends.fields_to_show(ends.without_this_year(asked, today), hour_cycle)
-  @words.tell_apart(needed, ends)
+  tell_apart(needed, RangeLookAlikes { words: @words, shown: needed, ends })
 }

@@ -7,7 +7,7 @@ import ./catalog { Catalog, NoPattern }
 import ./ends { at_midnight }
 import ./fields { Field, Skeleton, Unit, Width }
 import ./joiner { Joiner }
-import ./look_alikes { LookAlikes }
+import ./look_alikes { ListLookAlikes, tell_apart_in }
 import ./phrase { Phrase }
 import ./rules { agree_down_to, midnight }
 import ./runs { DateRange, ends_of }
@@ -24,7 +24,7 @@ pub data Entry { run: DateRange, phrase: Phrase }
 // A frame's phrase, the date that fills it, and how many of its pieces come before the contents.
 pub data Framing { phrase: Phrase, date: Date, gap: Size } where gap <= phrase.pieces.size
 
-pub data Planner { catalog: read Catalog, look_alikes: LookAlikes }
+pub data Planner { catalog: read Catalog, look_alikes: ListLookAlikes }
 
 pub fn Planner.lay_out(self, runs: [DateRange], fields: Skeleton) -> Layout fails NoPattern {
   claim if succeeds { result.runs() == runs and result.is_faithful(fields) }
@@ -170,7 +170,7 @@ fn Planner.framing(self, runs: [DateRange], fields: Skeleton, unit: Unit) -> Fra
 
   frame = try @catalog.closest_frame(fields, unit)
   var phrase = frame.adjusted_to(fields)
-  @look_alikes.tell_apart_in(edit phrase)
+  tell_apart_in(edit phrase, @look_alikes)
   Framing { phrase, date, gap: frame.gap }
 }
 
@@ -195,7 +195,7 @@ fn Planner.entry(self, run: DateRange, fields: Skeleton) -> Entry fails NoPatter
     @catalog.single(fields)
   }
 
-  @look_alikes.tell_apart_in(edit phrase)
+  tell_apart_in(edit phrase, @look_alikes)
   Entry { run, phrase }
 }
 

@@ -4,7 +4,7 @@ import time { Date }
 import zone { LocalTime }
 import ./ends { Ends }
 import ./fields { Field, Skeleton, Width }
-import ./phrase { Phrase, Piece, Side, Slot, Symbol }
+import ./phrase { Phrase, Slot, Symbol }
 import ./rules { midnight }
 import ./spelling { field_text, in_digits, never_mixed_up, numeral, phrase_text, piece_text }
 
@@ -71,51 +71,6 @@ pub data Words {
     and is_full(am_pm, 2)
     and digits.size == 10
 
-// Widens a name that's the same at both ends, so that March to May isn't "M–M".
-pub fn Words.tell_apart(self, shown: Skeleton, ends: Ends) -> Skeleton {
-  claim every field: Field {
-    result.width(field) == shown.width(field).map(width => @clear_width(field, width, shown, ends))
-  }
-
-  var widened = shown
-  for field in [Field.month, :weekday] {
-    width = shown.width(field) else continue
-    widened.set(field, @clear_width(field, width, shown, ends))
-  }
-
-  widened
-}
-
-// A pattern may keep a narrower name than was asked for, so its slots need the same care.
-pub fn Words.tell_apart_in(self, edit phrase: Phrase, shown: Skeleton, ends: Ends) {
-  claim phrase.pieces == (old phrase).pieces.map(piece => @clear_piece(piece, shown, ends))
-  claim every field: Field {
-    every side: Side {
-      phrase.writes(field, side) == (old phrase).writes(field, side)
-    }
-  }
-
-  claim every field: Field {
-    every width: Width {
-      if phrase.writes_at(field, width) {
-        not @is_ambiguous(field, width, shown, ends)
-          and (field is :month | :weekday or (old phrase).writes_at(field, width))
-      }
-    }
-  }
-
-  for edit piece in phrase.pieces {
-    if edit piece is :slot(slot) {
-      slot.width = @clear_width(slot.symbol.field, slot.width, shown, ends)
-    }
-  }
-}
-
-spec fn Words.clear_piece(self, piece: Piece, shown: Skeleton, ends: Ends) -> Piece {
-  :slot(slot) = piece else return piece
-  :slot(Slot { ..slot, width: @clear_width(slot.symbol.field, slot.width, shown, ends) })
-}
-
 // Whether a narrow or short name could hide how the ends differ, by also being a name of the other
 // end. That may be in another form or width, since a pattern such as "LLL–MMMM" can mix them.
 pub spec fn Words.is_ambiguous(
@@ -145,31 +100,26 @@ spec fn Words.can_mean(self, text: [u8], field: Field, when: LocalTime) -> Bool 
   }
 }
 
-fn Words.clear_width(self, field: Field, width: Width, shown: Skeleton, ends: Ends) -> Width {
-  // Only a name is widened, and only if it would read the same for ends that differ in it.
-  claim result == width or (@is_ambiguous(field, width, shown, ends) and Int(result) > Int(width))
-  claim not @is_ambiguous(field, result, shown, ends)
-  claim if result == :long and width != :long { @is_ambiguous(field, :short, shown, ends) }
+// Whether a name at this width would hide how the ends of a range differ.
+pub fn Words.ends_look_alike(
+  self,
+  field: Field,
+  width: Width,
+  shown: Skeleton,
+  ends: Ends,
+) -> Bool {
+  claim result == @is_ambiguous(field, width, shown, ends)
 
-  if width is not :narrow | :short { return width }
+  if width is not :narrow | :short { return false }
   (start, end) = (ends.start.date, ends.end.date)
   match field {
-    :month => widen(@months, @standalone_months, start.month - 1, end.month - 1, width)
+    :month => start.month != end.month
+      and look_alike(@months, @standalone_months, start.month - 1, end.month - 1, width)
     // Where the day of the month is shown, it already tells them apart.
-    :weekday if not shown.has(:day) =>
-      widen(@weekdays, @standalone_weekdays, start.weekday() - 1, end.weekday() - 1, width)
-    else => width
+    :weekday if not shown.has(:day) => start.weekday() != end.weekday()
+      and look_alike(@weekdays, @standalone_weekdays, start.weekday() - 1, end.weekday() - 1, width)
+    else => false
   }
-}
-
-fn widen(names: Names, standalone: Names, a: Int, b: Int, width: Width) -> Width {
-  proved require names.covers(a)
-    and names.covers(b)
-    and standalone.covers(a)
-    and standalone.covers(b)
-
-  if a == b or not look_alike(names, standalone, a, b, width) { return width }
-  if look_alike(names, standalone, a, b, :short) { :long } else { :short }
 }
 
 // Whether some two of these dates would look alike, as the ends of a range.
