@@ -20,7 +20,7 @@ import ./rules {
   is_to_the_hour, midnight, rank, reads_without_year, weekday_is_enough, width_of,
 }
 import ./runs { first_to_last }
-import ./spelling { names_differ }
+import ./spelling { confuses, is_ambiguous, names_differ }
 
 // Settles whether a zero minute and today's year are left out.
 fn Locale.choose_phrase(self, ends: Ends, wanted: Fields, today: Date?) -> Phrase
@@ -260,7 +260,7 @@ fn Locale.build_phrase(self, ends: Ends, wanted: Fields, today: Date?) -> Phrase
   claim if succeeds {
     every field: Field {
       every width: Width {
-        if result.writes_at(field, width) { not @words.is_ambiguous(field, width, chosen, ends) }
+        if result.writes_at(field, width) { not is_ambiguous(@words, field, width, chosen, ends) }
       }
     }
   }
@@ -351,7 +351,7 @@ fn Locale.build_layout(self, runs: [DateRange], wanted: Fields, today: Date?) ->
     every field: Field {
       every width: Width {
         if result.writes_at(field, width) {
-          not @words.confuses(runs.flat_map(run => [run.start, run.end]), field, width, chosen)
+          not confuses(@words, runs.flat_map(run => [run.start, run.end]), field, width, chosen)
         }
       }
     }
@@ -390,7 +390,7 @@ fn Locale.fields_to_write(self, ends: Ends, wanted: Fields, today: Date?) -> Ske
     if result.width(field) is some(width) {
       if field == :year and ends.end.date.year - ends.start.date.year >= 100 {
         width == :numeric
-      } else if @words.is_ambiguous(field, width_of(wanted, field), result, ends) {
+      } else if is_ambiguous(@words, field, width_of(wanted, field), result, ends) {
         width is :short | :long
       } else {
         width == width_of(wanted, field)

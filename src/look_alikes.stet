@@ -5,7 +5,9 @@ import time { Date }
 import ./ends { Ends }
 import ./fields { Field, Skeleton, Width }
 import ./phrase { Phrase, Piece, Side, Slot }
-import ./words { Words }
+import ./rules { midnight }
+import ./spelling { confuses, is_ambiguous }
+import ./words { Names, Words }
 
 // Which fields can't be told apart at which widths.
 pub trait LookAlikes { has(self, field: Field, width: Width) -> Bool }
@@ -15,7 +17,16 @@ pub data RangeLookAlikes { words: read Words, shown: Skeleton, ends: Ends }
 
 pub RangeLookAlikes is LookAlikes {
   fn has(self, field: Field, width: Width) -> Bool {
-    @words.ends_look_alike(field, width, @shown, @ends)
+    claim result == is_ambiguous(@words, field, width, @shown, @ends)
+
+    can_mislead(field, width, @shown)
+      and look_alike(
+        @words,
+        field,
+        width,
+        position(field, @ends.start.date),
+        position(field, @ends.end.date),
+      )
   }
 }
 
@@ -30,15 +41,15 @@ pub type ListLookAlikes {
 pub fn ListLookAlikes.among(dates: [Date], words: Words, shown: Skeleton) -> ListLookAlikes {
   claim every field: Field {
     every width: Width {
-      result.has(field, width) == words.confuses(dates, field, width, shown)
+      result.has(field, width) == confuses(words, dates, field, width, shown)
     }
   }
 
   ListLookAlikes {
-    narrow_months: words.has_look_alikes(dates, :month, :narrow, shown),
-    short_months: words.has_look_alikes(dates, :month, :short, shown),
-    narrow_weekdays: words.has_look_alikes(dates, :weekday, :narrow, shown),
-    short_weekdays: words.has_look_alikes(dates, :weekday, :short, shown),
+    narrow_months: any_look_alike(words, dates, :month, :narrow, shown),
+    short_months: any_look_alike(words, dates, :month, :short, shown),
+    narrow_weekdays: any_look_alike(words, dates, :weekday, :narrow, shown),
+    short_weekdays: any_look_alike(words, dates, :weekday, :short, shown),
   }
 }
 
@@ -102,7 +113,8 @@ spec fn clear_piece<L: LookAlikes>(piece: Piece, alike: L) -> Piece {
   :slot(Slot { ..slot, width: clear_width(slot.symbol.field, slot.width, alike) })
 }
 
-fn clear_width<L: LookAlikes>(field: Field, width: Width, alike: L) -> Width {
+// It's inline because it runs for every slot, and most of those aren't names.
+inline fn clear_width<L: LookAlikes>(field: Field, width: Width, alike: L) -> Width {
   // A name is only widened if it would look like another, and only as far as it takes.
   claim not alike.has(field, result)
   claim result == width or (alike.has(field, width) and Int(result) > Int(width))
@@ -110,4 +122,85 @@ fn clear_width<L: LookAlikes>(field: Field, width: Width, alike: L) -> Width {
 
   if not alike.has(field, width) { return width }
   if alike.has(field, :short) { :long } else { :short }
+}
+
+// Long names always differ, and a day that's shown already tells two weekdays apart.
+fn can_mislead(field: Field, width: Width, shown: Skeleton) -> Bool {
+  width is :narrow | :short and (field == :month or (field == :weekday and not shown.has(:day)))
+}
+
+// Where a date's month or weekday is in a list of names.
+fn position(field: Field, date: Date) -> Int {
+  if field == :month { date.month - 1 } else { date.weekday() - 1 }
+}
+
+spec fn is_position(field: Field, at: Int) -> Bool {
+  0 <= at < if field == :month { 12 } else { 7 }
+}
+
+// Compares every two months or weekdays that occur, and not every two dates.
+fn any_look_alike(
+  words: Words,
+  dates: [Date],
+  field: Field,
+  width: Width,
+  shown: Skeleton,
+) -> Bool {
+  claim result == confuses(words, dates, field, width, shown)
+
+  proof dates_look_alike(words, field, width, shown)
+  if not can_mislead(field, width, shown) { return false }
+
+  var positions = List<Int>()
+  for at, date in dates {
+    invariant every kept in positions {
+      any done in dates { position(field, done) == kept }
+    }
+
+    invariant every done in dates[..at] { positions.has(position(field, done)) }
+
+    positions.push_unique(position(field, date))
+  }
+
+  positions.any(a => positions.any(b => look_alike(words, field, width, a, b)))
+}
+
+proof fn dates_look_alike(words: Words, field: Field, width: Width, shown: Skeleton) {
+  claim every a: Date {
+    every b: Date {
+      is_ambiguous(words, field, width, shown, Ends { start: midnight(a), end: midnight(b) })
+        == (can_mislead(field, width, shown)
+          and look_alike(words, field, width, position(field, a), position(field, b)))
+    }
+  }
+}
+
+fn look_alike(words: Words, field: Field, width: Width, a: Int, b: Int) -> Bool {
+  proved require is_position(field, a) and is_position(field, b)
+
+  if a == b { return false }
+  names = if field == :month { words.months } else { words.weekdays }
+  standalone = if field == :month { words.standalone_months } else { words.standalone_weekdays }
+  can_be_taken_for(names, standalone, a, b, width)
+    or can_be_taken_for(names, standalone, b, a, width)
+}
+
+// Whether a's name at this width, in either form, is one of b's, in either form and at any width.
+fn can_be_taken_for(names: Names, standalone: Names, a: Int, b: Int, width: Width) -> Bool {
+  proved require names.covers(a)
+    and names.covers(b)
+    and standalone.covers(a)
+    and standalone.covers(b)
+
+  (usual, alone) = (names.at(a, width), standalone.at(a, width))
+  has_at(names, b, usual)
+    or has_at(names, b, alone)
+    or has_at(standalone, b, usual)
+    or has_at(standalone, b, alone)
+}
+
+fn has_at(names: Names, at: Int, name: Str) -> Bool {
+  proved require names.covers(at)
+
+  name == names.at(at, :narrow) or name == names.at(at, :short) or name == names.at(at, :long)
 }

@@ -1,11 +1,12 @@
 // What a phrase should read as, for claims about the finished text. This follows the table of
 // symbols in UTS #35, and uses none of the code that it judges.
 
+import time { Date }
 import zone { LocalTime }
 import ./ends { Ends }
 import ./fields { Field, Skeleton, Width }
 import ./phrase { Phrase, Piece, Slot, Symbol }
-import ./rules { agree_down_to }
+import ./rules { agree_down_to, midnight }
 import ./words { Names, Words }
 
 pub spec fn phrase_text(words: Words, phrase: Phrase, start: LocalTime, end: LocalTime) -> [u8] {
@@ -91,6 +92,50 @@ pub spec fn names_differ(words: Words, phrase: Phrase, start: LocalTime, end: Lo
   }
 }
 
+// Whether a narrow or short name could hide how the ends differ, by also being a name of the other
+// end. That may be in another form or width, since a pattern such as "LLL–MMMM" can mix them.
+pub spec fn is_ambiguous(
+  words: Words,
+  field: Field,
+  width: Width,
+  shown: Skeleton,
+  ends: Ends,
+) -> Bool {
+  Ends { start, end } = ends
+  differs = (field == :month and start.date.month != end.date.month)
+    or (field == :weekday and start.date.weekday() != end.date.weekday() and not shown.has(:day))
+
+  differs and width is :narrow | :short and any symbol: Symbol {
+    symbol.field == field
+      and (can_mean(words, field_text(words, symbol, width, start), field, end)
+        or can_mean(words, field_text(words, symbol, width, end), field, start))
+  }
+}
+
+spec fn can_mean(words: Words, text: [u8], field: Field, when: LocalTime) -> Bool {
+  any symbol: Symbol {
+    symbol.field == field
+      and (text == field_text(words, symbol, :narrow, when)
+        or text == field_text(words, symbol, :short, when)
+        or text == field_text(words, symbol, :long, when))
+  }
+}
+
+// Whether some two of these dates would look alike, as the ends of a range.
+pub spec fn confuses(
+  words: Words,
+  dates: [Date],
+  field: Field,
+  width: Width,
+  shown: Skeleton,
+) -> Bool {
+  any a in dates {
+    any b in dates {
+      is_ambiguous(words, field, width, shown, Ends { start: midnight(a), end: midnight(b) })
+    }
+  }
+}
+
 // Two long names differ in any locale, and a narrower one is only left where it's clear.
 pub proof fn clear_names_differ(words: Words, phrase: Phrase, shown: Skeleton, ends: Ends) {
   require long_names_differ(words.months, words.standalone_months)
@@ -98,7 +143,7 @@ pub proof fn clear_names_differ(words: Words, phrase: Phrase, shown: Skeleton, e
   require phrase.writes(:day, :start) == shown.has(:day)
   require every field: Field {
     every width: Width {
-      if phrase.writes_at(field, width) { not words.is_ambiguous(field, width, shown, ends) }
+      if phrase.writes_at(field, width) { not is_ambiguous(words, field, width, shown, ends) }
     }
   }
 
