@@ -30,13 +30,7 @@ pub fn Planner.lay_out(self, runs: [DateRange], fields: Skeleton) -> Layout fail
   claim if succeeds { result.runs() == runs and result.is_faithful(fields) }
   claim if succeeds { result.frames_keep_kind() }
   claim if fields.is_writable() and @catalog.can_write(fields) { succeeds }
-  claim if succeeds {
-    every field: Field {
-      every width: Width {
-        if result.writes_at(field, width) { @allows(fields, field, width) }
-      }
-    }
-  }
+  claim if succeeds { @allows(fields, result) }
 
   stretches = runs.chunks_by(run => year_of(run))
   years = stretches.map(stretch => @year_group(stretch, fields))
@@ -50,13 +44,7 @@ fn Planner.year_group(self, runs: [DateRange], fields: Skeleton) -> YearGroup fa
   }
 
   claim if fields.is_writable() and @catalog.can_write(fields) { succeeds }
-  claim if succeeds {
-    every field: Field {
-      every width: Width {
-        if result.writes_at(field, width) { @allows(fields, field, width) }
-      }
-    }
-  }
+  claim if succeeds { @allows(fields, result) }
 
   if @framed_month(runs, fields) is some(month) {
     return YearGroup { framing: none, months: [month] }
@@ -68,13 +56,7 @@ fn Planner.year_group(self, runs: [DateRange], fields: Skeleton) -> YearGroup fa
 fn Planner.framed_year(self, runs: [DateRange], fields: Skeleton) -> YearGroup? {
   claim if result is some(year) { runs_in(year.months) == runs and year.is_faithful(fields) }
   claim if result is some(year) { year.frames_keep_kind() }
-  claim if result is some(year) {
-    every field: Field {
-      every width: Width {
-        if year.writes_at(field, width) { @allows(fields, field, width) }
-      }
-    }
-  }
+  claim if result is some(year) { @allows(fields, year) }
 
   framing = try @framing(runs, fields, :month)
   months = @month_groups(runs, fields.down_from(:month)) catch NoPattern { .. } { return none }
@@ -101,11 +83,7 @@ fn Planner.month_groups(self, runs: [DateRange], fields: Skeleton) -> List<Month
 
   claim if fields.is_writable() and @catalog.can_write(fields) { succeeds }
   claim if succeeds {
-    every field: Field {
-      every width: Width {
-        if result.any(month => month.writes_at(field, width)) { @allows(fields, field, width) }
-      }
-    }
+    every month in result { @allows(fields, month) }
   }
 
   stretches = runs.chunks_by(run => month_of(run))
@@ -118,13 +96,7 @@ fn Planner.month_group(self, runs: [DateRange], fields: Skeleton) -> MonthGroup 
   claim if succeeds { result.runs() == runs and result.is_faithful(fields, none) }
   claim if succeeds { result.framing is none or result.keeps_kind() }
   claim if fields.is_writable() and @catalog.can_write(fields) { succeeds }
-  claim if succeeds {
-    every field: Field {
-      every width: Width {
-        if result.writes_at(field, width) { @allows(fields, field, width) }
-      }
-    }
-  }
+  claim if succeeds { @allows(fields, result) }
 
   @framed_month(runs, fields) else MonthGroup { framing: none, entries: @entries(runs, fields) }
 }
@@ -132,13 +104,7 @@ fn Planner.month_group(self, runs: [DateRange], fields: Skeleton) -> MonthGroup 
 fn Planner.framed_month(self, runs: [DateRange], fields: Skeleton) -> MonthGroup? {
   claim if result is some(month) { month.runs() == runs and month.is_faithful(fields, none) }
   claim if result is some(month) { month.keeps_kind() }
-  claim if result is some(month) {
-    every field: Field {
-      every width: Width {
-        if month.writes_at(field, width) { @allows(fields, field, width) }
-      }
-    }
-  }
+  claim if result is some(month) { @allows(fields, month) }
 
   framing = try @framing(runs, fields, :day)
   entries = @entries(runs, fields.down_from(:day)) catch NoPattern { .. } { return none }
@@ -154,13 +120,7 @@ fn Planner.framing(self, runs: [DateRange], fields: Skeleton, unit: Unit) -> Fra
       and every field: Field { is_framed(result, field) == fields.above(unit).has(field) }
   }
 
-  claim if result is some(frame) {
-    every field: Field {
-      every width: Width {
-        if frame.phrase.writes_at(field, width) { @allows(fields, field, width) }
-      }
-    }
-  }
+  claim if result is some(frame) { @allows(fields, frame) }
 
   if runs.size < 2 { return none }
   date = runs[0].start
@@ -181,13 +141,7 @@ fn Planner.entries(self, runs: [DateRange], fields: Skeleton) -> List<Entry> fai
 fn Planner.entry(self, run: DateRange, fields: Skeleton) -> Entry fails NoPattern {
   claim if succeeds { result.run == run and result.is_faithful(fields, none, none) }
   claim if fields.is_writable() and @catalog.can_write(fields) { succeeds }
-  claim if succeeds {
-    every field: Field {
-      every width: Width {
-        if result.phrase.writes_at(field, width) { @allows(fields, field, width) }
-      }
-    }
-  }
+  claim if succeeds { @allows(fields, result) }
 
   var phrase = if ends_of(run).first_unshared(fields) is some(unit) {
     @catalog.range(fields, unit)

@@ -69,24 +69,48 @@ spec fn MonthGroup.keeps_kind(self) -> Bool {
   }
 }
 
-// Whether any frame or run has this field at this width.
-pub spec fn Layout.writes_at(self, field: Field, width: Width) -> Bool {
-  any year in @years { year.writes_at(field, width) }
+// A layout or a piece of one. It writes a field at a width if any frame or run in it does.
+pub trait Written {
+  spec writes_at(self, field: Field, width: Width) -> Bool
 }
 
-spec fn YearGroup.writes_at(self, field: Field, width: Width) -> Bool {
-  (@framing is some(frame) and frame.phrase.writes_at(field, width))
-    or any month in @months { month.writes_at(field, width) }
+pub Layout is Written {
+  spec fn writes_at(self, field: Field, width: Width) -> Bool {
+    any year in @years { year.writes_at(field, width) }
+  }
 }
 
-spec fn MonthGroup.writes_at(self, field: Field, width: Width) -> Bool {
-  (@framing is some(frame) and frame.phrase.writes_at(field, width))
-    or any entry in @entries { entry.phrase.writes_at(field, width) }
+YearGroup is Written {
+  spec fn writes_at(self, field: Field, width: Width) -> Bool {
+    (@framing is some(frame) and frame.writes_at(field, width))
+      or any month in @months { month.writes_at(field, width) }
+  }
 }
 
-// No name may look like another, and the year is as wide as was chosen.
-pub spec fn Planner.allows(self, fields: Skeleton, field: Field, width: Width) -> Bool {
-  not @look_alikes.has(field, width) and if field == :year { fields.width(field) == width }
+MonthGroup is Written {
+  spec fn writes_at(self, field: Field, width: Width) -> Bool {
+    (@framing is some(frame) and frame.writes_at(field, width))
+      or any entry in @entries { entry.writes_at(field, width) }
+  }
+}
+
+Framing is Written {
+  spec fn writes_at(self, field: Field, width: Width) -> Bool { @phrase.writes_at(field, width) }
+}
+
+Entry is Written {
+  spec fn writes_at(self, field: Field, width: Width) -> Bool { @phrase.writes_at(field, width) }
+}
+
+// No name in it may look like another, and its year is as wide as was chosen.
+pub spec fn Planner.allows<T: Written>(self, fields: Skeleton, written: T) -> Bool {
+  every field: Field {
+    every width: Width {
+      if written.writes_at(field, width) {
+        not @look_alikes.has(field, width) and if field == :year { fields.width(field) == width }
+      }
+    }
+  }
 }
 
 // What a layout should read as: its phrases, filled from their own dates, and joined as lists.
