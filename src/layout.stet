@@ -32,7 +32,7 @@ pub fn Planner.lay_out(self, runs: [DateRange], fields: Skeleton) -> Layout fail
   claim if fields.is_writable() and @catalog.can_write(fields) { succeeds }
   claim if succeeds { @allows(fields, result) }
 
-  stretches = runs.chunks_by(run => year_of(run))
+  stretches = runs.chunks_by(run => period_of(run, :month))
   years = stretches.map(stretch => @year_group(stretch, fields))
   proof flat_map_same(years, year => runs_in(year.months), stretches, stretch => stretch)
   Layout { years }
@@ -86,7 +86,7 @@ fn Planner.month_groups(self, runs: [DateRange], fields: Skeleton) -> List<Month
     every month in result { @allows(fields, month) }
   }
 
-  stretches = runs.chunks_by(run => month_of(run))
+  stretches = runs.chunks_by(run => period_of(run, :day))
   months = stretches.map(stretch => @month_group(stretch, fields))
   proof flat_map_same(months, month => month.runs(), stretches, stretch => stretch)
   months
@@ -123,15 +123,13 @@ fn Planner.framing(self, runs: [DateRange], fields: Skeleton, unit: Unit) -> Fra
   claim if result is some(frame) { @allows(fields, frame) }
 
   if runs.size < 2 { return none }
-  date = runs[0].start
-  if not runs.all(run => agree_above(date, run.start, unit) and agree_above(date, run.end, unit)) {
-    return none
-  }
+  period = try period_of(runs[0], unit)
+  if not runs.all(run => period_of(run, unit) == period) { return none }
 
   frame = try @catalog.closest_frame(fields, unit)
   var phrase = frame.adjusted_to(fields)
   tell_apart_in(edit phrase, @look_alikes)
-  Framing { phrase, date, gap: frame.gap }
+  Framing { phrase, date: runs[0].start, gap: frame.gap }
 }
 
 fn Planner.entries(self, runs: [DateRange], fields: Skeleton) -> List<Entry> fails NoPattern {
@@ -153,17 +151,15 @@ fn Planner.entry(self, run: DateRange, fields: Skeleton) -> Entry fails NoPatter
   Entry { run, phrase }
 }
 
-fn agree_above(a: Date, b: Date, unit: Unit) -> Bool {
-  a.year == b.year and (unit == :month or a.month == b.month)
-}
+// A year, and a month of it if the frame states one.
+data Period { year: Int, month: Int? }
 
-// The year that a run lies wholly in, if there is one.
-fn year_of(run: DateRange) -> Int? {
-  if run.start.year == run.end.year { run.start.year } else { none }
-}
-
-fn month_of(run: DateRange) -> (Int, Int)? {
-  if run.start.month == run.end.month { (try year_of(run), run.start.month) } else { none }
+// The period that a frame by this unit would state for a run, if the run lies wholly in one.
+fn period_of(run: DateRange, unit: Unit) -> Period? {
+  DateRange { start, end } = run
+  if start.year != end.year { return none }
+  if unit == :month { return Period { year: start.year, month: none } }
+  if start.month == end.month { Period { year: start.year, month: start.month } } else { none }
 }
 
 // Whether some run has a number for its month though a name was wanted, or the reverse.
