@@ -109,7 +109,9 @@ pub fn Catalog.range(self, wanted: Skeleton, difference: Unit) -> Phrase fails N
   // A pattern for several days fits one day too, but would repeat it.
   is_split = difference.is_time()
     and wanted.has_date()
-    and not @ranges.any(range => range.difference.is_time() and suits(range, wanted, difference))
+    and not @ranges.any(
+      range => range.difference.is_time() and range_fits(range, wanted, difference)
+    )
 
   if not is_split { return @unsplit_range(wanted, difference) }
 
@@ -313,15 +315,16 @@ fn Catalog.closest_range(self, wanted: Skeleton, difference: Unit) -> read Range
     }
   }
 
-  best = try @ranges.find_min_by(range => {
-    if not suits(range, wanted, difference) { return (true, 0, 0) }
-    (false, -Int(range.difference), distance(range.skeleton, wanted))
+  best_of(@ranges, range => {
+    if not range_fits(range, wanted, difference) { return Fit { is_ruled_out: true } }
+    Fit {
+      units_repeated: Int(difference) - Int(range.difference),
+      distance: distance(range.skeleton, wanted),
+    }
   })
-
-  if suits(@ranges[best], wanted, difference) { @ranges[best] } else { none }
 }
 
-fn suits(range: RangePattern, wanted: Skeleton, difference: Unit) -> Bool {
+fn range_fits(range: RangePattern, wanted: Skeleton, difference: Unit) -> Bool {
   claim result == applies(range, wanted, difference)
   claim if result {
     distance(range.skeleton, wanted) == width_gap(range.skeleton, wanted)
@@ -342,20 +345,30 @@ pub fn Catalog.closest_frame(self, wanted: Skeleton, unit: Unit) -> read Frame? 
     }
   }
 
-  best = try @frames.find_min_by(frame => {
-    if fits(frame, wanted, unit) { (false, distance(frame.skeleton, wanted)) } else { (true, 0) }
+  best_of(@frames, frame => {
+    if not frame_fits(frame, wanted, unit) { return Fit { is_ruled_out: true } }
+    Fit { distance: distance(frame.skeleton, wanted) }
   })
-
-  if fits(@frames[best], wanted, unit) { @frames[best] } else { none }
 }
 
-fn fits(frame: Frame, wanted: Skeleton, unit: Unit) -> Bool {
+fn frame_fits(frame: Frame, wanted: Skeleton, unit: Unit) -> Bool {
   claim result == can_frame(frame, wanted, unit)
   claim if result {
     distance(frame.skeleton, wanted) == width_gap(frame.skeleton, wanted)
   }
 
   frame.unit == unit and can_stand_in(frame.skeleton, wanted)
+}
+
+// How well a range pattern or a frame fits. Lower is better, and each part outweighs the next.
+data Fit { is_ruled_out: Bool = false, units_repeated: Int = 0, distance: Int = 0 }
+
+Fit is Ordered
+
+// Returns the first of those that fit best, unless all are ruled out.
+fn best_of<T>(candidates: [T], fit: fn(T) -> Fit) -> read T? {
+  best = try candidates.find_min_by(fit)
+  if fit(candidates[best]).is_ruled_out { none } else { candidates[best] }
 }
 
 // Starts from the closest pattern, and appends each field that it lacks.
