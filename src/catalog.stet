@@ -158,20 +158,25 @@ fn Catalog.date_with_times(self, wanted: Skeleton, difference: Unit) -> Phrase f
 }
 
 // Writes both dates in full. But if one date appends a year or a month that can be shared, this
-// writes a range of just the other fields, and appends those to the whole.
+// writes a range of just the other fields, and appends those to the whole, unless that would strand
+// the month.
 fn Catalog.from_one_date(self, wanted: Skeleton, difference: Unit) -> Phrase fails NoPattern {
   claim if succeeds { result.is_range(wanted, difference) and result.heeds(wanted) }
   claim if succeeds { result.shares_appends(difference) }
   claim if wanted.is_writable() { succeeds == @can_write(wanted) }
 
   range = @range_of_rest(wanted, difference)
-
-  // In "2027年3日～2027年5日3月", the month belongs to neither date.
-  if wanted.has(:month) and not range.writes(:month, :start) and range.writes(:year, :end) {
-    return @both_in_full(@single(wanted))
+  if strands_month(range, wanted) {
+    @both_in_full(@single(wanted))
+  } else {
+    @append_shared(range, wanted)
   }
+}
 
-  @append_shared(range, wanted)
+// Whether the month would be appended to a range that has the year twice. It would then belong to
+// neither date, as in "2027年3日～2027年5日3月".
+fn strands_month(range: Phrase, wanted: Skeleton) -> Bool {
+  wanted.has(:month) and not range.writes(:month, :start) and range.writes(:year, :end)
 }
 
 // Returns a range without the year or the month, if one date appends it and it can be shared.
@@ -287,17 +292,16 @@ fn Catalog.by_other_kind_of_month(self, wanted: Skeleton, difference: Unit) -> P
 fn Catalog.month_offered(self, wanted: Skeleton) -> Width? fails NoPattern {
   claim if wanted.has(:month) { succeeds }
 
-  var part = wanted
-  if @prefers_split(wanted) {
-    part = {
-      _ = @date_with_time(wanted)
-      wanted.date_part()
-    } catch _ {
-      wanted
-    }
-  }
-
+  part = if @is_written_apart(wanted) { wanted.date_part() } else { wanted }
   @closest(part).skeleton.width(:month)
+}
+
+// Whether `single` joins a date to a time. It only does if it can write each by itself, so this
+// makes the same attempt, and needs no second rule for what can be written.
+fn Catalog.is_written_apart(self, wanted: Skeleton) -> Bool {
+  if not @prefers_split(wanted) { return false }
+  _ = @date_with_time(wanted) catch NoPattern { .. } { return false }
+  true
 }
 
 // A pattern for a larger difference is still true, and only repeats more than it has to. So this
