@@ -88,9 +88,9 @@ pub proof fn today_never_spoils_the_month(
 ) {
   spec both = Ends { start, end }
   claim if locale.choose_phrase(both, wanted, none) returns usual
-      and not usual.has_other_month
+      and not usual.has_other_month_kind
       and locale.choose_phrase(both, wanted, today) returns phrase {
-    not phrase.has_other_month
+    not phrase.has_other_month_kind
   }
 }
 
@@ -103,9 +103,9 @@ pub proof fn today_never_spoils_a_lists_months(
   require are_in_order(runs)
 
   claim if locale.choose_layout(runs, wanted, none) returns usual
-      and not usual.has_other_month()
+      and not usual.has_other_month_kind()
       and locale.choose_layout(runs, wanted, today) returns layout {
-    not layout.has_other_month()
+    not layout.has_other_month_kind()
   }
 }
 

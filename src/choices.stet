@@ -37,7 +37,7 @@ fn Locale.choose_phrase(self, ends: Ends, wanted: Fields, today: Date?) -> Phras
     ends,
     today,
     day => @phrase_settling_minute(ends, wanted, day),
-    phrase => phrase.has_other_month,
+    phrase => phrase.has_other_month_kind,
   ) {
     @phrase_settling_minute(ends, wanted, today) returns phrase and succeeds and result == phrase
   } else if @phrase_settling_minute(ends, wanted, today: none) returns with_year {
@@ -58,7 +58,7 @@ fn Locale.choose_phrase(self, ends: Ends, wanted: Fields, today: Date?) -> Phras
     ends,
     today,
     plan: day => @phrase_settling_minute(ends, wanted, day),
-    has_other_month: phrase => phrase.has_other_month,
+    has_other_month_kind: phrase => phrase.has_other_month_kind,
   )
 }
 
@@ -101,7 +101,7 @@ fn Locale.phrase_settling_year(self, ends: Ends, wanted: Fields, today: Date?) -
     ends,
     today,
     day => @build_phrase(ends, wanted, day),
-    phrase => phrase.has_other_month,
+    phrase => phrase.has_other_month_kind,
   ) {
     @build_phrase(ends, wanted, today) returns phrase and succeeds and result == phrase
   } else if @build_phrase(ends, wanted, today: none) returns with_year {
@@ -114,7 +114,7 @@ fn Locale.phrase_settling_year(self, ends: Ends, wanted: Fields, today: Date?) -
     ends,
     today,
     plan: day => @build_phrase(ends, wanted, day),
-    has_other_month: phrase => phrase.has_other_month,
+    has_other_month_kind: phrase => phrase.has_other_month_kind,
   )
 }
 
@@ -129,7 +129,7 @@ fn Locale.choose_layout(self, runs: [DateRange], wanted: Fields, today: Date?) -
     whole,
     today,
     day => @build_layout(runs, wanted, day),
-    layout => layout.has_other_month(),
+    layout => layout.has_other_month_kind(),
   ) {
     @build_layout(runs, wanted, today) returns layout and succeeds and result == layout
   } else if @build_layout(runs, wanted, today: none) returns with_year {
@@ -142,7 +142,7 @@ fn Locale.choose_layout(self, runs: [DateRange], wanted: Fields, today: Date?) -
     first_to_last(runs),
     today,
     plan: day => @build_layout(runs, wanted, day),
-    has_other_month: layout => layout.has_other_month(),
+    has_other_month_kind: layout => layout.has_other_month_kind(),
   )
 }
 
@@ -152,13 +152,13 @@ fn keeping_year_if_needed<T>(
   ends: Ends,
   today: Date?,
   plan: fn(Date?) -> T fails FormatError,
-  has_other_month: fn(T) -> Bool,
+  has_other_month_kind: fn(T) -> Bool,
 ) -> T fails FormatError {
   if not ends.are_in_year_of(today) { return plan(none) }
   without_year = plan(today) catch :no_pattern(_) { return plan(none) }
-  if not has_other_month(without_year) { return without_year }
+  if not has_other_month_kind(without_year) { return without_year }
   with_year = plan(none) catch :no_pattern(_) { return without_year }
-  if has_other_month(with_year) { without_year } else { with_year }
+  if has_other_month_kind(with_year) { without_year } else { with_year }
 }
 
 // Decides what's written, and for which end. It fails if that can't be done without today's year.

@@ -68,7 +68,7 @@ fn Planner.framed_year(self, runs: [DateRange], fields: Skeleton) -> YearGroup? 
 
   // The locale may have the kind of month that's wanted only with the year.
   year = YearGroup { framing, months }
-  if year.has_other_month() { none } else { year }
+  if year.has_other_month_kind() { none } else { year }
 }
 
 fn Planner.month_groups(self, runs: [DateRange], fields: Skeleton) -> List<MonthGroup>
@@ -163,10 +163,10 @@ fn period_of(run: DateRange, unit: Unit) -> Period? {
 }
 
 // Whether some run has a number for its month though a name was wanted, or the reverse.
-pub fn Layout.has_other_month(self) -> Bool { @years.any(year => year.has_other_month()) }
+pub fn Layout.has_other_month_kind(self) -> Bool { @years.any(year => year.has_other_month_kind()) }
 
-fn YearGroup.has_other_month(self) -> Bool {
-  @months.any(month => month.entries.any(entry => entry.phrase.has_other_month))
+fn YearGroup.has_other_month_kind(self) -> Bool {
+  @months.any(month => month.entries.any(entry => entry.phrase.has_other_month_kind))
 }
 
 pub fn Layout.write(self, words: Words, joiner: Joiner) -> Text {

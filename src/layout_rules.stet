@@ -65,7 +65,7 @@ spec fn YearGroup.frames_keep_kind(self) -> Bool {
 
 spec fn MonthGroup.keeps_kind(self) -> Bool {
   every entry in @entries {
-    not (entry.phrase.writes(:month, :start) and entry.phrase.has_other_month)
+    not (entry.phrase.writes(:month, :start) and entry.phrase.has_other_month_kind)
   }
 }
 

@@ -18,7 +18,7 @@ pub fn Pattern.read(skeleton_text: Str, text: Str) -> Pattern {
   }
 
   check_numbers_apart(phrase.pieces)
-  Pattern { skeleton, phrase: as_listed(skeleton, phrase.pieces) }
+  Pattern { skeleton, phrase: with_bare_hour_marked(skeleton, phrase.pieces) }
 }
 
 // A pattern that's nothing but one field.
@@ -27,7 +27,7 @@ pub fn Pattern.lone(symbol: Symbol, width: Width) -> Pattern {
 
   var skeleton = Skeleton.empty()
   skeleton.set(symbol.field, width)
-  Pattern { skeleton, phrase: as_listed(skeleton, [:slot(Slot { symbol, width })]) }
+  Pattern { skeleton, phrase: with_bare_hour_marked(skeleton, [:slot(Slot { symbol, width })]) }
 }
 
 pub fn Pattern.adjusted_to(self, wanted: Skeleton) -> Phrase {
@@ -63,7 +63,7 @@ pub fn RangePattern.read(skeleton_text: Str, difference: Unit, text: Str) -> Ran
   }
 
   check_numbers_apart(phrase.pieces)
-  RangePattern { skeleton, difference, phrase: as_listed(skeleton, phrase.pieces) }
+  RangePattern { skeleton, difference, phrase: with_bare_hour_marked(skeleton, phrase.pieces) }
 }
 
 pub spec fn RangePattern.repeats(self, field: Field) -> Bool { @phrase.writes(field, :end) }
@@ -145,7 +145,7 @@ fn check_numbers_apart(pieces: [Piece]) {
 }
 
 // This is settled for each pattern, since a template's or another pattern's letters mark no hour.
-fn as_listed(skeleton: Skeleton, take pieces: List<Piece>) -> Phrase {
+fn with_bare_hour_marked(skeleton: Skeleton, take pieces: List<Piece>) -> Phrase {
   Phrase { has_bare_hour: is_hour_bare(skeleton, pieces), pieces }
 }
 
@@ -173,7 +173,7 @@ fn adjust(phrase: Phrase, offered: Skeleton, wanted: Skeleton) -> Phrase {
   Phrase {
     pieces: phrase.pieces.map(piece => adjust_piece(piece, offered, wanted)),
     has_bare_hour: phrase.has_bare_hour,
-    has_other_month: offered.width(:month) is some(listed)
+    has_other_month_kind: offered.width(:month) is some(listed)
       and wanted.width(:month) is some(asked)
       and listed.is_name() != asked.is_name(),
   }

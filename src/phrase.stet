@@ -36,7 +36,7 @@ pub data Phrase {
   has_bare_hour: Bool = false,
   // Whether its month is a number though a name was wanted, or the reverse. That goes by the
   // pattern's skeleton, so Japanese's "M月" for "MMM" is a name.
-  has_other_month: Bool = false,
+  has_other_month_kind: Bool = false,
 }
 
 pub fn Phrase.appends(self, field: Field) -> Bool { @appended[Int(field)] }
@@ -194,6 +194,6 @@ pub fn Template.join(self, zero: Phrase, one: Phrase) -> Phrase {
     pieces,
     appended,
     has_bare_hour: zero.has_bare_hour or one.has_bare_hour,
-    has_other_month: zero.has_other_month or one.has_other_month,
+    has_other_month_kind: zero.has_other_month_kind or one.has_other_month_kind,
   }
 }

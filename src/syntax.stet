@@ -56,13 +56,13 @@ pub fn read_pattern(pattern: Str) -> Phrase {
   }
 
   var phrase = Phrase { pieces: [] }
-  for run in split_quotes(pattern) {
-    if run.is_quoted {
-      add_literal(edit phrase, run.text)
+  for segment in split_quotes(pattern) {
+    if segment.is_quoted {
+      add_literal(edit phrase, segment.text)
       continue
     }
 
-    for group in run.text.char_list().chunks_by(char => char) {
+    for group in segment.text.char_list().chunks_by(char => char) {
       text = "{group[0]}".repeat(group.size)
       if group[0] is not 'a'..='z' | 'A'..='Z' {
         add_literal(edit phrase, text)
@@ -99,12 +99,14 @@ pub fn read_skeleton(text: Str) -> Skeleton {
 
 // Reads a template such as "{1} 'at' {0}". Its letters are literal even if they aren't quoted.
 pub fn read_template(template: Str) -> Template {
-  runs = split_quotes(template)
+  segments = split_quotes(template)
 
   // The quotes around {0} in "dall'{0} all'{1}" were meant as apostrophes, and would be lost.
-  if runs.any(run => run.is_quoted and run.text.contains(`{`)) { fail Problem.bad_placeholders }
+  if segments.any(segment => segment.is_quoted and segment.text.contains(`{`)) {
+    fail Problem.bad_placeholders
+  }
 
-  text = runs.map(run => run.text).join("")
+  text = segments.map(segment => segment.text).join("")
   is_swapped = text.cut_text(`{0}`).0.contains(`{1}`)
   (first, second) = if is_swapped { (`{1}`, `{0}`) } else { (`{0}`, `{1}`) }
   [before, rest] = text.split_text(first) else fail Problem.bad_placeholders
@@ -120,7 +122,7 @@ pub fn read_frame(pattern: Str) -> (Phrase, Size) {
     every field: Field { not result.0.writes(field, :end) }
   }
 
-  is_quoted = split_quotes(pattern).any(run => run.is_quoted and run.text.contains(`{`))
+  is_quoted = split_quotes(pattern).any(segment => segment.is_quoted and segment.text.contains(`{`))
   if is_quoted or pattern.count(`{`) != 1 or pattern.count(`}`) != 1 {
     fail Problem.bad_frame_placeholder
   }
@@ -164,19 +166,20 @@ fn add_literal(edit phrase: Phrase, text: Str) {
   }
 }
 
-data Run { text: Text, is_quoted: Bool }
+// Some of a pattern's text, which is either all inside quotes or all outside them.
+data Segment { text: Text, is_quoted: Bool }
 
 // Two quotes in a row stand for an apostrophe, both inside and outside quoted text.
-fn split_quotes(pattern: Str) -> List<Run> {
-  var runs = List<Run>(), is_quoted = false
+fn split_quotes(pattern: Str) -> List<Segment> {
+  var segments = List<Segment>(), is_quoted = false
   for at, part in pattern.split_text("''") {
-    if at > 0 { runs.push(Run { text: "'", is_quoted: true }) }
+    if at > 0 { segments.push(Segment { text: "'", is_quoted: true }) }
     for quotes_before, text in part.split_text("'") {
       if quotes_before > 0 { is_quoted = not is_quoted }
-      runs.push(Run { text, is_quoted })
+      segments.push(Segment { text, is_quoted })
     }
   }
 
   if is_quoted { fail Problem.unclosed_quote }
-  runs
+  segments
 }
