@@ -103,7 +103,7 @@ Entry is Written {
 }
 
 // No name in it may look like another, and its year is as wide as was chosen.
-pub spec fn Planner.allows<T: Written>(self, fields: Skeleton, written: T) -> Bool {
+spec fn Planner.allows<T: Written>(self, fields: Skeleton, written: T) -> Bool {
   every field: Field {
     every width: Width {
       if written.writes_at(field, width) {

@@ -56,12 +56,12 @@ pub spec fn numeral(digits: [Char], number: Int, width: Width) -> [u8] {
 }
 
 // Swaps each of 0 to 9 for the locale's digit.
-pub spec fn in_digits(digits: [Char], decimal: [u8]) -> [u8] {
+spec fn in_digits(digits: [Char], decimal: [u8]) -> [u8] {
   decimal.flat_map(digit => if digits.get(digit - '0') is some(char) { "{char}" } else { "" })
 }
 
 // January and Monday are 1. If a list is empty, the next wider one stands in.
-pub spec fn name(names: Names, position: Int, width: Width) -> [u8] {
+spec fn name(names: Names, position: Int, width: Width) -> [u8] {
   short = if names.short.size > 0 { names.short } else { names.long }
   narrow = if names.narrow.size > 0 { names.narrow } else { short }
   nth(if width == :long { names.long } else if width == :narrow { narrow } else { short }, position)

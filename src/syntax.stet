@@ -1,7 +1,7 @@
 // Reads patterns such as "MMM d, y" and skeletons such as "yMMMd", in the notation of UTS #35.
 
 import ./fields { Field, Skeleton, Width }
-import ./phrase { Phrase, Piece, Side, Slot, Symbol, Template }
+import ./phrase { Phrase, Side, Slot, Symbol, Template }
 
 // What's wrong with a pattern or with its skeleton.
 pub type Problem =

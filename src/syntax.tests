@@ -1,3 +1,5 @@
+import ./phrase { Piece }
+
 fn slot(symbol: Symbol, width: Width, side: Side = :start) -> Piece {
   :slot(Slot { symbol, width, side })
 }

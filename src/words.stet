@@ -3,7 +3,7 @@
 import zone { LocalTime }
 import ./fields { Width }
 import ./phrase { Phrase, Slot }
-import ./spelling { field_text, in_digits, never_mixed_up, numeral, phrase_text, piece_text }
+import ./spelling { field_text, never_mixed_up, numeral, phrase_text, piece_text }
 
 // The names of the months from January, or of the weekdays from Monday. If a list is left empty,
 // the next wider one stands in for it.

@@ -1,6 +1,6 @@
 // Checks which frames a definition may have.
 
-import daterange { DefinitionError, Problem, Unit }
+import daterange { Unit }
 import ./helpers { subset, with_frames }
 
 test "a frame has its placeholder once, outside quotes, and no other" {
