@@ -5,6 +5,8 @@ import time { Date }
 import ../demo/locales
 
 const count = 100_000
+
+// A script can't import the one in tests/helpers.tests.
 const long_date = Fields { year: :numeric, month: :long, day: :numeric }
 
 data Wrong { what: Text }

@@ -3,19 +3,12 @@
 import daterange { Definition, Field, Fields, Locale, Unit }
 import zone { LocalTime }
 import ../demo/locales
-import ./helpers { at, dates, day, subset, with_patterns }
+import ./helpers { at, dates, day, long_date, month_and_day, subset, until, with_patterns }
 
-const long_date = Fields { year: :numeric, month: :long, day: :numeric }
-const month_and_day = Fields { month: :long, day: :numeric }
 const year_after: (Field, Text) = (:year, `{0} ({1})`)
 const month_after: (Field, Text) = (:month, `{0} {1}`)
 const days_in_month: (Text, Unit, Text) = ("MMMd", :day, "MMM d–d")
 const days: (Text, Unit, Text) = ("d", :day, "d–d")
-
-// These ranges all start on Tuesday, March 3, 2026.
-fn until(end: Str, wanted: Fields, locale: Locale) -> Text {
-  locale.range(day("2026-03-03"), day(end), wanted)
-}
 
 test "an appended year is stated once, unless the years differ" {
   locale = with_patterns([("MMMd", "MMM d")], [year_after], [days_in_month])

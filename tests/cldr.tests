@@ -1,7 +1,7 @@
 // Czech, as Unicode's CLDR 42 has it. The expected texts are what ICU 72 writes.
 
 import daterange { Definition, Fields, Locale, Names }
-import ./helpers { at, names }
+import ./helpers { at, long_date, names }
 
 fn czech() -> Locale {
   Locale.new(Definition {
@@ -63,15 +63,14 @@ fn until(end: Str, wanted: Fields) -> Text {
 }
 
 test "a published locale is accepted, and writes what ICU does" {
-  long = Fields { year: :numeric, month: :long, day: :numeric }
-  numeric = Fields { ..long, month: :numeric }
-  months = Fields { ..long, day: none }
-  weekdays = Fields { ..long, month: :short, weekday: :short }
-  times = Fields { ..long, month: :short, hour: :numeric, minute: :numeric }
+  numeric = Fields { ..long_date, month: :numeric }
+  months = Fields { ..long_date, day: none }
+  weekdays = Fields { ..long_date, month: :short, weekday: :short }
+  times = Fields { ..long_date, month: :short, hour: :numeric, minute: :numeric }
   clock = Fields { hour: :numeric, minute: :numeric, hour_cycle: :h12 }
-  expect until("2026-03-03 10:05", long) == "3. března 2026"
-  expect until("2026-03-05 10:05", long) == "3.–5. 3. 2026"
-  expect until("2026-05-03 10:05", long) == "3. 3. – 3. 5. 2026"
+  expect until("2026-03-03 10:05", long_date) == "3. března 2026"
+  expect until("2026-03-05 10:05", long_date) == "3.–5. 3. 2026"
+  expect until("2026-05-03 10:05", long_date) == "3. 3. – 3. 5. 2026"
   expect until("2026-03-03 10:05", numeric) == "3. 3. 2026"
   expect until("2026-03-05 10:05", numeric) == "03.03.2026\u{2009}–\u{2009}05.03.2026"
   expect until("2026-03-05 10:05", months) == "březen 2026"

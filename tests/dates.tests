@@ -1,7 +1,6 @@
 import daterange { Fields, FormatError }
-import ./helpers { at, day, english, german, japanese, with_patterns }
+import ./helpers { at, day, english, german, japanese, long_date, with_patterns }
 
-const long_date = Fields { year: :numeric, month: :long, day: :numeric }
 const numeric_date = Fields { year: :numeric, month: :numeric, day: :numeric }
 
 test "each locale has its own word order" {

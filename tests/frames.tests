@@ -2,10 +2,10 @@
 
 import daterange { Definition, Fields, Locale }
 import ../demo/locales
-import ./helpers { dates, day, english, english_without, german, japanese, with_frames }
-import ./marked { has_other_kind, list_outcome, marked_locale }
-
-const long_date = Fields { year: :numeric, month: :long, day: :numeric }
+import ./helpers {
+  dates, day, english, english_without, german, japanese, list_outcome, long_date, with_frames,
+}
+import ./marked { has_other_kind, marked_locale }
 
 test "runs in one month share a frame by day" {
   list = dates("03-12 03-04/03-05 03-10 03-03 03-10")

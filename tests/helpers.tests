@@ -1,7 +1,10 @@
-import daterange { DateRange, Definition, Field, Locale, Unit, Width }
+import daterange { DateRange, Definition, Field, Fields, Locale, Unit, Width }
 import time { Date }
 import zone { LocalTime }
 import ../demo/locales
+
+pub const long_date = Fields { year: :numeric, month: :long, day: :numeric }
+pub const month_and_day = Fields { month: :long, day: :numeric }
 
 pub fn day(text: Str) -> Date { Date.read(text) else panic("that's a date") }
 
@@ -87,3 +90,25 @@ pub fn with_frames(frames: List<(Text, Unit, Text)>) -> Locale {
 pub fn with_ranges(ranges: List<(Text, Unit, Text)>) -> Locale {
   Locale.new(Definition { ..locales.english(), ranges })
 }
+
+// Writes a range that starts on Tuesday, March 3, 2026.
+pub fn until(end: Str, wanted: Fields, locale: Locale = english()) -> Text {
+  locale.range(day("2026-03-03"), day(end), wanted)
+}
+
+// The text of a call, or why it's refused.
+pub fn outcome(
+  locale: Locale,
+  start: LocalTime,
+  end: LocalTime,
+  wanted: Fields,
+  today: Date?,
+) -> Text {
+  locale.date_time_range(start, end, wanted, today) catch error { "no: {error}" }
+}
+
+pub fn list_outcome(locale: Locale, list: [DateRange], wanted: Fields, today: Date?) -> Text {
+  locale.list(list, wanted, today) catch error { "no: {error}" }
+}
+
+pub fn is_refusal(text: Str) -> Bool { text.starts_with("no:") }

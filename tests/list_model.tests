@@ -4,7 +4,7 @@
 import daterange { DateRange, Definition, Field, Fields, ListTemplates, Locale, Unit, Width }
 import time { Date }
 import ../demo/locales
-import ./helpers { Span, dates, day, subset }
+import ./helpers { Span, dates, day, long_date, subset }
 import ./marked { has_other_kind }
 
 // Each month has the mark of its kind, for `has_other_kind`.
@@ -244,8 +244,6 @@ fn expect_as_model(model: Model, list: [DateRange], wanted: Fields, today: Date?
     expect model.locale.list(list, wanted, today) fails :no_pattern(_)
   }
 }
-
-const long_date = Fields { year: :numeric, month: :long, day: :numeric }
 
 test "any list is as the model has it, for each set of fields" (
   lacks: Lacks,

@@ -4,7 +4,7 @@
 import daterange { DateRange, Definition, Fields, ListTemplates, Locale, Unit }
 import time { Date }
 import ../demo/locales
-import ./helpers { Span, day, english, subset }
+import ./helpers { Span, day, english, list_outcome, subset }
 
 const frames: List<(Text, Unit, Text)> = [
   ("yMd", :day, `'y'=y 'M'=M ( {0} )`),
@@ -122,10 +122,6 @@ test "ordering, splitting or repeating the ranges changes nothing" (
 
   locale = english()
   for same in [list.reversed(), days, days.reversed() + list] {
-    expect outcome(locale, same, wanted, today) == outcome(locale, list, wanted, today)
+    expect list_outcome(locale, same, wanted, today) == list_outcome(locale, list, wanted, today)
   }
-}
-
-fn outcome(locale: Locale, list: [DateRange], wanted: Fields, today: Date?) -> Text {
-  locale.list(list, wanted, today) catch error { "{error}" }
 }

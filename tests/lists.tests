@@ -2,9 +2,7 @@
 
 import daterange { Definition, Fields, FormatError, ListTemplates, Locale }
 import ../demo/locales
-import ./helpers { dates, day, english, with_frames, with_patterns }
-
-const long_date = Fields { year: :numeric, month: :long, day: :numeric }
+import ./helpers { dates, day, english, long_date, with_frames, with_patterns }
 
 fn unframed() -> Locale { with_frames([]) }
 

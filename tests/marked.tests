@@ -1,12 +1,10 @@
 // Draws locales whose patterns mark what they write, so that a test can tell from a text which sort
 // of pattern wrote its hour and its month.
 
-import daterange { DateRange, Definition, Field, Fields, Locale, Unit }
+import daterange { Definition, Field, Fields, Locale, Unit }
 import random { Rng }
-import time { Date }
-import zone { LocalTime }
 import ../demo/locales
-import ./helpers { subset }
+import ./helpers { is_refusal, subset }
 
 // A pattern with an hour has this if it also has an AM or PM, or a literal letter.
 pub const clear_hour = "*"
@@ -85,23 +83,6 @@ fn pattern(edit rng: Rng, skeleton: Str, symbols: Str) -> Text {
 fn choose<T: Copy>(edit rng: Rng, items: [T]) -> T {
   rng.choice(items) else panic("there's a choice")
 }
-
-// The text of a call, or why it's refused.
-pub fn outcome(
-  locale: Locale,
-  start: LocalTime,
-  end: LocalTime,
-  wanted: Fields,
-  today: Date?,
-) -> Text {
-  locale.date_time_range(start, end, wanted, today) catch error { "no: {error}" }
-}
-
-pub fn list_outcome(locale: Locale, list: [DateRange], wanted: Fields, today: Date?) -> Text {
-  locale.list(list, wanted, today) catch error { "no: {error}" }
-}
-
-pub fn is_refusal(text: Str) -> Bool { text.starts_with("no:") }
 
 // A month that a range adds should be a name.
 pub fn has_other_kind(text: Str, wanted: Fields) -> Bool {

@@ -1,17 +1,13 @@
 import daterange { Definition, Fields, Locale, Unit }
 import ../demo/locales
-import ./helpers { at, day, english, german, japanese, with_patterns, with_ranges }
+import ./helpers {
+  at, day, english, german, japanese, long_date, month_and_day, until, with_patterns, with_ranges,
+}
 
-const long_date = Fields { year: :numeric, month: :long, day: :numeric }
-const month_and_day = Fields { month: :long, day: :numeric }
 const clock_time = Fields { hour: :numeric, minute: :numeric }
 const date_and_time = Fields { ..long_date, hour: :numeric, minute: :numeric }
 
-// These ranges all start on Tuesday, March 3, 2026.
-fn until(end: Str, wanted: Fields, locale: Locale = english()) -> Text {
-  locale.range(day("2026-03-03"), day(end), wanted)
-}
-
+// Writes a range that starts on March 3, 2026, at 10:00.
 fn from_ten(end: Str, wanted: Fields, locale: Locale = english()) -> Text {
   locale.date_time_range(at("2026-03-03 10:00:00"), at(end), wanted)
 }

@@ -1,8 +1,9 @@
 import daterange { Fields, Locale, Width }
-import ./helpers { at, dates, day, english, english_without, japanese, with_patterns }
-import ./marked { list_outcome, marked_locale, needs_year, outcome }
-
-const long_date = Fields { year: :numeric, month: :long, day: :numeric }
+import ./helpers {
+  at, dates, day, english, english_without, japanese, list_outcome, long_date, outcome,
+  with_patterns,
+}
+import ./marked { marked_locale, needs_year }
 
 fn in_2026(start: Str, end: Str, wanted: Fields = long_date) -> Text {
   english().range(day(start), day(end), wanted, today: day("2026-12-31"))

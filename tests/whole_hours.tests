@@ -2,8 +2,10 @@
 
 import daterange { Definition, Fields, Locale }
 import ../demo/locales
-import ./helpers { at, dates, day, english, german, japanese, subset, with_patterns }
-import ./marked { clear_hour, marked_locale, needs_year, outcome }
+import ./helpers {
+  at, dates, day, english, german, is_refusal, japanese, outcome, subset, with_patterns,
+}
+import ./marked { clear_hour, marked_locale, needs_year }
 
 const clock_time = Fields { hour: :numeric, minute: :numeric, omit_zero_minute: true }
 const day_and_time = Fields { ..clock_time, month: :long, day: :numeric }
@@ -180,14 +182,10 @@ test "however few its patterns, a locale writes the hour if it can, and else wha
   end = each(start, at("2027-03-03 21:00:00"), at("2027-03-05 21:00:00"))
   for bits in 0..256 {
     locale = with_patterns(subset(few_patterns, bits))
-    outcomes = [
-      wanted,
-      Fields { ..wanted, minute: none },
-      Fields { ..wanted, omit_zero_minute: false },
-    ].map(fields => locale.date_time_range(start, end, fields, today) catch error { "no: {error}" })
-
-    [chosen, to_the_hour, usual] = outcomes else panic("three outcomes")
-    expect chosen == if to_the_hour.starts_with("no:") { usual } else { to_the_hour }
+    to_the_hour = outcome(locale, start, end, Fields { ..wanted, minute: none }, today)
+    usual = outcome(locale, start, end, Fields { ..wanted, omit_zero_minute: false }, today)
+    expect outcome(locale, start, end, wanted, today)
+      == if is_refusal(to_the_hour) { usual } else { to_the_hour }
   }
 }
 

@@ -2,7 +2,7 @@
 
 import daterange { Definition, Fields, Locale, Names, Width }
 import ../demo/locales
-import ./helpers { at, dates, day, names, with_patterns }
+import ./helpers { at, dates, day, long_date, month_and_day, names, with_patterns }
 
 // A month has one form beside a day, and another by itself.
 fn polish() -> Definition {
@@ -27,7 +27,6 @@ fn polish() -> Definition {
 
 test "M is written from the months, and L from the standalone months" {
   locale = Locale.new(polish())
-  month_and_day = Fields { month: :long, day: :numeric }
   year_and_month = Fields { year: :numeric, month: :long }
   expect locale.range(day("2026-03-03"), day("2026-03-05"), month_and_day) == "3–5 marca"
   expect locale.range(day("2026-03-03"), day("2026-05-05"), year_and_month) == "marzec–maj 2026"
@@ -62,8 +61,8 @@ test "every number is written in the definition's digits" {
 
 test "a list's runs and frames are written in the definition's digits" {
   locale = Locale.new(Definition { ..locales.english(), digits: "٠١٢٣٤٥٦٧٨٩" })
-  wanted = Fields { year: :numeric, month: :long, day: :numeric }
-  expect locale.list(dates("03-03/03-05 03-10 05-05"), wanted) == "March ٣–٥ and ١٠ and May ٥, ٢٠٢٧"
+  expect locale.list(dates("03-03/03-05 03-10 05-05"), long_date)
+    == "March ٣–٥ and ١٠ and May ٥, ٢٠٢٧"
 }
 
 test "k writes the midnight that starts a day as 24" {
