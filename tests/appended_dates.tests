@@ -79,7 +79,7 @@ test "in a list, an appended year stays with its own run" {
     == "March 3–5 (2027) and March 10 (2027)"
 }
 
-test "a range pattern for all the fields still comes first" {
+test "a range pattern for all the fields comes before an append" {
   whole: (Text, Unit, Text) = ("yMMMd", :year, "MMM d, y – MMM d, y")
   locale = with_patterns([("MMMd", "MMM d")], [year_after], [days_in_month, whole])
   expect until("2026-03-05", long_date, locale) == "March 3, 2026 – March 5, 2026"
@@ -90,7 +90,7 @@ test "the other fields may use a range pattern with the other kind of month" {
   expect until("2026-03-05", Fields { ..long_date, month: :numeric }, locale) == "Mar 3–5 (2026)"
 }
 
-test "a range is still refused if one date would be" {
+test "an append doesn't write a range whose one date would be refused" {
   locale = with_patterns([], [year_after], [days_in_month])
   expect until("2026-03-05", long_date, locale) fails :no_pattern(:month)
 }

@@ -101,7 +101,7 @@ test "several runs need templates, and no locale writes an empty list or a backw
   expect locale.list(dates("03-10/03-08"), Fields { year: :numeric }) fails :ends_before_start
 }
 
-test "the new errors say what's wrong" {
+test "a list's own refusals say what's wrong" {
   expect "{FormatError.empty_list}" == "the list has no dates"
   expect "{FormatError.no_list_templates}" == "the locale has no templates to join a list of dates"
 }

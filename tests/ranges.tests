@@ -60,7 +60,7 @@ test "a pattern for overnight events doesn't make a one-day event repeat its day
   expect from_ten("2026-03-03 11:00:00", date_and_time, locale) == "March 3, 2026, 10:00–11:00 AM"
 }
 
-test "that pattern is still used for one day if the date and the times can't be written apart" {
+test "an overnight pattern is used for one day if the date and the times can't be written apart" {
   locale = Locale.new(Definition {
     ..locales.english(),
     patterns: [],

@@ -175,7 +175,7 @@ const few_patterns: List<(Text, Text)> = [
   ("yMMMdhm", "MMM d y h:mm a"),
 ]
 
-test "however few its patterns, a locale writes the hour if it can, and else what it did before" {
+test "a locale with few patterns writes just the hour if it can, and otherwise keeps the minute" {
   wanted = each(clock_time, day_and_time, date_and_time)
   today = each(none, day("2027-01-07"))
   start = at("2027-03-03 19:00:00")
