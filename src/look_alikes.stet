@@ -46,10 +46,10 @@ pub fn ListLookAlikes.among(dates: [Date], words: Words, shown: Skeleton) -> Lis
   }
 
   ListLookAlikes {
-    narrow_months: any_look_alike(words, dates, :month, :narrow, shown),
-    short_months: any_look_alike(words, dates, :month, :short, shown),
-    narrow_weekdays: any_look_alike(words, dates, :weekday, :narrow, shown),
-    short_weekdays: any_look_alike(words, dates, :weekday, :short, shown),
+    narrow_months: has_look_alikes(words, dates, :month, :narrow, shown),
+    short_months: has_look_alikes(words, dates, :month, :short, shown),
+    narrow_weekdays: has_look_alikes(words, dates, :weekday, :narrow, shown),
+    short_weekdays: has_look_alikes(words, dates, :weekday, :short, shown),
   }
 }
 
@@ -138,8 +138,7 @@ spec fn is_position(field: Field, at: Int) -> Bool {
   0 <= at < if field == :month { 12 } else { 7 }
 }
 
-// Compares every two months or weekdays that occur, and not every two dates.
-fn any_look_alike(
+fn has_look_alikes(
   words: Words,
   dates: [Date],
   field: Field,
@@ -150,19 +149,40 @@ fn any_look_alike(
 
   proof dates_look_alike(words, field, width, shown)
   if not can_mislead(field, width, shown) { return false }
+  any_look_alike(words, field, width, dates.map(date => position(field, date)))
+}
 
-  var positions = List<Int>()
-  for at, date in dates {
-    invariant every kept in positions {
-      any done in dates { position(field, done) == kept }
-    }
-
-    invariant every done in dates[..at] { positions.has(position(field, done)) }
-
-    positions.push_unique(position(field, date))
+// Compares every two months or weekdays that occur, however often each does.
+fn any_look_alike(words: Words, field: Field, width: Width, positions: [Int]) -> Bool {
+  proved require every at in positions { is_position(field, at) }
+  claim result == any a in positions {
+    any b in positions { are_confused(words, field, width, a, b) }
   }
 
-  positions.any(a => positions.any(b => look_alike(words, field, width, a, b)))
+  var distinct = List<Int>()
+  for count, at in positions {
+    invariant every kept in distinct { positions.has(kept) }
+    invariant every done in positions[..count] { distinct.has(done) }
+
+    distinct.push_unique(at)
+  }
+
+  for a in distinct {
+    for b in distinct {
+      if look_alike(words, field, width, a, b) { return true }
+    }
+  }
+
+  prove every a in distinct {
+    every b in distinct { not are_confused(words, field, width, a, b) }
+  }
+
+  false
+}
+
+// This is `look_alike` for any two numbers, so that a proof needn't track their bounds.
+spec fn are_confused(words: Words, field: Field, width: Width, a: Int, b: Int) -> Bool {
+  is_position(field, a) and is_position(field, b) and look_alike(words, field, width, a, b)
 }
 
 proof fn dates_look_alike(words: Words, field: Field, width: Width, shown: Skeleton) {
@@ -170,7 +190,7 @@ proof fn dates_look_alike(words: Words, field: Field, width: Width, shown: Skele
     every b: Date {
       is_ambiguous(words, field, width, shown, Ends { start: midnight(a), end: midnight(b) })
         == (can_mislead(field, width, shown)
-          and look_alike(words, field, width, position(field, a), position(field, b)))
+          and are_confused(words, field, width, position(field, a), position(field, b)))
     }
   }
 }
