@@ -5,8 +5,35 @@ part of daterange
 
 import time { Date }
 import zone { LocalTime }
+import ./catalog { Catalog }
 import ./ends { Ends }
+import ./joiner { InOrder }
+import ./pattern { Frame, Pattern, RangePattern }
 import ./rules { are_in_order, are_in_this_year, is_asked, is_to_the_hour }
+import ./syntax
+
+// Whether it has each pattern, frame and append of the definition, as it was read and in the same
+// order.
+spec fn has_patterns_of(catalog: Catalog, definition: Definition) -> Bool {
+  catalog.patterns.size >= definition.patterns.size
+    and catalog.ranges.size == definition.ranges.size
+    and catalog.frames.size == definition.frames.size
+    and catalog.appends.size == definition.appends.size
+    and (every at, entry in definition.patterns {
+      Pattern.read(entry.0, entry.1) returns pattern and catalog.patterns[at] == pattern
+    })
+    and (every at, entry in definition.ranges {
+      RangePattern.read(entry.0, entry.1, entry.2) returns range and catalog.ranges[at] == range
+    })
+    and (every at, entry in definition.frames {
+      Frame.read(entry.0, entry.1, entry.2) returns frame and catalog.frames[at] == frame
+    })
+    and every at, entry in definition.appends { catalog.appends[at].0 == entry.0 }
+}
+
+spec fn is_read_from(template: InOrder, text: Str) -> Bool {
+  syntax.read_template(text) returns as_read and as_read == template
+}
 
 // Why a request is refused whatever the locale, if it is.
 spec fn refusal(start: LocalTime, end: LocalTime, wanted: Fields, has_times: Bool) -> FormatError? {

@@ -1,5 +1,5 @@
-// Chooses the phrase for a date or a range, and the layout for a list. Each step tries
-// the next with and without what it may leave out:
+// Chooses the phrase for a date or a range, and the layout for a list. Each step tries the next
+// with and without what it may leave out:
 //
 // - `choose_phrase` settles a zero minute and today's year together.
 // - `phrase_settling_minute` settles just the minute, where the times are on the hour.
@@ -66,13 +66,12 @@ fn Locale.choose_phrase(self, ends: Ends, wanted: Fields, today: Date?) -> Phras
 fn Locale.phrase_settling_minute(self, ends: Ends, wanted: Fields, today: Date?) -> Phrase
     fails FormatError {
   proved require wanted.hour is not none
+
+  spec hour_only = Fields { ..wanted, minute: none }
   claim if refusal(ends.start, ends.end, wanted, has_times: true) is some(error) {
     fails error
-  } else if @phrase_settling_year(
-    ends,
-    Fields { ..wanted, minute: none },
-    today,
-  ) returns to_the_hour and not to_the_hour.has_bare_hour {
+  } else if @phrase_settling_year(ends, hour_only, today) returns to_the_hour
+      and not to_the_hour.has_bare_hour {
     succeeds and result == to_the_hour
   } else if @phrase_settling_year(ends, wanted, today) returns usual {
     succeeds and result == usual
@@ -80,11 +79,8 @@ fn Locale.phrase_settling_minute(self, ends: Ends, wanted: Fields, today: Date?)
     fails error and @phrase_settling_year(ends, wanted, today) fails error
   }
 
-  phrase = @phrase_settling_year(
-    ends,
-    Fields { ..wanted, minute: none },
-    today,
-  ) catch :no_pattern(_) {
+  without_minute = Fields { ..wanted, minute: none }
+  phrase = @phrase_settling_year(ends, without_minute, today) catch :no_pattern(_) {
     return @phrase_settling_year(ends, wanted, today)
   }
 

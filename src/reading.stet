@@ -40,29 +40,6 @@ fn read_catalog(definition: Definition) -> Catalog fails DefinitionError {
   )
 }
 
-// Whether it has each pattern, frame and append of the definition, as it was read and in the same
-// order.
-spec fn has_patterns_of(catalog: Catalog, definition: Definition) -> Bool {
-  catalog.patterns.size >= definition.patterns.size
-    and catalog.ranges.size == definition.ranges.size
-    and catalog.frames.size == definition.frames.size
-    and catalog.appends.size == definition.appends.size
-    and (every at, entry in definition.patterns {
-      Pattern.read(entry.0, entry.1) returns pattern and catalog.patterns[at] == pattern
-    })
-    and (every at, entry in definition.ranges {
-      RangePattern.read(entry.0, entry.1, entry.2) returns range and catalog.ranges[at] == range
-    })
-    and (every at, entry in definition.frames {
-      Frame.read(entry.0, entry.1, entry.2) returns frame and catalog.frames[at] == frame
-    })
-    and every at, entry in definition.appends { catalog.appends[at].0 == entry.0 }
-}
-
-spec fn is_read_from(template: InOrder, text: Str) -> Bool {
-  syntax.read_template(text) returns as_read and as_read == template
-}
-
 fn read_joiner(templates: ListTemplates) -> Joiner fails DefinitionError {
   Joiner {
     two: read_list_template(templates.two),
