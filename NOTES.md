@@ -27,16 +27,7 @@ None.
 12. No frame holds a month of the other kind.
 
 ## Other rules that a user would notice
-- The spec's "chosen precision" is the smallest field wanted. Ends that differ in a larger field are
-  a range, and that field is added: "March 3, 2026 – March 3, 2027".
-- Hours, minutes and seconds are included. Time zones, eras, quarters and weeks aren't.
-- With neither a range pattern nor an append, both dates are written in full, since sharing would
-  mean guessing the word order. A shared day is still stated once before two times, unless the
-  locale can't write the date and the time apart.
-- A definition is refused if a template has a placeholder inside quotes, if one long name stands for
-  two months or two weekdays, or if a pattern has an AM that's the same as PM.
-- Only a field counts as a number that can't directly follow another. A literal digit doesn't, and
-  nor does a name that has digits, such as "3月".
+### Choosing a pattern
 - A pattern with a field that wasn't asked for is never used, and nor is one on the other clock.
 - The closest pattern needs the fewest fields appended (the weekday aside), then keeps the month a
   name or a number as asked, then has the weekday, and then has the nearest widths. The first wins
@@ -45,13 +36,20 @@ None.
   month a name or a number as asked. If they can't be written apart, the closest pattern is used.
 - One field by itself needs no pattern, except for an hour on the 12-hour clock.
 - A pattern's numeric month never becomes a name, or the reverse. So a locale with only "M/d" writes
-  a number even if a name was asked for, and then its range patterns with a number are used too.
+  a number even if a name was asked for. A range pattern with the other kind of month is used only
+  if none fits, and one date would have that kind too.
 - A locale's own width is kept if its skeleton has the width that was asked for. But the year is
   always as wide as asked, and minutes and seconds never lose their padding.
+- Years aren't padded, even by "yyyy", and the year before 1 is written as 0.
 - A missing list of narrow or short names is replaced by the next wider one.
-- Without a range pattern for its difference, a range uses the one for the next larger difference.
-  But ends on one day are first tried as one date with two times, before a pattern for several days.
-  That date has its own closest pattern, even if its month is then a number and not a name.
+
+### Ranges
+- Ends are compared to the millisecond, so a range that goes backward by less than its smallest
+  field is refused too.
+- With neither a range pattern nor an append, both dates are written in full, since sharing would
+  mean guessing the word order.
+- Where ends on one day are one date with two times, that date has its own closest pattern, even if
+  its month is then a number and not a name.
 - A range pattern is written as the locale has it, even where it repeats a field that agrees and
   that one date would get by an append.
 - A year or a month is only appended to a whole range if the locale can write one date with all of
@@ -59,35 +57,33 @@ None.
 - The package's own pattern for one field counts as a pattern. So if a date starts from its year or
   its month alone, and appends the rest, a range doesn't share that field by its append. If that's
   the year, it doesn't share the month either, unless a range pattern shares the year.
-- A month that a range adds is a short name, so a name is the kind that's wanted for it. A day that
-  it adds brings its month, and an hour that it adds is on the chosen clock.
-- Today's year still goes if the month would be the other kind with it too, or if the locale can't
-  write the call with it.
-- A range widens two-digit years that are 100 or more apart, and narrow or short names that would
-  make different ends look alike ("Mar–May", not "M–M"), even ones that the locale's pattern chose.
-  That's any name which the other end has too, in either form and at any width. A weekday stays as
-  it is if its day is shown.
-- Ends are compared as wall-clock times, to the millisecond. So a range that goes backward on the
-  wall clock, as one can when the clocks go back, is refused.
-- With `omit_zero_minute`, a locale that can't write the hour without the minute keeps ":00"
-  (rule 7). One that can only do so with today's year keeps the year, and drops the minute.
-- If the hour would be bare and the locale can't write the minute, the call is refused, as it is
-  with the choice off. But if the hour is only bare without today's year, the year stays (rule 8).
+- A month that a range adds is a short name, so a name is the kind that's wanted for it. An hour
+  that it adds is on the chosen clock.
+- A narrow or short name widens, only as far as it takes, if the other end has it too in either
+  form and at any width ("Mar–May", not "M–M"). That goes for one that a pattern or a frame chose.
+
+### Whole hours
+- A minute is zero whatever its seconds are, so 19:00:45 is on the hour if they aren't wanted.
+- A locale that can only write the hour without the minute if it has today's year keeps the year,
+  and drops the minute.
 - Whether an hour would be bare goes by the same call without the minute, with the same `today`. So
   if that call keeps the year for its month's sake and is then bare, the minute stays, and the year
   may go after all.
 - A letter is any character in Unicode's general category L. One in a template, or in a pattern
   that doesn't have the hour, doesn't mark an hour.
-- A minute is zero whatever its seconds are, so 19:00:45 is on the hour if they aren't wanted.
-- Years aren't padded, even by "yyyy", and the year before 1 is written as 0.
+
+### Lists
 - A list's names are compared at the ends of its runs, after merging. A month or a weekday that's
-  only inside a run widens nothing. A name that a frame or a pattern chose widens like any other.
-- A list template with {1} before {0} is refused. A `range_fallback` may have that order, and then
-  puts a run's end before its start in a list too.
+  only inside a run widens nothing.
+- A `range_fallback` with {1} before {0} puts a run's end before its start.
 - Only a frame states a field once for several runs. An appended year or month stays with its run.
-- A frame is only used with the kind of month that was wanted, even in a locale whose dates all have
-  the other kind.
-- A frame's pattern has no braces but its {0}, even in quotes. Its skeleton may have a time field,
-  though it then fits no list.
+- A frame needs the kind of month that was wanted even in a locale whose dates all have the other.
 - A list that's refused for lack of a pattern names the field that its first unwritable run lacks,
   outside any frame.
+
+### Definitions
+- A template with a placeholder inside quotes is refused.
+- A frame's pattern has no braces but its {0}, even in quotes. Its skeleton may have a time field,
+  though it then fits no list.
+- Only a field counts as a number that can't directly follow another. A literal digit doesn't, and
+  nor does a name that has digits, such as "3月".

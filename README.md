@@ -1,10 +1,12 @@
 # daterange
-A Stet package that writes dates and date ranges from a locale's own patterns. You say which fields
-matter. It finds the closest pattern, adjusts the widths, and states a shared year, month or day
-only once: "March 3–5", "3.–5. März 2027", "3月3日 19:00～21:30". It writes lists of dates too:
+This Stet package writes dates, ranges and lists of dates in any language, from patterns that you
+supply. You say which fields matter. It finds the closest pattern, adjusts the widths, and states a
+shared year, month or day only once: "March 3–5", "3.–5. März 2027", "3月3日 19:00～21:30" or
 "March 3–5, 10, and 12, 2027".
 
-Add it to a project with `stet add PATH/TO/daterange local/daterange`.
+## An example
+Add the package to a project with `stet add PATH/TO/daterange local/daterange`. This program then
+prints the texts in its comments.
 
 ```stet
 import local/daterange { DateRange, Definition, Fields, ListTemplates, Locale, Names }
@@ -52,95 +54,74 @@ fn main() {
 }
 ```
 
-demo/main.stet is an events page in three languages, and demo/locales.stet has fuller English,
-German and Japanese locales to copy.
+demo/locales.stet has fuller English, German and Japanese locales to copy, and demo/main.stet uses
+them for an events page.
 
-## Calls
+## Writing a date or a range
 | Call | Writes |
 |-|-|
 | `locale.date(date, wanted)` | a `time.Date` |
-| `locale.range(start, end, wanted)` | a range of them, with both ends included |
+| `locale.range(start, end, wanted)` | a range of dates, with both ends included |
 | `locale.date_time(when, wanted)` | a `zone.LocalTime` |
-| `locale.date_time_range(start, end, wanted)` | a range of those |
-| `locale.list(ranges, wanted)` | a list of `DateRange`s, as one phrase (see "Lists") |
+| `locale.date_time_range(start, end, wanted)` | a range of local times |
 
-Each takes `today` as an optional last argument, and then leaves out the year if both ends are in
-today's. Each can fail with `:no_fields`, `:needs_time` (a time was asked of a `Date`),
-`:ends_before_start` or `:no_pattern(field)`. A list can also fail with `:empty_list` or
-`:no_list_templates`.
-
-In `Fields`, the `year`, `day`, `hour`, `minute` and `second` are `:numeric` or `:two_digit`, the
-`weekday` is `:narrow`, `:short` or `:long`, and the `month` is any of those. `hour_cycle` overrides
-the locale's clock, and `omit_zero_minute` leaves out ":00" (see "Whole hours").
+`wanted` is a `Fields`. Its `year`, `day`, `hour`, `minute` and `second` are `:numeric` or
+`:two_digit`, its `weekday` is `:narrow`, `:short` or `:long`, and its `month` is any of those. Its
+`hour_cycle` overrides the locale's clock.
 
 A range adds what it takes to tell its ends apart. With only the month and day wanted, a year-long
-one is "March 3, 2026 – March 3, 2027". So give a locale patterns or an append for the year, even
-if you never ask for it.
+range is "March 3, 2026 – March 3, 2027".
 
-Passing `today` never costs the answer, or spoils the month. A call or a list gives just what it
-would without `today`, be that a text or a refusal, if:
-- the locale can't write it without the year,
-- a numeric month is the only other field that you asked for, so "3/2027" doesn't become "3", or
-- leaving out the year would write some month as the other kind than you wanted, and keeping it
-  wouldn't, so "May 5, 2027" doesn't become "5/5".
+## Writing a list
+`locale.list(ranges, wanted)` writes any number of `DateRange`s as one phrase. It sorts them, and
+merges those that overlap or are adjacent in the smallest field wanted, be that days (for a weekday
+too), months or years. What's left are the list's *runs*. A single run is written just as `range`
+would write it, and several need the locale's `list_templates`.
 
-A month's *kind*, name or number, goes by its pattern's skeleton, so Japanese's "M月" for "MMM" is a
-name. To have the year left out, give a locale patterns without it too, such as "MMMd" beside
-"yMMMd".
+The fields are chosen once, as for a range from the list's first day to its last. That decides the
+added fields, today's year and two-digit years. A *frame* states a year or a month once around
+neighboring runs, as in "March 3 and 10, 2027". Each run is written as a range, with every field
+that no frame around it states.
 
-## Whole hours
-Set `omit_zero_minute: true` in `Fields` to get the minute only where it's needed. It's off unless
-you set it, and only matters if both the hour and the minute are wanted.
+## Leaving out today's year
+Every call takes `today` as an optional last argument, and then leaves out the year if all of its
+dates are in today's. But you get just what you would without `today`, be that a text or a refusal,
+in these cases:
+- You asked for only the year, or only the year and a numeric month, so "3/2027" doesn't become "3".
+- The locale can't write the call without the year.
+- Leaving out the year would write some month as the other kind than you wanted, and keeping it
+  would give a text that doesn't. So "May 5, 2027" doesn't become "5/5".
 
-| Times | Off | On |
-|-|-|-|
-| 19:00 | 7:00 PM | 7 PM |
-| 19:00 to 21:00 | 7:00–9:00 PM | 7–9 PM |
-| 19:00 to 21:30 | 7:00–9:30 PM | 7:00–9:30 PM |
+A month's *kind* is a name or a number. It goes by the pattern's skeleton, so Japanese's "M月" for
+"MMM" is a name.
 
-If the minute is zero at both ends, the text is what you'd get by not asking for the minute.
-Otherwise both ends keep theirs. You also get just what you would with the choice off if the second
-is wanted, if the locale can't write the hour without the minute, or if the hour would be bare. So
-the choice never costs a field or the answer.
+## Leaving out ":00"
+If you want the hour and the minute, set `omit_zero_minute: true` in `Fields` to get "7–9 PM" for
+"7:00–9:00 PM". Where the minute is zero at both ends, you then get the text of the same call
+without the minute. Otherwise both ends keep theirs, as in "7:00–9:30 PM".
 
-An hour is *bare* if the pattern or range pattern that writes it has no AM or PM, and no literal
-letter in any script, such as "Uhr" or "時". "March 3, 19 – 21" would read as days, so it's
-"March 3, 19:00–21:00". Any letter counts as marking an hour, even one in a word for "to". An hour
-that you ask for without the minute may still be bare.
+You also get just what you would with the choice off if the second is wanted, if the locale can't
+write the hour without the minute, or if the hour would be bare. An hour is *bare* if the pattern
+that writes it has no AM or PM, and no literal letter in any script, such as "Uhr" or "時". So
+"March 3, 19:00–21:00" doesn't become "March 3, 19 – 21", which would read as days.
 
 The rules for `today` come last. If the result would be a refusal or have the other kind of month,
 and the same call without `today` wouldn't, you get that call's text.
 
-So give a locale patterns for "h" and "H" beside "hm" and "Hm". Without one for "h", a 12-hour time
-keeps its ":00". So does a 24-hour time, without one for "H" that has a letter.
+## When a call is refused
+A call fails with the first of these that applies.
 
-## Lists
-`list` sorts its ranges, and merges those that overlap or are adjacent in the smallest field wanted:
-days (for a weekday too), months or years. What's left are its *runs*. A single run is written just
-as `range` would write it. Several need the locale's `list_templates`.
+| Error | Why |
+|-|-|
+| `:needs_time` | A time was asked of `date`, `range` or `list`. |
+| `:no_fields` | No field was asked for. |
+| `:empty_list` | The list has no ranges. |
+| `:ends_before_start` | A range, or any range of a list, ends before it starts. |
+| `:no_list_templates` | The list has several runs, and the locale has no templates to join them. |
+| `:no_pattern(field)` | The locale can't write that field with the rest. |
 
-The fields are chosen once, as for a range from the list's first day to its last. That decides the
-added fields, today's year and two-digit years. A name widens throughout the list if any two ends of
-runs would look alike: "J, M, and S 2027", but "Jan, Mar, May, and Sep 2027".
-
-A *frame* states a year or a month once around two or more neighboring runs, and is one item of the
-list around it. For each longest stretch of runs that lie wholly in one year:
-
-1. If it lies in one month, it gets a frame by day: "March 3 and 10, 2027".
-2. Otherwise, or failing that, it gets a frame by month: "March 3 and May 5, 2027".
-3. Within that frame, or failing that without it, each longest stretch that lies wholly in one month
-   gets a frame by day: "March 3 and 10, April 7 and 14, and May 5, 2027".
-
-A frame fails if none fits, if the locale can't write its contents, or if any month inside it would
-be the other kind than you wanted. Each run is written as a range, with every field that no frame
-around it states. So give a locale patterns for a frame's contents, such as "MMMd" and "d". A day in
-a frame is a plain number unless the locale has a pattern for "d".
-
-The first refusal that applies is given: `:needs_time`, `:no_fields`, `:empty_list`,
-`:ends_before_start` (for any range), `:no_list_templates`, `:no_pattern(field)`.
-
-## Locales
-A `Definition` uses the notation of Unicode's CLDR, for the Gregorian calendar.
+## Defining a locale
+A `Definition` uses the notation of Unicode's CLDR, so you can copy its data.
 
 | Part | What it is | In CLDR |
 |-|-|-|
@@ -154,172 +135,155 @@ A `Definition` uses the notation of Unicode's CLDR, for the Gregorian calendar.
 | `list_templates` | `two` joins two items. With more, `end` joins the last two, `middle` puts each earlier one before those, and `start` the first. Each must have `{0}` before `{1}` | listPatterns |
 | `frames` | a skeleton, `:day` or `:month`, and a pattern with `{0}` for a list of the other fields | |
 
-Where an append puts an hour and a minute together, whichever is appended, the minute has two
-digits: "10:05". So has the second, where one puts a minute and a second together. A pattern that
-has both fields keeps its own widths.
+The letters are `y`, `M` and `L` (month), `d`, `E` and `ccc` (weekday), `h`, `K`, `H` and `k`
+(hour), `m`, `s` and `a`. Put literal letters in single quotes. An apostrophe is two of them, in a
+template too: `dall''{0} all''{1}`.
 
+### Which patterns to give
+- Give patterns or an append for the year even if you never ask for it, since a range may add it.
+- Give patterns without the year too, such as "MMMd" beside "yMMMd", so that today's can be left
+  out.
+- Give "h" beside "hm", and an "H" that has a letter beside "Hm", so that ":00" can be left out.
+- Give a frame for "MMMd" beside the one for "yMMMd", and patterns for a frame's contents, such as
+  "MMMd" and "d". Without one for "d", a day in a frame is a plain number.
+- CLDR has many languages' long dates only in dateFormats, so add those to `patterns` too, as
+  "yMMMMd" and "yMMMMEEEEd".
+
+### Appends
 If no range pattern fits, a shared year or month that one date gets by an append is appended once to
 a range of the other fields, the year first: "March 3–5 (2026)". But if the month would be appended
-to a range that still has the year twice, both dates are written in full:
-"2027年3月3日～2027年3月5日". Any other appended field stays with its own end. Ends on one day are
-still one date with two times, where the locale can write that.
+to a range that has the year twice, both dates are written in full: "2027年3月3日～2027年3月5日". Any other
+appended field stays with its own end.
 
+Where an append puts an hour and a minute together, whichever is appended, the minute has two
+digits: "10:05". So has the second, where an append puts it together with a minute. A pattern that
+has both fields keeps its own widths.
+
+### Frames
 A frame by day has just its skeleton's year and month, whichever it has, and a frame by month has
-just the year. Either must share a field and leave one for `{0}`, or `Locale.new` refuses it. It
-fits if its skeleton has just the fields to be written, with the month a name or a number as wanted.
-The nearest widths win, and then the first. So give a frame for "MMMd" beside the one for "yMMMd",
-to use inside a frame by month, or once today's year is left out.
+just the year. A frame holds two or more runs, and is one item of the list around it. Each longest
+stretch of runs that lie wholly in one year is framed like this:
 
-CLDR has many languages' long dates only in dateFormats, so add those to `patterns` too, as
-"yMMMMd" and "yMMMMEEEEd".
+1. If it lies in one month, it gets a frame by day.
+2. Otherwise, or failing that, it gets a frame by month: "March 3 and May 5, 2027".
+3. Within that frame, or failing that without it, each longest stretch that lies wholly in one month
+   gets a frame by day: "March 3 and 10, April 7 and 14, and May 5, 2027".
 
-The letters are `y`, `M` and `L` (month), `d`, `E` and `ccc` (weekday), `h`, `K`, `H` and `k` (hour),
-`m`, `s` and `a`. Put literal letters in single quotes. An apostrophe is two of them, in a template
-too: `dall''{0} all''{1}`. Eras, quarters, weeks, time zones and `B` aren't supported, so leave
-those patterns out.
+A frame fits if its skeleton has just the fields to be written, with the kind of month that's
+wanted. The nearest widths win, and then the first. Framing fails if none fits, if the locale can't
+write the contents, or if any month inside would be the other kind.
 
-`Locale.new` refuses, by name, a pattern that has another letter, that doesn't match its skeleton,
-or that would share a field in which the ends differ. It also refuses a long name that stands for
-two months or two weekdays, and an AM that's the same as PM if any pattern has them. A list template
-with `{1}` before `{0}` is refused as `:list_out_of_order`, since it would write "March 10 and 3".
-Other templates may have `{1}` first.
+### What `Locale.new` refuses
+Its error says which part of the definition is at fault. These are the faults to watch for:
+- A pattern has another letter, doesn't match its skeleton, or would share a field in which the ends
+  differ.
+- A frame shares no field, or leaves none for `{0}`.
+- A pattern, a range pattern or a frame has one number directly after another, and the second isn't
+  "mm" or "ss" (`:numbers_run_together`). So "HHmm" is accepted, but not "MMdd", whose "112" could
+  be January 12 or November 2.
+- A list template has `{1}` before `{0}` (`:list_out_of_order`). Other templates may have that
+  order.
+- One long name stands for two months or two weekdays, or AM is the same as PM and some pattern has
+  them.
 
-A pattern, a range pattern or a frame with one number directly after another is refused as
-`:numbers_run_together`, unless the second is "mm" or "ss". So "HHmm" is accepted, but not "MMdd",
-whose "112" could be January 12 or November 2. Numbers that only a template or a frame's `{0}` puts
-together aren't refused.
+## Limits
+- The calendar is the Gregorian one. Eras, quarters, weeks, time zones and `B` aren't supported, so
+  leave those patterns out.
+- Times are wall-clock times, so a range in the hour when the clocks go back may be refused, or be
+  written as one time.
+- Appends go in a fixed order, which can give "7 PM:05".
+- Two single apostrophes in a template are read as quotes, and vanish.
+- A range pattern can have a number where one date has a name. CLDR's Czech writes "3. října 2027",
+  but "3.–5. 10. 2027".
+- `k` writes the midnight that starts a day as 24.
+- An hour that you ask for without the minute may be bare. Any letter counts as marking an hour,
+  even one in a word for "to".
+- Numbers that only a template or a frame's `{0}` puts together aren't refused.
+- Names are compared byte for byte.
 
 ## What's proved
-These hold for every locale and request. All but the last group are about the four calls that write
-one date or one range. They go by a locale's patterns as they were read, and reading is only tested.
+These hold for every locale and request. They go by a locale's patterns as they were read, and by
+marks that say which hours are bare, which months are the other kind and which fields were appended.
+A rule that speaks only of a range isn't proved of each run in a longer list.
 
-Where a rule says that a field is "stated once", what's proved is that it isn't repeated for a
-range's end, or by a run inside a frame. That no part of a text is doubled in some other way is only
-tested.
-
-The rules about a bare hour and a month's kind go by marks that the package carries from each
-pattern to the finished phrase. That those marks are right is only tested.
+**Rules given above**
+- Today's year and ":00" are left out just where their sections say, and `today` never turns a month
+  into the other kind. Without its ":00", the text is that of the call without the minute.
+- Refusals come in the order given. A call that's refused with `today` or `omit_zero_minute` gets
+  the same refusal without it.
+- A range states an appended year or month once just where "Appends" says, and the minutes and
+  seconds described there have two digits.
+- The search for a frame finds one that fits if there is one, with the nearest widths. No run inside
+  a frame has the other kind of month.
+- No locale is accepted with a list template out of order, or with long names or an AM and PM that
+  would be mixed up.
 
 **Which fields are written**
-- A field is shared only when it and every larger field agree at both ends.
-- Ends that agree down to the smallest field wanted are one date, with no field added.
-- If the call succeeds, every field that was asked for is written. Only the year and the minute can
-  be left out.
-- The year is left out only when both ends are in today's, and more than a numeric month was asked
-  for with it. It's then always left out if the locale has patterns for the rest, unless that would
-  write the month as the other kind and keeping it wouldn't.
-- If the month is the kind that was wanted without `today`, so it is with `today`.
-- The minute is left out only with `omit_zero_minute`, when it's zero at both ends, the hour is
-  wanted and the second isn't. You then get the text of the same call without the minute (and
-  without `today`, if the year has to stay), and the other rules here are about that call. If that
-  call would be refused, or its hour would be bare, the minute is kept.
-- Leaving out the minute never leaves a bare hour.
-- For any other times or fields, `omit_zero_minute` changes nothing.
-- From the largest field that differs down to the smallest that's wanted, the year, month, day,
-  hour, minute and second are written for both ends. The one exception is that a weekday stands for
-  its date if no other part of the date is to be shown, and the ends are under a week apart.
-- Nothing else is added, apart from the month of an added day and the AM or PM of an added hour.
+- Every field that was asked for is written, for every run, apart from today's year and ":00".
+- A range whose ends agree down to the smallest field wanted is one date, with no field added.
+- Otherwise the year, month, day, hour, minute and second are written for both ends, from the
+  largest that differs down to the smallest that's wanted. But a weekday stands for its date if no
+  other part of the date is to be shown, and the ends are under a week apart. Nothing else is added,
+  apart from the month of an added day and the AM or PM of an added hour.
+- A list's runs name exactly the days, months or years that were given, and no two are adjacent. A
+  single run gives what `range` does. Several are each written once and in order, with the fields of
+  a range from the first day to the last, each stated by the run or by one frame around it.
 
 **What's stated once**
-
-A range pattern *fits* if it has just the fields to be written, with the month a name or a number as
-wanted, and is for the ends' difference or a larger one.
-- Of those that fit, the search finds one for the smallest difference, and then the nearest widths.
-- A field is stated once if a pattern that fits is meant for ends that agree in it, as one by day is
-  for the month. The exception is a locale in which such a pattern repeats the field anyway.
-- Ends on one day have their date stated once, if the locale can write the date and the times apart.
-  The times then share what their own range patterns allow. But if a pattern that fits is meant for
+- A range, a run or a frame shares a field only if it and every larger field agree throughout.
+- A range pattern fits if it has just the fields to be written, with the kind of month that's
+  wanted, and is for the ends' difference or a larger one. Of those, the search finds one for the
+  smallest difference, and then with the nearest widths.
+- A range states a field once if a pattern that fits is meant for ends that agree in it, unless such
+  a pattern repeats the field anyway.
+- A range within one day has its date once if the locale can write the date and the times apart,
+  and the times share what their own range patterns allow. But if a pattern that fits is meant for
   one day, that pattern decides.
-- A year or a month that's written by an append is stated once exactly when it and every larger
-  field agree at both ends. The exception is such a month in a text that has the year twice, which
-  is always written twice too.
-
-**When a call is refused**
-- It fails with the first of these that applies: `:needs_time` if a time is asked of `date` or
-  `range`, `:no_fields` if nothing is asked for, and `:ends_before_start` if the ends are out of
-  order. Any other call can only fail with `:no_pattern`.
-- It doesn't fail with `:no_pattern` if a range pattern fits, or if patterns and appends cover the
-  fields to be written, either together or as a date and a time. One pattern with just those fields
-  is enough. So is an append for each field, with a pattern for "h" if the clock has 12 hours.
-- A call that's refused with `today` gets the same refusal without it. One that can't be written
-  without the year gives just what it would without `today`.
-- A call that's refused with `omit_zero_minute` gets the same refusal without it.
-- No call panics, and nor does `Locale.new`.
 
 **The text**
-- Each symbol is filled from its own field and its own end, in the names and digits that the
-  definition supplied, and the text is just those and the literal text that was put around them.
-- A year has two digits only if that was asked for, and the ends' years are under 100 apart.
-- A minute or a second has two digits if a range added it, or it was asked for as `:two_digit`. So
-  has a minute that an append puts with an hour, and a second that one puts with a minute. That a
-  `:numeric` one keeps its pattern's padding, as in "10:05", is only tested.
-- Ends in different months never get the same name for them, in any mix of forms and widths. Nor do
-  ends on different weekdays, unless their days are written. Names are compared byte for byte.
-- No locale has one long name for two months or two weekdays, or a pattern with an AM that's the
-  same as PM.
-
-**Lists**
-- The runs name exactly the days, months or years that were given, each once and in order, and no
-  two of them are adjacent. A single run gives just what `range` does.
-- With several runs, each is written once and in that order. Each has the fields that a range from
-  the list's first day to its last would have. Each field is stated once for it, by the run itself
-  or by one frame around it.
-- A frame only states a year or a month, and only if it and every larger field agree throughout its
-  runs. A run only shares a field if it and every larger one agree at its two ends.
-- Every field that was asked for is written for every run. Only today's year may go, and only if the
-  whole list is in it.
-- Down to the smallest field wanted, a year, month or day that isn't the same all through the list
-  is written too, unless weekdays stand for their dates within one week.
-- No narrow or short name is used if it would make any two ends look alike, except for a weekday
-  whose day is written.
+- It's just the chosen patterns, frames and templates, with each symbol filled from its own field
+  and its own date, in the definition's names and digits. Each list template is used in its own
+  place.
 - A year has two digits only if that was asked for, and the first and last years are under 100
   apart.
-- The search for a frame finds one that fits if there is one, and one with the nearest widths.
-- The text is just the runs and the frames, each filled from its own dates, and joined by the
-  locale's four templates, each in its place.
-- The runs and the frames are in order in the text, in every locale. A definition isn't accepted if
-  one of its list templates has `{1}` before `{0}`.
-- A list gets the first refusal that applies, in the order given under "Lists". Several runs aren't
-  refused with `:no_pattern` if the locale can write one date with their fields.
-- A list that can't be written without the year gives what it would without `today`. So does one
-  that would have a month of the other kind without the year, and none with it.
-- No run inside a frame has a month of the other kind.
-- `list` never panics.
+- A minute or a second has two digits if a range added it, or it was asked for as `:two_digit`.
+- Ends in different months never get the same name, in any mix of forms and widths, and nor do ends
+  on different weekdays unless their days are written. In a list, no narrow or short name is used if
+  it would make any two ends look alike: "J, M, and S", but "Jan, Mar, May, and Sep".
+
+**Failures**
+- A date or a range isn't refused with `:no_pattern` if a range pattern fits, or if patterns and
+  appends cover its fields, together or as a date and a time. One pattern with just those fields is
+  enough. So is an append for each field, with a pattern for "h" if the clock has 12 hours.
+- Several runs aren't refused with `:no_pattern` if the locale can write one date with their fields.
+- No call panics, and nor does `Locale.new`.
 
 ## What's only tested
-- Reading patterns, skeletons, frames and templates: that `Locale.new` reads them rightly, accepts a
-  good definition, and gives a bad one the right error. It's proved to keep each pattern, frame and
-  list template, and which fields have an append, but not the text of the other templates.
-- That a definition with two numbers run together is refused. Every two symbols are tried.
-- Which hours are bare, and which months are the other kind. Generated locales mark both in their
-  text, and compare calls with and without `today` and `omit_zero_minute`.
-- Which pattern is closest for one date, and that the first wins a tie. Generated locales compare
-  the choice for a date with a plain ranking.
-- That a range pattern with the other kind of month is used if none fits, and only where one date
-  would have that kind too.
-- That the literal text and the word order are those of the patterns that were found, and which
-  template joins two parts. That includes putting a range's start before its end.
-- That a month, day, weekday or hour has the right width in the text, and the hour the right clock.
-  Choosing a width, adjusting one symbol to it and widening it are each proved, but not the whole
-  path.
-- That a range appends to the whole only what one date gets by an append, the year first, and writes
-  the other fields by the usual rules, and that it's two dates in full only where those would have
-  the year twice. Generated locales compare the whole text with that recipe.
-- That an append pads no other minute or second.
-- That the package keeps track of every field that it appends. The proved rules about appends only
-  cover the fields that it has marked as appended.
-- Which stretches of a list get which frames, that a frame is used wherever the rules call for one,
-  and that the first wins a tie. Generated locales compare the whole text with a slow model.
-- That a run in a list is worded as its range would be, and that a list's names are no wider than
-  they need to be.
-- That ordering, splitting or repeating a list's ranges leaves its text the same.
-- Speed. test/long_list.stet writes 100,000 separate dates, which takes about 0.1 s.
-- Which field `:no_pattern` names, and the wording of some errors.
+Only tests check that:
+- `Locale.new` reads a definition rightly, and refuses the other faults with the right errors. It's
+  proved to keep each pattern, frame and list template, and which fields have an append, but not the
+  text of the other templates.
+- The marks for a bare hour, a month's kind and an appended field are right.
+- No part of a text is doubled. "Stated once" is proved only in the sense that a field isn't
+  repeated for a range's end, or by a run inside a frame.
+- One date gets the closest pattern, the first pattern or frame wins a tie, and a range uses a
+  pattern with the other kind of month only where one date would.
+- The literal text and the word order are the patterns' own, the right template joins two parts, and
+  a range's start comes before its end.
+- A month, day, weekday or hour has the right width in the finished text, and the hour the right
+  clock. A `:numeric` minute or second keeps its pattern's padding, and appends pad no others.
+- A range appends to the whole only what one date appends, the year first, and writes the rest by
+  the usual rules. It's two dates in full only where the rest would have the year twice.
+- A list has the frames that the rules call for, each run is worded as its range would be, and no
+  name is wider than it needs to be. Ordering, splitting or repeating its ranges changes nothing.
+- `:no_pattern` names the right field, and errors have the right wording.
+- Long lists are fast. test/long_list.stet writes 100,000 separate dates, in about 0.1 s.
 
-Other tests read the finished text back, for every set of fields and every way that two ends can
-differ. They also check the whole text at generated widths, and compare CLDR's Czech with what ICU
-writes. All that's checked at run time is the caller's definition and request.
+The tests read finished texts back, compare generated locales with slow models, and compare CLDR's
+Czech with what ICU writes. All that's checked at run time is the caller's definition and request.
 
-The claims are at the top of the functions that they're about, starting in daterange.stet. Their
-terms are defined in src/rules.stet, src/catalog_rules.stet, src/layout_rules.stet and
-src/spelling.stet.
+## Where things are
+daterange.stet has the public calls, and src/choices.stet decides what each one writes. A claim is
+at the top of the function that it's about, and its terms are defined in src/rules.stet,
+src/spelling.stet or a file that ends in _rules.stet. NOTES.md has the rules that must always hold,
+and the finer ones that aren't given here.
